@@ -1,0 +1,23 @@
+# Notes
+
+## Open questions
+- **What does a volume's index list?** SPEC.md says only that indexes grow as documents split.
+  Some courts want each volume to list its own contents, and others want every volume to list the
+  whole series. The manifest has to say which, and there's no default.
+- **Can part of a document be sealed?** Here a sealed item is a whole document. A document that's
+  sealed in part has to be listed as several. The public series has no slip sheet or index entry
+  for a sealed document, unless the clerk lists a slip sheet as a public document.
+- **Is an exhibit a document?** Here it is. An exhibit that's listed inside a larger document is
+  kept whole by permitting breaks only between exhibits.
+- **What limits a submission?** Here it's any of bytes, pages and a number of volumes. Public and
+  sealed volumes never share one.
+
+## Rules that must always hold
+1. Every page appears exactly once, in order within its public or sealed series.
+2. A sealed page never enters a public volume or a public submission.
+3. Every volume fits the court's limits with its cover and index included, and so does every
+   submission.
+4. A document that fits in one volume is never split.
+5. A document is only split where I permitted a break.
+6. The volume and page that are printed for a document are where I'll find its first page.
+7. I'm only told that a record can't be filed if there's no way to divide it.
