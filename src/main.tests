@@ -1,0 +1,76 @@
+// These tests run the real main on a simulated machine.
+import server/scenarios { CommandResult, run_command }
+
+const small_record = """
+  \{
+    "volume_limit": \{"pages": 10, "bytes": 5000},
+    "cover": \{"pages": 1, "bytes": 100},
+    "index": \{"entries_per_page": 2, "bytes_per_page": 50},
+    "documents": [
+      \{"title": "Complaint", "sealed": false, "page_bytes": [300, 200], "break_after": [1]}
+    ]
+  }
+  """
+
+fn with_tool(scene: fn()) {
+  scenarios.run(main, autostart: false, files: [("record.json", small_record)], scene)
+}
+
+// Runs the command on the small record, with one piece of its text replaced.
+fn run_edited(from: Str, to: Str) -> CommandResult {
+  expect small_record.contains(from)
+  run_command("-", input: small_record.replace(from, to))
+}
+
+fn refusal(message: Str) -> CommandResult {
+  CommandResult { exit_code: 2, stderr: "volumes: {message}\n" }
+}
+
+test "the manifest comes from a file or from standard input" with scenarios {
+  with_tool(() => {
+    expect run_command("record.json") == CommandResult { stdout: "1 document\n" }
+    expect run_command("-", input: small_record) == run_command("record.json")
+    expect run_command("x") == refusal(`"x": no such file or folder`)
+    expect run_command("").exit_code == 2
+    expect run_command("--help").stdout.contains("usage")
+  })
+}
+
+test "a document has to say, just once, whether it's sealed" with scenarios {
+  with_tool(() => {
+    expect run_edited(`"sealed": false, `, "")
+      == refusal(`line 6: "documents[0].sealed": is needed`)
+    expect run_edited(`"sealed": false`, `"sealed": null`)
+      == refusal(`line 6: "documents[0].sealed": is null`)
+    expect run_edited(`"sealed": false`, `"sealed": true, "sealed": false`)
+      == refusal(`line 6: "documents[0].sealed": appears twice`)
+  })
+}
+
+test "a mistake in the manifest is refused, with its place" with scenarios {
+  with_tool(() => {
+    expect run_edited(`"bytes": 5000`, `"byte": 5000`)
+      == refusal(`"volume_limit": line 2: byte isn't allowed here. Did you mean bytes?`)
+    expect run_edited(`"pages": 10, "bytes": 5000`, "")
+      == refusal(`line 2: "volume_limit": must give pages, bytes or both`)
+    expect run_edited(`"entries_per_page": 2`, `"entries_per_page": 0`)
+      == refusal(`line 4: "index.entries_per_page": must be at least 1`)
+    expect run_edited("[300, 200]", "[300, -1]")
+      == refusal(`line 6: "documents[0].page_bytes[1]": must be at least 1`)
+    expect run_edited("[300, 200]", "[300, 9223372036854775808]")
+      == refusal(`line 6: "documents[0].page_bytes[1]": is out of range`)
+    expect run_edited("[300, 200]", "[]")
+      == refusal(`line 6: "documents[0].page_bytes": must have the size of at least one page`)
+    expect run_edited("[1]", "[0]")
+      == refusal(`line 6: "documents[0]": has a break_after that isn't one of its pages`)
+    expect run_edited("[1]", "[3]")
+      == refusal(`line 6: "documents[0]": has a break_after that isn't one of its pages`)
+    expect run_edited("[1]", "[1, 1]")
+      == refusal(`line 6: "documents[0].break_after[1]": appears twice`)
+    expect run_edited("[1]", `[1], "break_anywhere": true`)
+      == refusal(`line 6: "documents[0]": can't have both break_after and break_anywhere`)
+    expect run_edited("Complaint", " ") == refusal(`line 6: "documents[0].title": can't be blank`)
+    expect run_edited("[1]}", "[1]},")
+      == refusal(`must be JSON, but has a syntax error at line 7, column 3`)
+  })
+}

@@ -1,0 +1,34 @@
+// The manifest: what the clerk says about her record and the court's limits.
+import json { Json }
+
+pub type Positive = Int where it >= 1, "must be at least 1"
+pub type Title = Text where not it.is_blank(), "can't be blank"
+pub type PageSizes = List<Positive> where it.size > 0, "must have the size of at least one page"
+pub type Documents = List<Document> where it.size > 0, "must have at least one document"
+
+pub data Manifest { volume_limit: VolumeLimit, cover: Cover, index: Index, documents: Documents }
+
+pub data VolumeLimit { pages: Positive? = none, bytes: Positive? = none }
+  where pages is not none or bytes is not none, "must give pages, bytes or both"
+
+pub data Cover { pages: Positive, bytes: Positive }
+
+pub data Index { entries_per_page: Positive, bytes_per_page: Positive }
+
+pub data Document {
+  title: Title,
+  // This has no default, so that leaving it out can't make a sealed document public.
+  sealed: Bool,
+  page_bytes: PageSizes,
+  // The pages after which it may be split, counted from 1.
+  break_after: Set<Int> = Set(),
+  break_anywhere: Bool = false,
+}
+  where break_after.all(page => 1 <= page <= page_bytes.size),
+    "has a break_after that isn't one of its pages",
+    break_after.is_empty() or not break_anywhere, "can't have both break_after and break_anywhere"
+
+pub Manifest is Json
+
+// An unknown or repeated name is refused, since a misspelled limit would otherwise be no limit.
+pub fn parse(source: [u8]) -> Manifest { json.decode_strict<Manifest>(source) }
