@@ -1,15 +1,15 @@
 // The manifest: what the clerk says about her record and the court's limits.
 import json { Json }
+import ./sizes { Limit, Positive }
 
-pub type Positive = Int where it >= 1, "must be at least 1"
 pub type Title = Text where not it.is_blank(), "can't be blank"
 pub type PageSizes = List<Positive> where it.size > 0, "must have the size of at least one page"
 pub type Documents = List<Document> where it.size > 0, "must have at least one document"
 
 pub data Manifest { volume_limit: VolumeLimit, cover: Cover, index: Index, documents: Documents }
 
-pub data VolumeLimit { pages: Positive? = none, bytes: Positive? = none }
-  where pages is not none or bytes is not none, "must give pages, bytes or both"
+pub type VolumeLimit = Limit
+  where it.pages is not none or it.bytes is not none, "must give pages, bytes or both"
 
 pub data Cover { pages: Positive, bytes: Positive }
 

@@ -1,0 +1,34 @@
+// Sizes in pages and bytes, and the limits on them.
+
+pub type Positive = Int where it >= 1, "must be at least 1"
+
+// These are i128s so that no sum of a manifest's numbers can overflow.
+pub data Extent { pages: i128 = 0, bytes: i128 = 0 }
+
+pub fn Extent.plus(self, other: Extent) -> Extent {
+  Extent { pages: @pages + other.pages, bytes: @bytes + other.bytes }
+}
+
+// None means that there's no limit of that kind.
+pub data Limit { pages: Positive? = none, bytes: Positive? = none }
+
+pub spec fn is_within(limit: Limit, pages: Int, bytes: Int) -> Bool {
+  (if limit.pages is some(most) { pages <= most })
+    and (if limit.bytes is some(most) { bytes <= most })
+}
+
+pub fn Limit.admits(self, size: Extent) -> Bool {
+  claim result == is_within(self, size.pages, size.bytes)
+
+  if @pages is some(most) and size.pages > most { return false }
+  if @bytes is some(most) and size.bytes > most { return false }
+  true
+}
+
+test "a size may equal its limit" {
+  limit = Limit { pages: 3, bytes: 10 }
+  expect limit.admits(Extent { pages: 3, bytes: 10 })
+  expect not limit.admits(Extent { pages: 4, bytes: 10 })
+  expect not limit.admits(Extent { pages: 3, bytes: 11 })
+  expect Limit { pages: 3 }.admits(Extent { pages: 3, bytes: 11 })
+}
