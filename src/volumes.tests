@@ -1,0 +1,50 @@
+import ./samples { document, record, sealed, transcript }
+import ./sizes { Limit }
+
+// Writes each part as its document's letter and its pages, with a bar between volumes.
+fn outline(manifest: Manifest, series: Series = :public) -> Text {
+  pack(manifest, series).map(volume => volume.parts.map(label).join(" ")).join(" | ")
+}
+
+fn label(part: Part) -> Text {
+  "{Char(u8('A' + part.document))}{part.span.start + 1}-{part.span.end}"
+}
+
+test "documents share a volume until it's full" {
+  expect outline(record([document(3), document(5), document(1)])) == "A1-3 B1-5 | C1-1"
+}
+
+test "a document that fits in a volume isn't split to fill the one before" {
+  expect outline(record([document(1), transcript(8)])) == "A1-1 | B1-8"
+}
+
+test "a long document begins in the room that's left, unless that costs an extra part" {
+  expect outline(record([document(4), transcript(12)])) == "A1-4 B1-4 | B5-12"
+  expect outline(record([document(4), transcript(13)])) == "A1-4 | B1-8 | B9-13"
+  expect outline(record([document(4), document(12, [5])])) == "A1-4 | B1-5 | B6-12"
+}
+
+test "the end of a split document takes an index entry in its volume" {
+  expect outline(record([transcript(9), document(3), document(3)])) == "A1-8 | A9-9 B1-3 C1-3"
+  expect outline(record([transcript(9), document(3), document(4)])) == "A1-8 | A9-9 B1-3 | C1-4"
+}
+
+test "the bytes of the cover and of each index page count" {
+  three = record([document(1), document(1), document(1)])
+  expect outline(Manifest { ..three, volume_limit: Limit { bytes: 230 } }) == "A1-1 B1-1 C1-1"
+  expect outline(Manifest { ..three, volume_limit: Limit { bytes: 229 } }) == "A1-1 B1-1 | C1-1"
+}
+
+test "sealed documents have their own volumes" {
+  mixed = record([sealed(1), document(2), sealed(3), document(4)])
+  expect outline(mixed, :public) == "B1-2 D1-4"
+  expect outline(mixed, :sealed) == "A1-1 C1-3"
+  expect pack(record([document(1)]), :sealed).is_empty()
+}
+
+test "a document that can't be split to fit is named" {
+  expect pack(record([document(1), document(11, [2])]), :public) fails TooLarge {
+    part: Part { document: 1, span: Span { start: 2, end: 11, bytes: 90 } },
+    front: Extent { pages: 2, bytes: 150 },
+  }
+}
