@@ -4,6 +4,8 @@ import io
 import json
 import system
 import ./manifest
+import ./plan { make_plan }
+import ./report
 
 // Divides a court record into volumes and submissions, and prints the plan.
 data Options {
@@ -12,6 +14,7 @@ data Options {
 
 Options is cli.Cli { manifest as "MANIFEST" }
 
+const exit_no_plan: u8 = 1
 const exit_bad_input: u8 = 2
 const exit_output_lost: u8 = 3
 
@@ -38,7 +41,11 @@ fn main() -> u8 {
     return report_error(exit_bad_input, describe_mistake(source, e))
   }
 
-  io.write_stdout("{record.documents.size.with_noun("document")}\n") catch e {
+  plan = make_plan(record) catch e {
+    return report_error(exit_no_plan, report.describe_too_large(record, e))
+  }
+
+  io.write_stdout(report.describe_plan(record, plan)) catch e {
     return report_error(exit_output_lost, "the plan is incomplete: {e}")
   }
 

@@ -1,5 +1,5 @@
 // These tests run the real main on a simulated machine.
-import server/scenarios { CommandResult, run_command }
+import server/scenarios { CommandResult, run_command, start_command }
 
 const small_record = """
   \{
@@ -11,6 +11,9 @@ const small_record = """
     ]
   }
   """
+
+const appeal: [u8] = embed "../examples/appeal.json"
+const appeal_plan: Str = embed "../examples/appeal.txt"
 
 fn with_tool(scene: fn()) {
   scenarios.run(main, autostart: false, files: [("record.json", small_record)], scene)
@@ -28,7 +31,7 @@ fn refusal(message: Str) -> CommandResult {
 
 test "the manifest comes from a file or from standard input" with scenarios {
   with_tool(() => {
-    expect run_command("record.json") == CommandResult { stdout: "1 document\n" }
+    expect run_command("record.json").stdout.contains("Public volume 1: 4 pages, 650 bytes\n")
     expect run_command("-", input: small_record) == run_command("record.json")
     expect run_command("x") == refusal(`"x": no such file or folder`)
     expect run_command("").exit_code == 2
@@ -72,5 +75,54 @@ test "a mistake in the manifest is refused, with its place" with scenarios {
     expect run_edited("Complaint", " ") == refusal(`line 6: "documents[0].title": can't be blank`)
     expect run_edited("[1]}", "[1]},")
       == refusal(`must be JSON, but has a syntax error at line 7, column 3`)
+  })
+}
+
+test "the example's whole plan" with scenarios {
+  with_tool(() => {
+    expect run_command("-", input: appeal) == CommandResult { stdout: appeal_plan }
+  })
+}
+
+test "a record that's all sealed has no public section" with scenarios {
+  with_tool(() => {
+    printed = run_edited("false", "true").stdout
+    expect printed.contains("SEALED volume 1") and not printed.lower_ascii().contains("public")
+  })
+}
+
+test "a title can't add lines to the plan" with scenarios {
+  with_tool(() => {
+    printed = run_edited("Complaint", `A\nB\u001b[2J`).stdout
+    expect printed.count("#1 A\u{fffd}B\u{fffd}[2J\n") == 2
+  })
+}
+
+test "a record that can't be filed gets a reason and no plan" with scenarios {
+  with_tool(() => {
+    expect run_edited("[300, 200]", "[300, 4851]") == CommandResult {
+      exit_code: 1,
+      stderr: "volumes: #1 Complaint (page 2 of 2) doesn't fit in a volume, and has no permitted "
+        + "break. With the cover and index it needs 3 pages, 5,001 bytes, and the limit is "
+        + "10 pages, 5,000 bytes.\n",
+    }
+  })
+}
+
+test "the largest numbers don't overflow" with scenarios {
+  with_tool(() => {
+    most = "{Int.max_value()}"
+    refused = run_edited("[300, 200]", "[1, {most}, {most}]")
+    expect refused.exit_code == 1 and refused.stderr.contains("18,446,744,073,709,551,764 bytes")
+    expect run_edited(`"pages": 1, "bytes": 100`, `"pages": ` + most + `, "bytes": 1`).exit_code
+      == 1
+  })
+}
+
+test "a plan that can't be delivered is a failure" with scenarios {
+  with_tool(() => {
+    process = start_command("record.json")
+    process.close_output()
+    expect process.wait_for_exit(1m) == 3
   })
 }

@@ -1,0 +1,121 @@
+// Writes a plan for the clerk. She counts documents, volumes and pages from 1.
+import unicode
+import ./manifest { Manifest }
+import ./paging
+import ./plan { Plan, SeriesPlan }
+import ./sizes { Extent, Limit }
+import ./volumes { Part, Series, TooLarge, Volume }
+
+table title(series: Series) -> Str {
+  :public => "Public"
+  :sealed => "SEALED"
+}
+
+fn with_commas(number: i128) -> Text { number.text().with_commas() }
+
+fn counted(number: i128, noun: Str) -> Text {
+  "{with_commas(number)} {noun}{if number == 1 { "" } else { "s" }}"
+}
+
+fn describe_size(size: Extent) -> Text {
+  "{counted(size.pages, "page")}, {counted(size.bytes, "byte")}"
+}
+
+fn describe_limit(limit: Limit) -> Text {
+  var amounts = List<Text>()
+  if limit.pages is some(pages) { amounts.push(counted(pages, "page")) }
+  if limit.bytes is some(bytes) { amounts.push(counted(bytes, "byte")) }
+  amounts.join(", ")
+}
+
+fn number_range(first: i128, count: i128) -> Text {
+  if count == 1 { "{first}" } else { "{first}-{first + count - 1}" }
+}
+
+// The number tells apart documents that have the same title.
+fn document_name(manifest: Manifest, document: Size) -> Text {
+  "#{document + 1} {manifest.documents[document].title}"
+}
+
+fn describe_part(manifest: Manifest, part: Part) -> Text {
+  document = manifest.documents[part.document]
+  name = document_name(manifest, part.document)
+  count = part.span.size().pages
+  if count == document.page_bytes.size { return name }
+
+  noun = if count == 1 { "page" } else { "pages" }
+  "{name} ({noun} {number_range(part.span.start + 1, count)} of {document.page_bytes.size})"
+}
+
+// The empty first column indents the table.
+fn contents_row(first_page: i128, size: Extent, contents: Str) -> List<Text> {
+  ["", number_range(first_page, size.pages), with_commas(size.bytes), contents]
+}
+
+// The table's formatter replaces control characters, so a title can't forge a line of the plan.
+fn contents_table(manifest: Manifest, volume: Volume) -> Text {
+  cover = Extent { pages: manifest.cover.pages, bytes: manifest.cover.bytes }
+  index = Extent {
+    pages: volume.front.pages - cover.pages,
+    bytes: volume.front.bytes - cover.bytes,
+  }
+
+  var rows: List<List<Text>> = [
+    ["", "Pages", "Bytes", "Contents"],
+    contents_row(1, cover, "Cover"),
+    contents_row(
+      1 + cover.pages,
+      index,
+      "Index, {volume.parts.size.with_noun("entry", "entries")}",
+    ),
+  ]
+  pages = paging.first_pages(volume)
+  for at, part in volume.parts {
+    rows.push(contents_row(pages[at], part.span.size(), describe_part(manifest, part)))
+  }
+
+  unicode.format_table(rows, [:left, :right, :right])
+}
+
+fn beginnings_table(manifest: Manifest, volumes: [Volume]) -> Text {
+  var rows: List<List<Text>> = [["", "Volume", "Page", "Document"]]
+  for beginning in paging.beginnings(volumes) {
+    name = document_name(manifest, beginning.document)
+    rows.push(["", "{beginning.volume}", "{beginning.page}", name])
+  }
+
+  unicode.format_table(rows, [:left, :right, :right])
+}
+
+// This names nothing from the other series, so the public section has no sealed titles.
+fn series_section(manifest: Manifest, series: Series, plan: SeriesPlan) -> Text {
+  var text = "== {title(series)} series: {plan.volumes.size.with_noun("volume")} ==\n"
+  for index, volume in plan.volumes {
+    text.add("\n{title(series)} volume {index + 1}: {describe_size(volume.size())}\n")
+    text.add(contents_table(manifest, volume))
+  }
+
+  text.add("\nWhere each {series.name} document begins\n")
+  text.add(beginnings_table(manifest, plan.volumes))
+  text
+}
+
+pub fn describe_plan(manifest: Manifest, plan: Plan) -> Text {
+  var sections = List<Text>()
+  if not plan.public.volumes.is_empty() {
+    sections.push(series_section(manifest, :public, plan.public))
+  }
+
+  if not plan.sealed.volumes.is_empty() {
+    sections.push(series_section(manifest, :sealed, plan.sealed))
+  }
+
+  sections.join("\n")
+}
+
+pub fn describe_too_large(manifest: Manifest, problem: TooLarge) -> Text {
+  needed = problem.front.plus(problem.part.span.size())
+  "{describe_part(manifest, problem.part)} doesn't fit in a volume, and has no permitted break. "
+    + "With the cover and index it needs {describe_size(needed)}, "
+    + "and the limit is {describe_limit(manifest.volume_limit)}."
+}
