@@ -1,5 +1,6 @@
 {
   "volume_limit": {"pages": 12, "bytes": 2000000},
+  "submission_limit": {"bytes": 2500000},
   "cover": {"pages": 1, "bytes": 40000},
   "index": {"entries_per_page": 2, "bytes_per_page": 15000},
   "documents": [

@@ -1,4 +1,6 @@
-== Public series: 3 volumes ==
+== Public series: 3 volumes in 2 submissions ==
+
+-- Public submission 1: volumes 1-2, 21 pages, 661,000 bytes --
 
 Public volume 1: 11 pages, 366,000 bytes
   Pages    Bytes  Contents
@@ -12,6 +14,8 @@ Public volume 2: 10 pages, 295,000 bytes
       1   40,000  Cover
       2   15,000  Index, 1 entry
    3-10  240,000  #3 Trial transcript (pages 7-14 of 14)
+
+-- Public submission 2: volume 3, 5 pages, 1,950,000 bytes --
 
 Public volume 3: 5 pages, 1,950,000 bytes
   Pages      Bytes  Contents
@@ -27,7 +31,9 @@ Where each public document begins
        3     3  #4 Exhibit A, photographs
        3     5  #5 Judgment
 
-== SEALED series: 1 volume ==
+== SEALED series: 1 volume in 1 submission ==
+
+-- SEALED submission 1: volume 1, 4 pages, 860,000 bytes --
 
 SEALED volume 1: 4 pages, 860,000 bytes
   Pages    Bytes  Contents

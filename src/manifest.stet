@@ -6,10 +6,22 @@ pub type Title = Text where not it.is_blank(), "can't be blank"
 pub type PageSizes = List<Positive> where it.size > 0, "must have the size of at least one page"
 pub type Documents = List<Document> where it.size > 0, "must have at least one document"
 
-pub data Manifest { volume_limit: VolumeLimit, cover: Cover, index: Index, documents: Documents }
+pub data Manifest {
+  volume_limit: VolumeLimit,
+  submission_limit: SubmissionLimit = SubmissionLimit {},
+  cover: Cover,
+  index: Index,
+  documents: Documents,
+}
 
 pub type VolumeLimit = Limit
   where it.pages is not none or it.bytes is not none, "must give pages, bytes or both"
+
+pub data SubmissionLimit {
+  pages: Positive? = none,
+  bytes: Positive? = none,
+  volumes: Positive? = none,
+}
 
 pub data Cover { pages: Positive, bytes: Positive }
 
@@ -29,6 +41,11 @@ pub data Document {
     break_after.is_empty() or not break_anywhere, "can't have both break_after and break_anywhere"
 
 pub Manifest is Json
+
+pub fn SubmissionLimit.size(self) -> Limit { Limit { pages: @pages, bytes: @bytes } }
+
+// A volume has to fit in a submission too, or it couldn't be filed.
+pub fn Manifest.max_volume(self) -> Limit { @volume_limit.combined_with(@submission_limit.size()) }
 
 // An unknown or repeated name is refused, since a misspelled limit would otherwise be no limit.
 pub fn parse(source: [u8]) -> Manifest { json.decode_strict<Manifest>(source) }

@@ -1,12 +1,14 @@
 // The plan for a whole record.
 import ./manifest { Manifest }
+import ./submissions { Submission, group }
 import ./volumes { Series, Volume, pack }
 
-pub data SeriesPlan { volumes: List<Volume> }
+pub data SeriesPlan { volumes: List<Volume>, submissions: List<Submission> }
 pub data Plan { public: SeriesPlan, sealed: SeriesPlan }
 
 fn plan_series(manifest: Manifest, series: Series) -> SeriesPlan {
-  SeriesPlan { volumes: pack(manifest, series) }
+  volumes = pack(manifest, series)
+  SeriesPlan { volumes, submissions: group(volumes, manifest.submission_limit) }
 }
 
 pub fn make_plan(manifest: Manifest) -> Plan {

@@ -4,6 +4,7 @@ import ./manifest { Manifest }
 import ./paging
 import ./plan { Plan, SeriesPlan }
 import ./sizes { Extent, Limit }
+import ./submissions { Submission }
 import ./volumes { Part, Series, TooLarge, Volume }
 
 table title(series: Series) -> Str {
@@ -13,9 +14,11 @@ table title(series: Series) -> Str {
 
 fn with_commas(number: i128) -> Text { number.text().with_commas() }
 
-fn counted(number: i128, noun: Str) -> Text {
-  "{with_commas(number)} {noun}{if number == 1 { "" } else { "s" }}"
+fn plural(noun: Str, count: i128) -> Text {
+  if count == 1 { noun } else { "{noun}s" }
 }
+
+fn counted(count: i128, noun: Str) -> Text { "{with_commas(count)} {plural(noun, count)}" }
 
 fn describe_size(size: Extent) -> Text {
   "{counted(size.pages, "page")}, {counted(size.bytes, "byte")}"
@@ -32,19 +35,25 @@ fn number_range(first: i128, count: i128) -> Text {
   if count == 1 { "{first}" } else { "{first}-{first + count - 1}" }
 }
 
+// Writes "page 3" or "pages 3-5" for a range that's counted from 0 and leaves out its end.
+fn named_range(noun: Str, start: Size, end: Size) -> Text {
+  "{plural(noun, end - start)} {number_range(start + 1, end - start)}"
+}
+
+fn describe_submission(submission: Submission) -> Text {
+  "{named_range("volume", submission.start, submission.end)}, {describe_size(submission.size)}"
+}
+
 // The number tells apart documents that have the same title.
 fn document_name(manifest: Manifest, document: Size) -> Text {
   "#{document + 1} {manifest.documents[document].title}"
 }
 
 fn describe_part(manifest: Manifest, part: Part) -> Text {
-  document = manifest.documents[part.document]
   name = document_name(manifest, part.document)
-  count = part.span.size().pages
-  if count == document.page_bytes.size { return name }
-
-  noun = if count == 1 { "page" } else { "pages" }
-  "{name} ({noun} {number_range(part.span.start + 1, count)} of {document.page_bytes.size})"
+  total = manifest.documents[part.document].page_bytes.size
+  if part.span.size().pages == total { return name }
+  "{name} ({named_range("page", part.span.start, part.span.end)} of {total})"
 }
 
 // The empty first column indents the table.
@@ -89,10 +98,16 @@ fn beginnings_table(manifest: Manifest, volumes: [Volume]) -> Text {
 
 // This names nothing from the other series, so the public section has no sealed titles.
 fn series_section(manifest: Manifest, series: Series, plan: SeriesPlan) -> Text {
-  var text = "== {title(series)} series: {plan.volumes.size.with_noun("volume")} ==\n"
-  for index, volume in plan.volumes {
-    text.add("\n{title(series)} volume {index + 1}: {describe_size(volume.size())}\n")
-    text.add(contents_table(manifest, volume))
+  totals =
+    "{plan.volumes.size.with_noun("volume")} in {plan.submissions.size.with_noun("submission")}"
+  var text = "== {title(series)} series: {totals} ==\n"
+  for index, submission in plan.submissions {
+    text.add("\n-- {title(series)} submission {index + 1}: {describe_submission(submission)} --\n")
+    for at in submission.start..submission.end {
+      volume = plan.volumes[at]
+      text.add("\n{title(series)} volume {at + 1}: {describe_size(volume.size())}\n")
+      text.add(contents_table(manifest, volume))
+    }
   }
 
   text.add("\nWhere each {series.name} document begins\n")
@@ -117,5 +132,5 @@ pub fn describe_too_large(manifest: Manifest, problem: TooLarge) -> Text {
   needed = problem.front.plus(problem.part.span.size())
   "{describe_part(manifest, problem.part)} doesn't fit in a volume, and has no permitted break. "
     + "With the cover and index it needs {describe_size(needed)}, "
-    + "and the limit is {describe_limit(manifest.volume_limit)}."
+    + "and the limit is {describe_limit(manifest.max_volume())}."
 }

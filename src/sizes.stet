@@ -25,6 +25,15 @@ pub fn Limit.admits(self, size: Extent) -> Bool {
   true
 }
 
+// Returns the limit that admits just what both of these do.
+pub fn Limit.combined_with(self, other: Limit) -> Limit {
+  Limit { pages: lower(@pages, other.pages), bytes: lower(@bytes, other.bytes) }
+}
+
+fn lower(a: Positive?, b: Positive?) -> Positive? {
+  if a is some(first) and b is some(second) { min(first, second) } else { a else b }
+}
+
 test "a size may equal its limit" {
   limit = Limit { pages: 3, bytes: 10 }
   expect limit.admits(Extent { pages: 3, bytes: 10 })

@@ -35,7 +35,7 @@ fn split_from(manifest: Manifest, document: Size, start: Size) -> List<Span> {
     manifest.documents[document],
     start,
     front,
-    manifest.volume_limit,
+    manifest.max_volume(),
   ) catch Unbreakable(pages) {
     fail TooLarge { part: Part { document, span: pages.span }, front }
   }
@@ -44,7 +44,7 @@ fn split_from(manifest: Manifest, document: Size, start: Size) -> List<Span> {
 // Returns as much of the document's beginning as this volume has room for, with its index entry.
 fn opening_span(manifest: Manifest, volume: Volume, document: Size) -> Span? {
   taken = front_matter(manifest, volume.parts.size + 1).plus(volume.content)
-  longest_span(manifest.documents[document], 0, taken, manifest.volume_limit)
+  longest_span(manifest.documents[document], 0, taken, manifest.max_volume())
 }
 
 fn add_part(manifest: Manifest, edit volume: Volume, part: Part) {

@@ -1,3 +1,4 @@
+import ./manifest { SubmissionLimit }
 import ./samples { document, record, sealed, transcript }
 import ./sizes { Limit }
 
@@ -33,6 +34,14 @@ test "the bytes of the cover and of each index page count" {
   three = record([document(1), document(1), document(1)])
   expect outline(Manifest { ..three, volume_limit: Limit { bytes: 230 } }) == "A1-1 B1-1 C1-1"
   expect outline(Manifest { ..three, volume_limit: Limit { bytes: 229 } }) == "A1-1 B1-1 | C1-1"
+}
+
+test "a volume is never larger than a submission may be" {
+  long = record([transcript(8)])
+  expect outline(Manifest { ..long, submission_limit: SubmissionLimit { pages: 7 } })
+    == "A1-5 | A6-8"
+  expect outline(Manifest { ..long, submission_limit: SubmissionLimit { bytes: 210 } })
+    == "A1-6 | A7-8"
 }
 
 test "sealed documents have their own volumes" {
