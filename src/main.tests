@@ -5,7 +5,7 @@ const small_record = """
   \{
     "volume_limit": \{"pages": 10, "bytes": 5000},
     "cover": \{"pages": 1, "bytes": 100},
-    "index": \{"entries_per_page": 2, "bytes_per_page": 50},
+    "index": \{"lists": "volume", "entries_per_page": 2, "bytes_per_page": 50},
     "documents": [
       \{"title": "Complaint", "sealed": false, "page_bytes": [300, 200], "break_after": [1]}
     ]
@@ -91,6 +91,13 @@ test "a record that's all sealed has no public section" with scenarios {
   })
 }
 
+test "an index of the series is printed with all its entries" with scenarios {
+  with_tool(() => {
+    input = small_record.replace(`"volume",`, `"series",`).replace("300, 200", "3000, 2000")
+    expect run_command("-", input: input).stdout.count("Index, 2 entries\n") == 2
+  })
+}
+
 test "a title can't add lines to the plan" with scenarios {
   with_tool(() => {
     printed = run_edited("Complaint", `A\nB\u001b[2J`).stdout
@@ -103,8 +110,8 @@ test "a record that can't be filed gets a reason and no plan" with scenarios {
     expect run_edited("[300, 200]", "[300, 4851]") == CommandResult {
       exit_code: 1,
       stderr: "volumes: #1 Complaint (page 2 of 2) doesn't fit in a volume, and has no permitted "
-        + "break. With the cover and index it needs 3 pages, 5,001 bytes, and the limit is "
-        + "10 pages, 5,000 bytes.\n",
+        + "break. With the cover and an index of 1 entry it needs 3 pages, 5,001 bytes, and the "
+        + "limit is 10 pages, 5,000 bytes.\n",
     }
   })
 }

@@ -25,7 +25,10 @@ pub data SubmissionLimit {
 
 pub data Cover { pages: Positive, bytes: Positive }
 
-pub data Index { entries_per_page: Positive, bytes_per_page: Positive }
+// Whether each volume's index lists that volume's own parts, or those of its whole series.
+pub type IndexScope = volume | series
+
+pub data Index { lists: IndexScope, entries_per_page: Positive, bytes_per_page: Positive }
 
 pub data Document {
   title: Title,

@@ -6,7 +6,7 @@ pub data Beginning { document: Size, volume: Int, page: i128 }
 
 // Returns the page on which each of the volume's parts starts.
 pub fn first_pages(volume: Volume) -> List<i128> {
-  var pages = List<i128>(), next = volume.front.pages + 1
+  var pages = List<i128>(), next = volume.front.size.pages + 1
   for part in volume.parts {
     pages.push(next)
     next += part.span.size().pages

@@ -5,7 +5,7 @@ import ./paging
 import ./plan { Plan, SeriesPlan }
 import ./sizes { Extent, Limit }
 import ./submissions { Submission }
-import ./volumes { Part, Series, TooLarge, Volume }
+import ./volumes { FrontMatter, Part, Series, TooLarge, Volume }
 
 table title(series: Series) -> Str {
   :public => "Public"
@@ -44,6 +44,8 @@ fn describe_submission(submission: Submission) -> Text {
   "{named_range("volume", submission.start, submission.end)}, {describe_size(submission.size)}"
 }
 
+fn describe_entries(front: FrontMatter) -> Text { front.entries.with_noun("entry", "entries") }
+
 // The number tells apart documents that have the same title.
 fn document_name(manifest: Manifest, document: Size) -> Text {
   "#{document + 1} {manifest.documents[document].title}"
@@ -65,18 +67,14 @@ fn contents_row(first_page: i128, size: Extent, contents: Str) -> List<Text> {
 fn contents_table(manifest: Manifest, volume: Volume) -> Text {
   cover = Extent { pages: manifest.cover.pages, bytes: manifest.cover.bytes }
   index = Extent {
-    pages: volume.front.pages - cover.pages,
-    bytes: volume.front.bytes - cover.bytes,
+    pages: volume.front.size.pages - cover.pages,
+    bytes: volume.front.size.bytes - cover.bytes,
   }
 
   var rows: List<List<Text>> = [
     ["", "Pages", "Bytes", "Contents"],
     contents_row(1, cover, "Cover"),
-    contents_row(
-      1 + cover.pages,
-      index,
-      "Index, {volume.parts.size.with_noun("entry", "entries")}",
-    ),
+    contents_row(1 + cover.pages, index, "Index, {describe_entries(volume.front)}"),
   ]
   pages = paging.first_pages(volume)
   for at, part in volume.parts {
@@ -129,8 +127,8 @@ pub fn describe_plan(manifest: Manifest, plan: Plan) -> Text {
 }
 
 pub fn describe_too_large(manifest: Manifest, problem: TooLarge) -> Text {
-  needed = problem.front.plus(problem.part.span.size())
+  needed = problem.front.size.plus(problem.part.span.size())
   "{describe_part(manifest, problem.part)} doesn't fit in a volume, and has no permitted break. "
-    + "With the cover and index it needs {describe_size(needed)}, "
-    + "and the limit is {describe_limit(manifest.max_volume())}."
+    + "With the cover and an index of {describe_entries(problem.front)} "
+    + "it needs {describe_size(needed)}, and the limit is {describe_limit(manifest.max_volume())}."
 }

@@ -1,7 +1,7 @@
 // Packs the public or the sealed documents into volumes.
 import ./manifest { Manifest }
 import ./sizes { Extent }
-import ./splitting { Span, Unbreakable, longest_span, split }
+import ./splitting { Span, longest_span, split }
 
 pub table Series | is_sealed: Bool {
   public         | false
@@ -12,49 +12,63 @@ pub table Series | is_sealed: Bool {
 // position in the manifest.
 pub data Part { document: Size, span: Span }
 
-// The front matter is the cover and the index, and the content is the parts' total size.
-pub data Volume { front: Extent, content: Extent, parts: List<Part> }
+// A volume's cover and index: how many entries the index has, and their size together.
+pub data FrontMatter { entries: Int, size: Extent }
 
-pub fn Volume.size(self) -> Extent { @front.plus(@content) }
+// The content is the parts' total size.
+pub data Volume { front: FrontMatter, content: Extent, parts: List<Part> }
+
+pub fn Volume.size(self) -> Extent { @front.size.plus(@content) }
 
 // Pages that can't be split, and don't fit even in a volume that has only this front matter.
-pub data TooLarge { part: Part, front: Extent }
+pub data TooLarge { part: Part, front: FrontMatter }
 
-fn front_matter(manifest: Manifest, entries: Size) -> Extent {
-  index_pages = i128(entries.ceil_div(manifest.index.entries_per_page))
-  Extent {
+// How many entries to leave room for in each volume's index.
+type Entries = own_parts | exactly(Size)
+
+fn front_matter(manifest: Manifest, entries: Entries, own_parts: Size) -> FrontMatter {
+  count = match entries {
+    :own_parts => own_parts
+    :exactly(fixed) => fixed
+  }
+
+  index_pages = i128(count.ceil_div(manifest.index.entries_per_page))
+  size = Extent {
     pages: manifest.cover.pages + index_pages,
     bytes: manifest.cover.bytes + index_pages * manifest.index.bytes_per_page,
   }
+
+  FrontMatter { entries: count, size }
 }
 
 // Splits a document from this page on, into spans that will each begin a volume.
-fn split_from(manifest: Manifest, document: Size, start: Size) -> List<Span> {
-  front = front_matter(manifest, 1)
-  split(
-    manifest.documents[document],
-    start,
-    front,
-    manifest.max_volume(),
-  ) catch Unbreakable(pages) {
-    fail TooLarge { part: Part { document, span: pages.span }, front }
+fn split_from(manifest: Manifest, entries: Entries, document: Size, start: Size) -> List<Span> {
+  front = front_matter(manifest, entries, 1)
+  split(manifest.documents[document], start, front.size, manifest.max_volume()) catch e {
+    fail TooLarge { part: Part { document, span: e.span }, front }
   }
 }
 
 // Returns as much of the document's beginning as this volume has room for, with its index entry.
-fn opening_span(manifest: Manifest, volume: Volume, document: Size) -> Span? {
-  taken = front_matter(manifest, volume.parts.size + 1).plus(volume.content)
+fn opening_span(manifest: Manifest, entries: Entries, volume: Volume, document: Size) -> Span? {
+  taken = front_matter(manifest, entries, volume.parts.size + 1).size.plus(volume.content)
   longest_span(manifest.documents[document], 0, taken, manifest.max_volume())
 }
 
-fn add_part(manifest: Manifest, edit volume: Volume, part: Part) {
+fn add_part(manifest: Manifest, entries: Entries, edit volume: Volume, part: Part) {
   volume.parts.push(part)
-  volume.front = front_matter(manifest, volume.parts.size)
+  volume.front = front_matter(manifest, entries, volume.parts.size)
   volume.content = volume.content.plus(part.span.size())
 }
 
-fn add_volumes(manifest: Manifest, edit volumes: List<Volume>, document: Size, spans: [Span]) {
-  front = front_matter(manifest, 1)
+fn add_volumes(
+  manifest: Manifest,
+  entries: Entries,
+  edit volumes: List<Volume>,
+  document: Size,
+  spans: [Span],
+) {
+  front = front_matter(manifest, entries, 1)
   for span in spans {
     volumes.push(Volume { front, content: span.size(), parts: [Part { document, span }] })
   }
@@ -62,29 +76,51 @@ fn add_volumes(manifest: Manifest, edit volumes: List<Volume>, document: Size, s
 
 // A document begins in the last volume unless that would cost it an extra part. So one that fits in
 // a volume stays whole, and a longer one uses the room that's left whenever that does it no harm.
-fn add_document(manifest: Manifest, edit volumes: List<Volume>, document: Size) {
-  alone = split_from(manifest, document, 0)
+fn add_document(manifest: Manifest, entries: Entries, edit volumes: List<Volume>, document: Size) {
+  alone = split_from(manifest, entries, document, 0)
   last = volumes.size - 1
-  if last >= 0 and opening_span(manifest, volumes[last], document) is some(opening) {
-    rest = split_from(manifest, document, opening.end)
+  if last >= 0 and opening_span(manifest, entries, volumes[last], document) is some(opening) {
+    rest = split_from(manifest, entries, document, opening.end)
     if 1 + rest.size <= alone.size {
-      add_part(manifest, edit volumes[last], Part { document, span: opening })
-      add_volumes(manifest, edit volumes, document, rest)
+      add_part(manifest, entries, edit volumes[last], Part { document, span: opening })
+      add_volumes(manifest, entries, edit volumes, document, rest)
       return
     }
   }
 
-  add_volumes(manifest, edit volumes, document, alone)
+  add_volumes(manifest, entries, edit volumes, document, alone)
 }
 
-// Returns the series in as few parts as possible, and among such plans, in the fewest volumes.
-pub fn pack(manifest: Manifest, series: Series) -> List<Volume> {
+fn fill_volumes(manifest: Manifest, entries: Entries, series: Series) -> List<Volume> {
   var volumes = List<Volume>()
   for document in 0..manifest.documents.size {
     if manifest.documents[document].sealed == series.is_sealed {
-      add_document(manifest, edit volumes, document)
+      add_document(manifest, entries, edit volumes, document)
     }
   }
 
   volumes
+}
+
+// When every volume lists the whole series, a split makes every index longer, which can force more
+// splits. So this starts with an entry for each document, and packs again until the index has one
+// for each part. Less room never means fewer parts, so the count only rises, and it stops at the
+// shortest index that any plan can have.
+fn fill_with_series_index(manifest: Manifest, series: Series) -> List<Volume> {
+  var reserved: Size = manifest.documents.count(document => document.sealed == series.is_sealed)
+  loop {
+    volumes = fill_volumes(manifest, :exactly(reserved), series)
+    needed = volumes.sum(volume => Int(volume.parts.size))
+    if needed == reserved { return volumes }
+    if needed < reserved { panic("a longer index can't lead to fewer parts") }
+    reserved = needed
+  }
+}
+
+// Returns the series in as few parts as possible, and among such plans, in the fewest volumes.
+pub fn pack(manifest: Manifest, series: Series) -> List<Volume> {
+  match manifest.index.lists {
+    :volume => fill_volumes(manifest, :own_parts, series)
+    :series => fill_with_series_index(manifest, series)
+  }
 }

@@ -54,6 +54,26 @@ test "sealed documents have their own volumes" {
 test "a document that can't be split to fit is named" {
   expect pack(record([document(1), document(11, [2])]), :public) fails TooLarge {
     part: Part { document: 1, span: Span { start: 2, end: 11, bytes: 90 } },
-    front: Extent { pages: 2, bytes: 150 },
+    front: FrontMatter { entries: 1, size: Extent { pages: 2, bytes: 150 } },
   }
+}
+
+test "a split lengthens an index of the series, which can force another split" {
+  documents = [transcript(9), transcript(8)]
+  expect outline(record(documents, :volume)) == "A1-8 | A9-9 | B1-8"
+  expect outline(record(documents, :series)) == "A1-7 | A8-9 B1-5 | B6-8"
+  expect pack(record(documents, :series), :public).all(volume => volume.front.entries == 4)
+}
+
+test "a document isn't split to make room for the entry that its own split would need" {
+  expect outline(record([transcript(8), transcript(8)], :series)) == "A1-8 | B1-8"
+}
+
+test "a public index has no entries for sealed documents" {
+  mixed = record([sealed(1), document(8), sealed(1)], :series)
+  expect pack(mixed, :public).map(volume => volume.front.entries) == [1]
+}
+
+test "an index that outgrows the volumes is a failure" {
+  expect pack(record([transcript(60)], :series), :public) fails TooLarge { .. }
 }
