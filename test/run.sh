@@ -18,6 +18,21 @@ expect_text() {
   grep -qF -- "$2" "$1" || { echo "expected '$2' in $1, but got: $(cat "$1")"; exit 1; }
 }
 
+cat > record.json <<'END'
+{
+  "volume_limit": {"pages": 4},
+  "cover": {"pages": 1, "bytes": 100},
+  "index": {"lists": "volume", "entries_per_page": 2, "bytes_per_page": 50},
+  "documents": [{"title": "Brief", "sealed": false, "page_bytes": [5, 5, 5], "break_after": [2]}]
+}
+END
+expect_exit 0 "$PROGRAM" record.json
+expect_text out '#1 Brief (page 3 of 3)'
+
+sed 's/"break_after": \[2\]/"break_after": []/' record.json | expect_exit 1 "$PROGRAM" -
+expect_text err "#1 Brief doesn't fit in a volume"
+test ! -s out
+
 expect_exit 2 "$PROGRAM" missing
 expect_text err 'no such file or folder'
 
