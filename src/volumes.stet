@@ -1,7 +1,10 @@
 // Packs the public or the sealed documents into volumes.
+part proofs/volumes
+
 import ./manifest { Manifest }
+import ./rules { bound_pages, has_every_page, listed_pages, pages_between, pages_of_parts }
 import ./sizes { Extent }
-import ./splitting { Span, longest_span, split }
+import ./splitting { Span, longest_span, runs_between, split }
 
 pub table Series | is_sealed: Bool {
   public         | false
@@ -55,10 +58,21 @@ fn opening_span(manifest: Manifest, entries: Entries, volume: Volume, document: 
   longest_span(manifest.documents[document], 0, taken, manifest.max_volume())
 }
 
-fn add_part(manifest: Manifest, entries: Entries, edit volume: Volume, part: Part) {
+fn add_to_last_volume(
+  manifest: Manifest,
+  entries: Entries,
+  edit volumes: List<Volume>,
+  part: Part,
+) {
+  require volumes.size > 0
+  claim bound_pages(volumes)
+    == bound_pages(old volumes) + pages_between(part.document, part.span.start, part.span.end)
+
+  edit volume = volumes[volumes.size - 1]
   volume.parts.push(part)
   volume.front = front_matter(manifest, entries, volume.parts.size)
   volume.content = volume.content.plus(part.span.size())
+  proof last_volume_grows(old volumes, volumes, part)
 }
 
 fn add_volumes(
@@ -68,8 +82,12 @@ fn add_volumes(
   document: Size,
   spans: [Span],
 ) {
+  claim bound_pages(volumes) == bound_pages(old volumes) + covered(document, spans)
+
   front = front_matter(manifest, entries, 1)
-  for span in spans {
+  for at, span in spans {
+    invariant bound_pages(volumes) == bound_pages(old volumes) + covered(document, spans[..at])
+
     volumes.push(Volume { front, content: span.size(), parts: [Part { document, span }] })
   }
 }
@@ -77,12 +95,21 @@ fn add_volumes(
 // A document begins in the last volume unless that would cost it an extra part. So one that fits in
 // a volume stays whole, and a longer one uses the room that's left whenever that does it no harm.
 fn add_document(manifest: Manifest, entries: Entries, edit volumes: List<Volume>, document: Size) {
+  require document < manifest.documents.size
+  spec page_count = manifest.documents[document].page_bytes.size
+  claim if succeeds {
+    bound_pages(volumes) == bound_pages(old volumes) + pages_between(document, 0, page_count)
+  }
+
   alone = split_from(manifest, entries, document, 0)
+  proof spans_cover(document, alone, 0, page_count)
   last = volumes.size - 1
   if last >= 0 and opening_span(manifest, entries, volumes[last], document) is some(opening) {
     rest = split_from(manifest, entries, document, opening.end)
     if 1 + rest.size <= alone.size {
-      add_part(manifest, entries, edit volumes[last], Part { document, span: opening })
+      proof spans_cover(document, rest, opening.end, page_count)
+      proof adjoining_pages(document, 0, opening.end, page_count)
+      add_to_last_volume(manifest, entries, edit volumes, Part { document, span: opening })
       add_volumes(manifest, entries, edit volumes, document, rest)
       return
     }
@@ -92,8 +119,12 @@ fn add_document(manifest: Manifest, entries: Entries, edit volumes: List<Volume>
 }
 
 fn fill_volumes(manifest: Manifest, entries: Entries, series: Series) -> List<Volume> {
+  claim if succeeds { has_every_page(manifest, series.is_sealed, result) }
+
   var volumes = List<Volume>()
   for document in 0..manifest.documents.size {
+    invariant bound_pages(volumes) == listed_pages(manifest.documents, series.is_sealed, document)
+
     if manifest.documents[document].sealed == series.is_sealed {
       add_document(manifest, entries, edit volumes, document)
     }
@@ -107,6 +138,8 @@ fn fill_volumes(manifest: Manifest, entries: Entries, series: Series) -> List<Vo
 // for each part. Less room never means fewer parts, so the count only rises, and it stops at the
 // shortest index that any plan can have.
 fn fill_with_series_index(manifest: Manifest, series: Series) -> List<Volume> {
+  claim if succeeds { has_every_page(manifest, series.is_sealed, result) }
+
   var reserved: Size = manifest.documents.count(document => document.sealed == series.is_sealed)
   loop {
     volumes = fill_volumes(manifest, :exactly(reserved), series)
@@ -119,6 +152,8 @@ fn fill_with_series_index(manifest: Manifest, series: Series) -> List<Volume> {
 
 // Returns the series in as few parts as possible, and among such plans, in the fewest volumes.
 pub fn pack(manifest: Manifest, series: Series) -> List<Volume> {
+  claim if succeeds { has_every_page(manifest, series.is_sealed, result) }
+
   match manifest.index.lists {
     :volume => fill_volumes(manifest, :own_parts, series)
     :series => fill_with_series_index(manifest, series)
