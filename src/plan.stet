@@ -1,6 +1,6 @@
 // The plan for a whole record.
 import ./manifest { Manifest }
-import ./rules { has_every_page }
+import ./rules { is_valid_series }
 import ./submissions { Submission, group }
 import ./volumes { Series, Volume, pack }
 
@@ -13,8 +13,8 @@ fn plan_series(manifest: Manifest, series: Series) -> SeriesPlan {
 }
 
 pub fn make_plan(manifest: Manifest) -> Plan {
-  claim if succeeds { has_every_page(manifest, false, result.public.volumes) }
-  claim if succeeds { has_every_page(manifest, true, result.sealed.volumes) }
+  claim if succeeds { is_valid_series(manifest, false, result.public.volumes) }
+  claim if succeeds { is_valid_series(manifest, true, result.sealed.volumes) }
 
   Plan { public: plan_series(manifest, :public), sealed: plan_series(manifest, :sealed) }
 }

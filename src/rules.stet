@@ -1,7 +1,9 @@
 // The terms in which the plan's claims are stated. None of this runs, and it calls none of the
 // planner's code.
-import ./manifest { Document, Manifest }
-import ./volumes { Part, Volume }
+import ./manifest { Document, Manifest, SubmissionLimit }
+import ./sizes { Limit, is_within }
+import ./splitting { is_span_of }
+import ./volumes { FrontMatter, Part, Volume }
 
 // A page is known by its document's position in the manifest, and its own in that document.
 pub spec fn pages_between(document: Int, start: Int, end: Int) -> [(Int, Int)] {
@@ -28,4 +30,106 @@ pub spec fn bound_pages(volumes: [Volume]) -> [(Int, Int)] {
 // The volumes hold each page of the series exactly once, in order, and no other page.
 pub spec fn has_every_page(manifest: Manifest, sealed: Bool, volumes: [Volume]) -> Bool {
   bound_pages(volumes) == listed_pages(manifest.documents, sealed, manifest.documents.size)
+}
+
+// The part has real pages and their true size, and ends at a permitted break or its document's end.
+pub spec fn is_true_part(manifest: Manifest, part: Part) -> Bool {
+  part.document < manifest.documents.size
+    and is_span_of(manifest.documents[part.document], part.span)
+}
+
+// The front matter is a cover, and the fewest index pages that hold its entries.
+pub spec fn is_true_front(manifest: Manifest, front: FrontMatter) -> Bool {
+  front.size.pages == front_pages(manifest, front.entries)
+    and front.size.bytes == front_bytes(manifest, front.entries)
+}
+
+pub spec fn index_pages(manifest: Manifest, entries: Int) -> Int {
+  (entries + manifest.index.entries_per_page - 1) / manifest.index.entries_per_page
+}
+
+pub spec fn front_pages(manifest: Manifest, entries: Int) -> Int {
+  manifest.cover.pages + index_pages(manifest, entries)
+}
+
+pub spec fn front_bytes(manifest: Manifest, entries: Int) -> Int {
+  manifest.cover.bytes + index_pages(manifest, entries) * manifest.index.bytes_per_page
+}
+
+pub spec fn page_count(parts: [Part]) -> Int { parts.sum(part => part.span.end - part.span.start) }
+
+pub spec fn byte_count(parts: [Part]) -> Int { parts.sum(part => part.span.bytes) }
+
+// Whether the court takes a volume that has this many index entries, and this much after its index.
+pub spec fn volume_fits(manifest: Manifest, entries: Int, pages: Int, bytes: Int) -> Bool {
+  all_pages = front_pages(manifest, entries) + pages
+  all_bytes = front_bytes(manifest, entries) + bytes
+  is_within(manifest.volume_limit, all_pages, all_bytes)
+    and submission_fits(manifest.submission_limit, 1, all_pages, all_bytes)
+}
+
+pub spec fn submission_fits(limit: SubmissionLimit, volumes: Int, pages: Int, bytes: Int) -> Bool {
+  is_within(Limit { pages: limit.pages, bytes: limit.bytes }, pages, bytes)
+    and (if limit.volumes is some(most) { volumes <= most })
+}
+
+// The volume's stated sizes are true, and it fits with its cover and an index of this many entries.
+pub spec fn is_fileable(manifest: Manifest, volume: Volume, entries: Int) -> Bool {
+  volume.parts.size > 0
+    and (every part in volume.parts { is_true_part(manifest, part) })
+    and volume.front.entries == entries
+    and is_true_front(manifest, volume.front)
+    and volume.content.pages == page_count(volume.parts)
+    and volume.content.bytes == byte_count(volume.parts)
+    and volume_fits(manifest, entries, page_count(volume.parts), byte_count(volume.parts))
+}
+
+// If the part's document fits in a volume with an index of this many entries, the part is all of
+// it.
+pub spec fn is_whole_if_it_fits(manifest: Manifest, part: Part, entries: Int) -> Bool {
+  if part.document >= manifest.documents.size { return false }
+  page_bytes = manifest.documents[part.document].page_bytes
+  if volume_fits(manifest, entries, page_bytes.size, page_bytes.sum()) {
+    part.span.start == 0 and part.span.end == page_bytes.size
+  } else {
+    true
+  }
+}
+
+// How many entries a volume's index needs, if it has this many of the parts in these volumes.
+pub spec fn entries_needed(manifest: Manifest, volumes: [Volume], own_parts: Int) -> Int {
+  match manifest.index.lists {
+    :volume => own_parts
+    :series => volumes.sum(volume => Int(volume.parts.size))
+  }
+}
+
+pub spec fn all_are_fileable(manifest: Manifest, volumes: [Volume]) -> Bool {
+  every volume in volumes {
+    is_fileable(manifest, volume, entries_needed(manifest, volumes, volume.parts.size))
+  }
+}
+
+pub spec fn has_no_needless_split(manifest: Manifest, volumes: [Volume]) -> Bool {
+  every volume in volumes {
+    every part in volume.parts {
+      is_whole_if_it_fits(manifest, part, entries_needed(manifest, volumes, 1))
+    }
+  }
+}
+
+pub spec fn holds_only(manifest: Manifest, sealed: Bool, volumes: [Volume]) -> Bool {
+  every volume in volumes {
+    every part in volume.parts {
+      part.document < manifest.documents.size and manifest.documents[part.document].sealed == sealed
+    }
+  }
+}
+
+// All that SPEC.md asks of the volumes of one series.
+pub spec fn is_valid_series(manifest: Manifest, sealed: Bool, volumes: [Volume]) -> Bool {
+  has_every_page(manifest, sealed, volumes)
+    and holds_only(manifest, sealed, volumes)
+    and all_are_fileable(manifest, volumes)
+    and has_no_needless_split(manifest, volumes)
 }

@@ -2,9 +2,12 @@
 part proofs/volumes
 
 import ./manifest { Manifest }
-import ./rules { bound_pages, has_every_page, listed_pages, pages_between, pages_of_parts }
+import ./rules {
+  bound_pages, has_every_page, is_fileable, is_true_front, is_true_part, is_valid_series,
+  is_whole_if_it_fits, listed_pages, pages_between, pages_of_parts, volume_fits,
+}
 import ./sizes { Extent }
-import ./splitting { Span, longest_span, runs_between, split }
+import ./splitting { Span, is_span_of, longest_span, runs_between, split }
 
 pub table Series | is_sealed: Bool {
   public         | false
@@ -30,6 +33,8 @@ pub data TooLarge { part: Part, front: FrontMatter }
 type Entries = own_parts | exactly(Size)
 
 fn front_matter(manifest: Manifest, entries: Entries, own_parts: Size) -> FrontMatter {
+  claim result.entries == entry_count(entries, own_parts) and is_true_front(manifest, result)
+
   count = match entries {
     :own_parts => own_parts
     :exactly(fixed) => fixed
@@ -46,6 +51,20 @@ fn front_matter(manifest: Manifest, entries: Entries, own_parts: Size) -> FrontM
 
 // Splits a document from this page on, into spans that will each begin a volume.
 fn split_from(manifest: Manifest, entries: Entries, document: Size, start: Size) -> List<Span> {
+  require document < manifest.documents.size
+  spec page_bytes = manifest.documents[document].page_bytes
+  require start <= manifest.documents[document].page_bytes.size
+  claim if succeeds {
+    runs_between(result, start, page_bytes.size) and every span in result {
+      is_span_of(manifest.documents[document], span) and fits_alone(manifest, entries, span)
+    }
+  }
+
+  claim if start == 0
+      and volume_fits(manifest, entry_count(entries, 1), page_bytes.size, page_bytes.sum()) {
+    succeeds and result.size == 1
+  }
+
   front = front_matter(manifest, entries, 1)
   split(manifest.documents[document], start, front.size, manifest.max_volume()) catch e {
     fail TooLarge { part: Part { document, span: e.span }, front }
@@ -54,6 +73,13 @@ fn split_from(manifest: Manifest, entries: Entries, document: Size, start: Size)
 
 // Returns as much of the document's beginning as this volume has room for, with its index entry.
 fn opening_span(manifest: Manifest, entries: Entries, volume: Volume, document: Size) -> Span? {
+  require document < manifest.documents.size
+  claim if result is some(span) {
+    span.start == 0
+      and is_span_of(manifest.documents[document], span)
+      and fits_after(manifest, entries, volume, span)
+  }
+
   taken = front_matter(manifest, entries, volume.parts.size + 1).size.plus(volume.content)
   longest_span(manifest.documents[document], 0, taken, manifest.max_volume())
 }
@@ -65,6 +91,10 @@ fn add_to_last_volume(
   part: Part,
 ) {
   require volumes.size > 0
+  proved require are_sound(manifest, entries, is_sealed(manifest, part.document), volumes)
+  proved require is_sound_part(manifest, entries, is_sealed(manifest, part.document), part)
+  proved require fits_after(manifest, entries, volumes[volumes.size - 1], part.span)
+  claim are_sound(manifest, entries, is_sealed(manifest, part.document), volumes)
   claim bound_pages(volumes)
     == bound_pages(old volumes) + pages_between(part.document, part.span.start, part.span.end)
 
@@ -82,11 +112,20 @@ fn add_volumes(
   document: Size,
   spans: [Span],
 ) {
+  spec sealed = is_sealed(manifest, document)
+  proved require are_sound(manifest, entries, sealed, volumes)
+  proved require every span in spans {
+    is_sound_part(manifest, entries, sealed, Part { document, span })
+      and fits_alone(manifest, entries, span)
+  }
+
+  claim are_sound(manifest, entries, sealed, volumes)
   claim bound_pages(volumes) == bound_pages(old volumes) + covered(document, spans)
 
   front = front_matter(manifest, entries, 1)
   for at, span in spans {
     invariant bound_pages(volumes) == bound_pages(old volumes) + covered(document, spans[..at])
+    invariant are_sound(manifest, entries, sealed, volumes)
 
     volumes.push(Volume { front, content: span.size(), parts: [Part { document, span }] })
   }
@@ -96,19 +135,24 @@ fn add_volumes(
 // a volume stays whole, and a longer one uses the room that's left whenever that does it no harm.
 fn add_document(manifest: Manifest, entries: Entries, edit volumes: List<Volume>, document: Size) {
   require document < manifest.documents.size
-  spec page_count = manifest.documents[document].page_bytes.size
+  proved require are_sound(manifest, entries, is_sealed(manifest, document), volumes)
   claim if succeeds {
-    bound_pages(volumes) == bound_pages(old volumes) + pages_between(document, 0, page_count)
+    are_sound(manifest, entries, is_sealed(manifest, document), volumes)
+  }
+
+  spec document_pages = manifest.documents[document].page_bytes.size
+  claim if succeeds {
+    bound_pages(volumes) == bound_pages(old volumes) + pages_between(document, 0, document_pages)
   }
 
   alone = split_from(manifest, entries, document, 0)
-  proof spans_cover(document, alone, 0, page_count)
+  proof spans_cover(document, alone, 0, document_pages)
   last = volumes.size - 1
   if last >= 0 and opening_span(manifest, entries, volumes[last], document) is some(opening) {
     rest = split_from(manifest, entries, document, opening.end)
     if 1 + rest.size <= alone.size {
-      proof spans_cover(document, rest, opening.end, page_count)
-      proof adjoining_pages(document, 0, opening.end, page_count)
+      proof spans_cover(document, rest, opening.end, document_pages)
+      proof adjoining_pages(document, 0, opening.end, document_pages)
       add_to_last_volume(manifest, entries, edit volumes, Part { document, span: opening })
       add_volumes(manifest, entries, edit volumes, document, rest)
       return
@@ -120,10 +164,12 @@ fn add_document(manifest: Manifest, entries: Entries, edit volumes: List<Volume>
 
 fn fill_volumes(manifest: Manifest, entries: Entries, series: Series) -> List<Volume> {
   claim if succeeds { has_every_page(manifest, series.is_sealed, result) }
+  claim if succeeds { are_sound(manifest, entries, series.is_sealed, result) }
 
   var volumes = List<Volume>()
   for document in 0..manifest.documents.size {
     invariant bound_pages(volumes) == listed_pages(manifest.documents, series.is_sealed, document)
+    invariant are_sound(manifest, entries, series.is_sealed, volumes)
 
     if manifest.documents[document].sealed == series.is_sealed {
       add_document(manifest, entries, edit volumes, document)
@@ -139,6 +185,12 @@ fn fill_volumes(manifest: Manifest, entries: Entries, series: Series) -> List<Vo
 // shortest index that any plan can have.
 fn fill_with_series_index(manifest: Manifest, series: Series) -> List<Volume> {
   claim if succeeds { has_every_page(manifest, series.is_sealed, result) }
+  claim if succeeds {
+    any count: Size {
+      count == result.sum(volume => Int(volume.parts.size))
+        and are_sound(manifest, :exactly(count), series.is_sealed, result)
+    }
+  }
 
   var reserved: Size = manifest.documents.count(document => document.sealed == series.is_sealed)
   loop {
@@ -152,7 +204,7 @@ fn fill_with_series_index(manifest: Manifest, series: Series) -> List<Volume> {
 
 // Returns the series in as few parts as possible, and among such plans, in the fewest volumes.
 pub fn pack(manifest: Manifest, series: Series) -> List<Volume> {
-  claim if succeeds { has_every_page(manifest, series.is_sealed, result) }
+  claim if succeeds { is_valid_series(manifest, series.is_sealed, result) }
 
   match manifest.index.lists {
     :volume => fill_volumes(manifest, :own_parts, series)

@@ -33,3 +33,41 @@ proof fn last_volume_grows(before: [Volume], after: [Volume], part: Part) {
   prove bound_pages(before) == bound_pages(before[..last]) + pages_of_parts(before[last].parts)
   prove bound_pages(after) == bound_pages(after[..last]) + pages_of_parts(after[last].parts)
 }
+
+spec fn entry_count(entries: Entries, own_parts: Int) -> Int {
+  match entries {
+    :own_parts => own_parts
+    :exactly(fixed) => fixed
+  }
+}
+
+spec fn is_sound_part(manifest: Manifest, entries: Entries, sealed: Bool, part: Part) -> Bool {
+  is_true_part(manifest, part)
+    and manifest.documents[part.document].sealed == sealed
+    and is_whole_if_it_fits(manifest, part, entry_count(entries, 1))
+}
+
+// What holds of the volumes at every step of the packing.
+spec fn are_sound(manifest: Manifest, entries: Entries, sealed: Bool, volumes: [Volume]) -> Bool {
+  every volume in volumes {
+    is_fileable(manifest, volume, entry_count(entries, volume.parts.size))
+      and every part in volume.parts { is_sound_part(manifest, entries, sealed, part) }
+  }
+}
+
+spec fn fits_after(manifest: Manifest, entries: Entries, volume: Volume, span: Span) -> Bool {
+  volume_fits(
+    manifest,
+    entry_count(entries, volume.parts.size + 1),
+    volume.content.pages + span.end - span.start,
+    volume.content.bytes + span.bytes,
+  )
+}
+
+spec fn fits_alone(manifest: Manifest, entries: Entries, span: Span) -> Bool {
+  volume_fits(manifest, entry_count(entries, 1), span.end - span.start, span.bytes)
+}
+
+spec fn is_sealed(manifest: Manifest, document: Int) -> Bool {
+  0 <= document < manifest.documents.size and manifest.documents[document].sealed
+}
