@@ -1,11 +1,16 @@
 // The plan for a whole record.
 import ./manifest { Manifest }
-import ./rules { is_valid_series }
+import ./rules { are_submitted, is_obstacle, is_valid_series }
 import ./submissions { Submission, group }
-import ./volumes { Series, Volume, pack }
+import ./volumes { Series, TooLarge, Volume, pack }
 
 pub data SeriesPlan { volumes: List<Volume>, submissions: List<Submission> }
 pub data Plan { public: SeriesPlan, sealed: SeriesPlan }
+
+pub spec fn is_valid_plan(manifest: Manifest, sealed: Bool, plan: SeriesPlan) -> Bool {
+  is_valid_series(manifest, sealed, plan.volumes)
+    and are_submitted(manifest.submission_limit, plan.volumes, plan.volumes.size, plan.submissions)
+}
 
 fn plan_series(manifest: Manifest, series: Series) -> SeriesPlan {
   volumes = pack(manifest, series)
@@ -13,8 +18,12 @@ fn plan_series(manifest: Manifest, series: Series) -> SeriesPlan {
 }
 
 pub fn make_plan(manifest: Manifest) -> Plan {
-  claim if succeeds { is_valid_series(manifest, false, result.public.volumes) }
-  claim if succeeds { is_valid_series(manifest, true, result.sealed.volumes) }
+  claim if succeeds { is_valid_plan(manifest, false, result.public) }
+  claim if succeeds { is_valid_plan(manifest, true, result.sealed) }
+  claim if fails TooLarge { part, front } {
+    is_obstacle(manifest, part, front.entries)
+      and (if manifest.index.lists is :volume { front.entries == 1 })
+  }
 
   Plan { public: plan_series(manifest, :public), sealed: plan_series(manifest, :sealed) }
 }

@@ -4,7 +4,6 @@ import random
 import ./manifest { Cover, Document, Index, SubmissionLimit }
 import ./paging { Beginning, beginnings }
 import ./sizes { Limit }
-import ./volumes { TooLarge }
 
 data Page { document: Size, number: Int, bytes: Int }
 

@@ -2,7 +2,8 @@
 // planner's code.
 import ./manifest { Document, Manifest, SubmissionLimit }
 import ./sizes { Limit, is_within }
-import ./splitting { is_span_of }
+import ./splitting { is_span_of, is_unbreakable }
+import ./submissions { Submission }
 import ./volumes { FrontMatter, Part, Volume }
 
 // A page is known by its document's position in the manifest, and its own in that document.
@@ -132,4 +133,51 @@ pub spec fn is_valid_series(manifest: Manifest, sealed: Bool, volumes: [Volume])
     and holds_only(manifest, sealed, volumes)
     and all_are_fileable(manifest, volumes)
     and has_no_needless_split(manifest, volumes)
+}
+
+// The part lies between two neighboring permitted breaks, and is too large for a volume whose index
+// has this many entries.
+pub spec fn is_obstacle(manifest: Manifest, part: Part, entries: Int) -> Bool {
+  is_true_part(manifest, part)
+    and is_unbreakable(manifest.documents[part.document], part.span)
+    and not volume_fits(manifest, entries, part.span.end - part.span.start, part.span.bytes)
+}
+
+pub spec fn total_pages(volumes: [Volume]) -> Int {
+  volumes.sum(volume => volume.front.size.pages + volume.content.pages)
+}
+
+pub spec fn total_bytes(volumes: [Volume]) -> Int {
+  volumes.sum(volume => volume.front.size.bytes + volume.content.bytes)
+}
+
+// The submission's stated size is true, and the court takes it.
+pub spec fn is_submittable(
+  limit: SubmissionLimit,
+  volumes: [Volume],
+  submission: Submission,
+) -> Bool {
+  submission.start < submission.end <= volumes.size
+    and submission.size.pages == total_pages(volumes[submission.start..submission.end])
+    and submission.size.bytes == total_bytes(volumes[submission.start..submission.end])
+    and submission_fits(
+      limit,
+      submission.end - submission.start,
+      submission.size.pages,
+      submission.size.bytes,
+    )
+}
+
+// The submissions hold the first `count` volumes, each once and in order, and each is submittable.
+pub spec fn are_submitted(
+  limit: SubmissionLimit,
+  volumes: [Volume],
+  count: Int,
+  submissions: [Submission],
+) -> Bool {
+  if submissions.size == 0 { return count == 0 }
+  submissions[0].start == 0
+    and submissions[submissions.size - 1].end == count
+    and (every at in 1..submissions.size { submissions[at].start == submissions[at - 1].end })
+    and every submission in submissions { is_submittable(limit, volumes, submission) }
 }

@@ -21,6 +21,12 @@ pub spec fn is_span_of(document: Document, span: Span) -> Bool {
     and may_end_at(document, span.end)
 }
 
+// Whether the span begins at a permitted break or the document's start, and has no break inside.
+pub spec fn is_unbreakable(document: Document, span: Span) -> Bool {
+  (span.start == 0 or may_end_at(document, span.start))
+    and every end in span.start + 1..span.end { not may_end_at(document, end) }
+}
+
 // Whether these pages fit in a volume beside what's already taken.
 pub spec fn pages_fit(
   document: Document,
@@ -117,9 +123,16 @@ pub fn split(document: Document, start: Size, front: Extent, limit: Limit) -> Li
     succeeds and result.size <= 1
   }
 
+  claim if fails Unbreakable { span } {
+    is_span_of(document, span)
+      and not pages_fit(document, span.start, span.end, front, limit)
+      and (if start == 0 or may_end_at(document, start) { is_unbreakable(document, span) })
+  }
+
   var spans = List<Span>(), next = start
   while next < document.page_bytes.size {
     invariant next <= document.page_bytes.size and runs_between(spans, start, next)
+    invariant next == start or may_end_at(document, next)
     invariant every span in spans {
       is_span_of(document, span) and pages_fit(document, span.start, span.end, front, limit)
     }

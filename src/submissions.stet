@@ -1,5 +1,6 @@
 // Groups the volumes of one series into submissions, in order.
 import ./manifest { SubmissionLimit }
+import ./rules { are_submitted, submission_fits }
 import ./sizes { Extent }
 import ./volumes { Volume }
 
@@ -14,8 +15,21 @@ fn is_accepted(submission: Submission, limit: SubmissionLimit) -> Bool {
 // Fills each submission before it starts the next, which takes the fewest for these volumes. Each
 // volume has to fit in a submission by itself.
 pub fn group(volumes: [Volume], limit: SubmissionLimit) -> List<Submission> {
+  proved require every volume in volumes {
+    submission_fits(
+      limit,
+      1,
+      volume.front.size.pages + volume.content.pages,
+      volume.front.size.bytes + volume.content.bytes,
+    )
+  }
+
+  claim are_submitted(limit, volumes, volumes.size, result)
+
   var submissions = List<Submission>()
   for at, volume in volumes {
+    invariant are_submitted(limit, volumes, at, submissions)
+
     if submissions.last() is some(last) {
       extended = Submission { start: last.start, end: at + 1, size: last.size.plus(volume.size()) }
       if is_accepted(extended, limit) {

@@ -3,11 +3,11 @@ part proofs/volumes
 
 import ./manifest { Manifest }
 import ./rules {
-  bound_pages, has_every_page, is_fileable, is_true_front, is_true_part, is_valid_series,
-  is_whole_if_it_fits, listed_pages, pages_between, pages_of_parts, volume_fits,
+  bound_pages, has_every_page, is_fileable, is_obstacle, is_true_front, is_true_part,
+  is_valid_series, is_whole_if_it_fits, listed_pages, pages_between, pages_of_parts, volume_fits,
 }
 import ./sizes { Extent }
-import ./splitting { Span, is_span_of, longest_span, runs_between, split }
+import ./splitting { Span, is_span_of, longest_span, may_end_at, runs_between, split }
 
 pub table Series | is_sealed: Bool {
   public         | false
@@ -54,6 +54,7 @@ fn split_from(manifest: Manifest, entries: Entries, document: Size, start: Size)
   require document < manifest.documents.size
   spec page_bytes = manifest.documents[document].page_bytes
   require start <= manifest.documents[document].page_bytes.size
+  proved require start == 0 or may_end_at(manifest.documents[document], start)
   claim if succeeds {
     runs_between(result, start, page_bytes.size) and every span in result {
       is_span_of(manifest.documents[document], span) and fits_alone(manifest, entries, span)
@@ -63,6 +64,10 @@ fn split_from(manifest: Manifest, entries: Entries, document: Size, start: Size)
   claim if start == 0
       and volume_fits(manifest, entry_count(entries, 1), page_bytes.size, page_bytes.sum()) {
     succeeds and result.size == 1
+  }
+
+  claim if fails TooLarge { part, front } {
+    is_obstacle(manifest, part, front.entries) and front.entries == entry_count(entries, 1)
   }
 
   front = front_matter(manifest, entries, 1)
@@ -145,6 +150,10 @@ fn add_document(manifest: Manifest, entries: Entries, edit volumes: List<Volume>
     bound_pages(volumes) == bound_pages(old volumes) + pages_between(document, 0, document_pages)
   }
 
+  claim if fails TooLarge { part, front } {
+    is_obstacle(manifest, part, front.entries) and front.entries == entry_count(entries, 1)
+  }
+
   alone = split_from(manifest, entries, document, 0)
   proof spans_cover(document, alone, 0, document_pages)
   last = volumes.size - 1
@@ -165,6 +174,9 @@ fn add_document(manifest: Manifest, entries: Entries, edit volumes: List<Volume>
 fn fill_volumes(manifest: Manifest, entries: Entries, series: Series) -> List<Volume> {
   claim if succeeds { has_every_page(manifest, series.is_sealed, result) }
   claim if succeeds { are_sound(manifest, entries, series.is_sealed, result) }
+  claim if fails TooLarge { part, front } {
+    is_obstacle(manifest, part, front.entries) and front.entries == entry_count(entries, 1)
+  }
 
   var volumes = List<Volume>()
   for document in 0..manifest.documents.size {
@@ -192,6 +204,8 @@ fn fill_with_series_index(manifest: Manifest, series: Series) -> List<Volume> {
     }
   }
 
+  claim if fails TooLarge { part, front } { is_obstacle(manifest, part, front.entries) }
+
   var reserved: Size = manifest.documents.count(document => document.sealed == series.is_sealed)
   loop {
     volumes = fill_volumes(manifest, :exactly(reserved), series)
@@ -205,6 +219,10 @@ fn fill_with_series_index(manifest: Manifest, series: Series) -> List<Volume> {
 // Returns the series in as few parts as possible, and among such plans, in the fewest volumes.
 pub fn pack(manifest: Manifest, series: Series) -> List<Volume> {
   claim if succeeds { is_valid_series(manifest, series.is_sealed, result) }
+  claim if fails TooLarge { part, front } {
+    is_obstacle(manifest, part, front.entries)
+      and (if manifest.index.lists is :volume { front.entries == 1 })
+  }
 
   match manifest.index.lists {
     :volume => fill_volumes(manifest, :own_parts, series)
