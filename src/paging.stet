@@ -24,13 +24,7 @@ pub fn first_pages(volume: Volume) -> List<i128> {
   }
 
   var pages = List<i128>(), next = volume.front.size.pages + 1
-  for done, part in volume.parts {
-    invariant pages.size == done
-      and next == 1 + volume.front.size.pages + page_count(volume.parts[..done])
-    invariant every at, page in pages {
-      page == 1 + volume.front.size.pages + page_count(volume.parts[..at])
-    }
-
+  for part in volume.parts {
     pages.push(next)
     next += part.span.size().pages
   }
@@ -51,8 +45,6 @@ pub fn beginnings(volumes: [Volume]) -> List<Beginning> {
 
     pages = first_pages(volume)
     for at, part in volume.parts {
-      invariant every beginning in found { is_found(volumes, beginning) }
-
       if part.span.start == 0 {
         proof part_follows_earlier_ones(volume.parts, at)
         found.push(Beginning { document: part.document, volume: index + 1, page: pages[at] })

@@ -73,12 +73,6 @@ pub fn longest_span(document: Document, start: Size, taken: Extent, limit: Limit
   var longest: Span? = none, bytes: i128 = 0
   for page in start..document.page_bytes.size {
     invariant bytes == document.page_bytes[start..page].sum()
-    invariant if longest is some(span) {
-      span.start == start
-        and is_span_of(document, span)
-        and pages_fit(document, start, span.end, taken, limit)
-    }
-
     invariant every end in (longest?.end else start) + 1..=page { not may_end_at(document, end) }
 
     bytes += document.page_bytes[page]
@@ -98,10 +92,6 @@ fn shortest_span(document: Document, start: Size) -> Span {
 
   var end = start + 1, bytes = i128(document.page_bytes[start])
   while not can_end_at(document, end) {
-    invariant start < end <= document.page_bytes.size
-    invariant bytes == document.page_bytes[start..end].sum()
-    invariant every earlier in start + 1..end { not may_end_at(document, earlier) }
-
     bytes += document.page_bytes[end]
     end += 1
   }
@@ -133,10 +123,6 @@ pub fn split(document: Document, start: Size, front: Extent, limit: Limit) -> Li
   while next < document.page_bytes.size {
     invariant next <= document.page_bytes.size and runs_between(spans, start, next)
     invariant next == start or may_end_at(document, next)
-    invariant every span in spans {
-      is_span_of(document, span) and pages_fit(document, span.start, span.end, front, limit)
-    }
-
     invariant if pages_fit(document, start, document.page_bytes.size, front, limit) {
       spans.size == 0 or (spans.size == 1 and next == document.page_bytes.size)
     }

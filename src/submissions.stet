@@ -28,8 +28,6 @@ pub fn group(volumes: [Volume], limit: SubmissionLimit) -> List<Submission> {
 
   var submissions = List<Submission>()
   for at, volume in volumes {
-    invariant are_submitted(limit, volumes, at, submissions)
-
     if submissions.last() is some(last) {
       extended = Submission { start: last.start, end: at + 1, size: last.size.plus(volume.size()) }
       if is_accepted(extended, limit) {

@@ -161,7 +161,6 @@ fn add_document(manifest: Manifest, entries: Entries, edit volumes: List<Volume>
     rest = split_from(manifest, entries, document, opening.end)
     if 1 + rest.size <= alone.size {
       proof spans_cover(document, rest, opening.end, document_pages)
-      proof adjoining_pages(document, 0, opening.end, document_pages)
       add_to_last_volume(manifest, entries, edit volumes, Part { document, span: opening })
       add_volumes(manifest, entries, edit volumes, document, rest)
       return
@@ -180,6 +179,7 @@ fn fill_volumes(manifest: Manifest, entries: Entries, series: Series) -> List<Vo
 
   var volumes = List<Volume>()
   for document in 0..manifest.documents.size {
+    // So far, the volumes hold just the series' pages from the documents before this one.
     invariant bound_pages(volumes) == listed_pages(manifest.documents, series.is_sealed, document)
     invariant are_sound(manifest, entries, series.is_sealed, volumes)
 

@@ -15,7 +15,6 @@ proof fn part_follows_earlier_ones(parts: [Part], at: Int) {
   claim pages_of_parts(parts)[offset].1 == parts[at].span.start
 
   one_item_for_each_page(parts[..at])
-  prove parts == parts[..at] + [parts[at]] + parts[at + 1..]
   prove pages_of_parts(parts)
     == pages_of_parts(parts[..at]) + pages_of_parts([parts[at]]) + pages_of_parts(parts[at + 1..])
 }
