@@ -21,3 +21,23 @@
 5. A document is only split where I permitted a break.
 6. The volume and page that are printed for a document are where I'll find its first page.
 7. I'm only told that a record can't be filed if there's no way to divide it.
+
+## Other rules
+- Documents are never reordered to fill a volume.
+- Keeping documents in fewer parts comes before using fewer volumes. A document that has to be split
+  begins in a partly filled volume only if that costs it no extra part. Its earlier parts are as
+  long as they can be.
+- A volume also has to fit in one submission, so the lower of the two limits applies to it.
+- Volumes aren't made smaller to save a submission.
+- Each series numbers its volumes and its submissions from 1. Each volume numbers its pages from 1,
+  starting with the cover, and then the index.
+- A document's number (#3) is its place in the manifest, counting sealed ones. Titles may repeat.
+  In a message about the manifest's own text, `documents[2]` counts from 0, as JSON does.
+- Every index entry takes the same room, however long its title, and a partly filled index page
+  costs as many bytes as a full one.
+- A series with no documents has no volumes, and no section in the plan. A manifest with no
+  documents, a document with no pages and a blank title are refused.
+- `break_after` may be in any order, and may name the last page, which changes nothing.
+- If the record can't be divided, no plan is printed for either series. The message names the first
+  pages that were found not to fit, looking at the public series first.
+- A control character in a title is shown in the plan as U+FFFD.

@@ -1,3 +1,79 @@
 # Court Filing Volume Planner
 
-A command that divides a long court record into volumes and submissions under page and size limits.
+A command that divides a long court record into volumes and submissions under page and size limits,
+with room for a cover and an index in every volume. It prints the assembly plan, and the volume and
+page where each document begins. It reads only the manifest, and never the documents themselves.
+
+    stet build -o tmp/volumes
+    tmp/volumes examples/appeal.json
+    tmp/volumes - < examples/appeal.json
+
+That prints [examples/appeal.txt](examples/appeal.txt), which has this for each volume:
+
+    Public volume 1: 11 pages, 366,000 bytes
+      Pages    Bytes  Contents
+          1   40,000  Cover
+          2   15,000  Index, 2 entries
+        3-5  131,000  #1 Complaint
+       6-11  180,000  #3 Trial transcript (pages 1-6 of 14)
+
+The plan's last section names the sealed documents, if there are any, so don't publish it.
+
+The exit code is 0 for a plan, 1 if the record can't be divided to fit, 2 for a mistake in the
+manifest or the command line, and 3 if the plan couldn't be written out.
+
+## The manifest
+
+```json
+{
+  "volume_limit": {"pages": 300, "bytes": 25000000},
+  "submission_limit": {"bytes": 100000000, "volumes": 5},
+  "cover": {"pages": 1, "bytes": 40000},
+  "index": {"lists": "volume", "entries_per_page": 25, "bytes_per_page": 15000},
+  "documents": [
+    {"title": "Complaint", "sealed": false, "page_bytes": [52000, 48000], "break_after": [1]},
+    {"title": "Medical records", "sealed": true, "page_bytes": [410000], "break_anywhere": true}
+  ]
+}
+```
+
+| Name | Meaning |
+|-|-|
+| `volume_limit` | The most `pages`, `bytes` or both that a volume may have. |
+| `submission_limit` | Optional. The most `pages`, `bytes` or `volumes` in one submission. |
+| `cover` | The size of each volume's cover. |
+| `index` | Each document, or each part of a split one, takes one entry. With `"lists": "volume"` an index lists its own volume. With `"series"` it lists the whole public or sealed series, so each split lengthens every index. |
+| `documents` | In the record's order. Each needs a `title`, `sealed`, and the size of each page in `page_bytes`. |
+| `break_after` | Optional. The document's own pages, counted from 1, after which it may be split. |
+| `break_anywhere` | Optional, in place of `break_after`. With neither, the document is never split. |
+
+Every number is a whole number, at least 1. A name that's unknown or repeated is refused. The plan
+adds up the sizes that you give, so leave a margin if merging files makes them larger.
+
+## How it chooses
+Each document is split into as few parts as possible. Among those plans, it takes one with the
+fewest volumes. It then fills each submission in turn.
+
+## What's proved
+For every plan that's worked out, in the terms of [src/rules.stet](src/rules.stet):
+- Every page appears exactly once, in order within its public or sealed series.
+- A sealed page is never in a public volume, nor a public page in a sealed one.
+- Each volume fits the limits with its cover and index included, and the index has room for every
+  entry.
+- A document that fits in one volume is never split. With `"lists": "series"`, that means beside
+  the index that this plan has.
+- A document is only split at a permitted break.
+- Every volume is in exactly one submission, in order, and each submission fits its limits.
+- A volume and page that are worked out for a document's beginning hold its first page.
+
+If a record is refused, the pages that it names have no permitted break between them, and don't fit
+beside the cover and an index of the stated length. With `"lists": "volume"`, that's one entry.
+
+## What's only tested
+- The plan has the fewest parts and volumes, and submissions are filled. An index of the series is
+  as short as it can be, and a record is refused only if no plan exists. Every document is in the
+  list of beginnings. These are compared with a model that tries every division of small records.
+- Reading the manifest, and printing the plan. A script assembles a record of a million pages from
+  the printed plan, and checks the rules on that. Planning it takes about a tenth of a second.
+- The planner finishes without a crash. It checks at run time that a longer index never leads to
+  fewer parts.
