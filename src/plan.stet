@@ -21,7 +21,7 @@ pub fn make_plan(manifest: Manifest) -> Plan {
   claim if succeeds { is_valid_plan(manifest, false, result.public) }
   claim if succeeds { is_valid_plan(manifest, true, result.sealed) }
   claim if fails TooLarge { part, front } {
-    is_obstacle(manifest, part, front.entries)
+    is_obstacle(manifest, part, front)
       and (if manifest.index.lists is :volume { front.entries == 1 })
   }
 

@@ -135,12 +135,13 @@ pub spec fn is_valid_series(manifest: Manifest, sealed: Bool, volumes: [Volume])
     and has_no_needless_split(manifest, volumes)
 }
 
-// The part lies between two neighboring permitted breaks, and is too large for a volume whose index
-// has this many entries.
-pub spec fn is_obstacle(manifest: Manifest, part: Part, entries: Int) -> Bool {
+// The part lies between two neighboring permitted breaks, and is too large for a volume that has
+// this front matter. The sizes of both are true.
+pub spec fn is_obstacle(manifest: Manifest, part: Part, front: FrontMatter) -> Bool {
   is_true_part(manifest, part)
+    and is_true_front(manifest, front)
     and is_unbreakable(manifest.documents[part.document], part.span)
-    and not volume_fits(manifest, entries, part.span.end - part.span.start, part.span.bytes)
+    and not volume_fits(manifest, front.entries, part.span.end - part.span.start, part.span.bytes)
 }
 
 pub spec fn total_pages(volumes: [Volume]) -> Int {

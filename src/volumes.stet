@@ -67,7 +67,7 @@ fn split_from(manifest: Manifest, entries: Entries, document: Size, start: Size)
   }
 
   claim if fails TooLarge { part, front } {
-    is_obstacle(manifest, part, front.entries) and front.entries == entry_count(entries, 1)
+    is_obstacle(manifest, part, front) and front.entries == entry_count(entries, 1)
   }
 
   front = front_matter(manifest, entries, 1)
@@ -151,7 +151,7 @@ fn add_document(manifest: Manifest, entries: Entries, edit volumes: List<Volume>
   }
 
   claim if fails TooLarge { part, front } {
-    is_obstacle(manifest, part, front.entries) and front.entries == entry_count(entries, 1)
+    is_obstacle(manifest, part, front) and front.entries == entry_count(entries, 1)
   }
 
   alone = split_from(manifest, entries, document, 0)
@@ -174,7 +174,7 @@ fn fill_volumes(manifest: Manifest, entries: Entries, series: Series) -> List<Vo
   claim if succeeds { has_every_page(manifest, series.is_sealed, result) }
   claim if succeeds { are_sound(manifest, entries, series.is_sealed, result) }
   claim if fails TooLarge { part, front } {
-    is_obstacle(manifest, part, front.entries) and front.entries == entry_count(entries, 1)
+    is_obstacle(manifest, part, front) and front.entries == entry_count(entries, 1)
   }
 
   var volumes = List<Volume>()
@@ -204,7 +204,7 @@ fn fill_with_series_index(manifest: Manifest, series: Series) -> List<Volume> {
     }
   }
 
-  claim if fails TooLarge { part, front } { is_obstacle(manifest, part, front.entries) }
+  claim if fails TooLarge { part, front } { is_obstacle(manifest, part, front) }
 
   var reserved: Size = manifest.documents.count(document => document.sealed == series.is_sealed)
   loop {
@@ -220,7 +220,7 @@ fn fill_with_series_index(manifest: Manifest, series: Series) -> List<Volume> {
 pub fn pack(manifest: Manifest, series: Series) -> List<Volume> {
   claim if succeeds { is_valid_series(manifest, series.is_sealed, result) }
   claim if fails TooLarge { part, front } {
-    is_obstacle(manifest, part, front.entries)
+    is_obstacle(manifest, part, front)
       and (if manifest.index.lists is :volume { front.entries == 1 })
   }
 
