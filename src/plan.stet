@@ -1,6 +1,7 @@
 // The plan for a whole record.
 import ./manifest { Manifest }
 import ./rules { are_submitted, is_obstacle, is_valid_series }
+import ./sizes { Extent }
 import ./submissions { Submission, group }
 import ./volumes { Series, TooLarge, Volume, pack }
 
@@ -18,6 +19,10 @@ fn plan_series(manifest: Manifest, series: Series) -> SeriesPlan {
 }
 
 pub fn make_plan(manifest: Manifest) -> Plan {
+  claim terminates
+
+  // These only add, and can't overflow on a record of fewer than a billion pages.
+  claim never panics except [Extent.plus, volumes.count_parts, prelude.Slice.sum]
   claim if succeeds { is_valid_plan(manifest, false, result.public) }
   claim if succeeds { is_valid_plan(manifest, true, result.sealed) }
   claim if fails TooLarge { part, front } {

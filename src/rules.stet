@@ -6,6 +6,10 @@ import ./splitting { is_span_of, is_unbreakable }
 import ./submissions { Submission }
 import ./volumes { FrontMatter, Part, Volume }
 
+pub spec fn is_in_series(manifest: Manifest, sealed: Bool, document: Int) -> Bool {
+  0 <= document < manifest.documents.size and manifest.documents[document].sealed == sealed
+}
+
 // A page is known by its document's position in the manifest, and its own in that document.
 pub spec fn pages_between(document: Int, start: Int, end: Int) -> [(Int, Int)] {
   range_list(start, end).map(page => (document, page))
@@ -97,11 +101,13 @@ pub spec fn is_whole_if_it_fits(manifest: Manifest, part: Part, entries: Int) ->
   }
 }
 
+pub spec fn part_count(volumes: [Volume]) -> Int { volumes.sum(volume => Int(volume.parts.size)) }
+
 // How many entries a volume's index needs, if it has this many of the parts in these volumes.
 pub spec fn entries_needed(manifest: Manifest, volumes: [Volume], own_parts: Int) -> Int {
   match manifest.index.lists {
     :volume => own_parts
-    :series => volumes.sum(volume => Int(volume.parts.size))
+    :series => part_count(volumes)
   }
 }
 
@@ -121,9 +127,7 @@ pub spec fn has_no_needless_split(manifest: Manifest, volumes: [Volume]) -> Bool
 
 pub spec fn holds_only(manifest: Manifest, sealed: Bool, volumes: [Volume]) -> Bool {
   every volume in volumes {
-    every part in volume.parts {
-      part.document < manifest.documents.size and manifest.documents[part.document].sealed == sealed
-    }
+    every part in volume.parts { is_in_series(manifest, sealed, part.document) }
   }
 }
 

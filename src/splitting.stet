@@ -1,4 +1,6 @@
 // Splits one document at its permitted breaks. Here pages are counted from 0.
+part proofs/splitting
+
 import ./manifest { Document }
 import ./sizes { Extent, Limit, is_within }
 
@@ -87,11 +89,16 @@ pub fn longest_span(document: Document, start: Size, taken: Extent, limit: Limit
 // Returns the pages from start to the next permitted break.
 fn shortest_span(document: Document, start: Size) -> Span {
   require start < document.page_bytes.size
+  claim never panics
   claim result.start == start and is_span_of(document, result)
   claim every end in start + 1..result.end { not may_end_at(document, end) }
 
   var end = start + 1, bytes = i128(document.page_bytes[start])
   while not can_end_at(document, end) {
+    invariant start < end <= document.page_bytes.size
+    invariant 0 <= bytes <= (end - start) * Int.max_value()
+
+    prove end < document.page_bytes.size
     bytes += document.page_bytes[end]
     end += 1
   }
@@ -109,6 +116,8 @@ pub fn split(document: Document, start: Size, front: Extent, limit: Limit) -> Li
     }
   }
 
+  spec room = room_beside(front, limit)
+  claim if succeeds { result.size == fewest_spans(document, room, start) }
   claim if pages_fit(document, start, document.page_bytes.size, front, limit) {
     succeeds and result.size <= 1
   }
@@ -122,6 +131,7 @@ pub fn split(document: Document, start: Size, front: Extent, limit: Limit) -> Li
   var spans = List<Span>(), next = start
   while next < document.page_bytes.size {
     invariant next <= document.page_bytes.size and runs_between(spans, start, next)
+    invariant spans.size + fewest_spans(document, room, next) == fewest_spans(document, room, start)
     invariant next == start or may_end_at(document, next)
     invariant if pages_fit(document, start, document.page_bytes.size, front, limit) {
       spans.size == 0 or (spans.size == 1 and next == document.page_bytes.size)

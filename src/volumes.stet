@@ -1,13 +1,17 @@
 // Packs the public or the sealed documents into volumes.
-part proofs/volumes
+part proofs/fewest_parts, proofs/volumes
 
-import ./manifest { Manifest }
+import ./manifest { Document, Manifest }
 import ./rules {
-  bound_pages, has_every_page, is_fileable, is_obstacle, is_true_front, is_true_part,
-  is_valid_series, is_whole_if_it_fits, listed_pages, pages_between, pages_of_parts, volume_fits,
+  front_bytes, front_pages, index_pages, is_in_series, part_count, bound_pages, has_every_page,
+  is_fileable, is_obstacle, is_true_front, is_true_part, is_valid_series, is_whole_if_it_fits,
+  listed_pages, pages_between, pages_of_parts, volume_fits,
 }
 import ./sizes { Extent }
-import ./splitting { Span, is_span_of, longest_span, may_end_at, runs_between, split }
+import ./splitting {
+  Room, Span, can_span, fewest_spans, is_no_larger, no_more_spans, reach, is_span_of, longest_span,
+  may_end_at, runs_between, split,
+}
 
 pub table Series | is_sealed: Bool {
   public         | false
@@ -61,6 +65,11 @@ fn split_from(manifest: Manifest, entries: Entries, document: Size, start: Size)
     }
   }
 
+  spec room = room_with(manifest, entry_count(entries, 1))
+  claim if succeeds {
+    result.size == fewest_spans(manifest.documents[document], room, start)
+  }
+
   claim if start == 0
       and volume_fits(manifest, entry_count(entries, 1), page_bytes.size, page_bytes.sum()) {
     succeeds and result.size == 1
@@ -102,6 +111,7 @@ fn add_to_last_volume(
   claim are_sound(manifest, entries, is_sealed(manifest, part.document), volumes)
   claim bound_pages(volumes)
     == bound_pages(old volumes) + pages_between(part.document, part.span.start, part.span.end)
+  claim part_count(volumes) == part_count(old volumes) + 1
 
   edit volume = volumes[volumes.size - 1]
   volume.parts.push(part)
@@ -126,11 +136,13 @@ fn add_volumes(
 
   claim are_sound(manifest, entries, sealed, volumes)
   claim bound_pages(volumes) == bound_pages(old volumes) + covered(document, spans)
+  claim part_count(volumes) == part_count(old volumes) + spans.size
 
   front = front_matter(manifest, entries, 1)
   for at, span in spans {
     invariant bound_pages(volumes) == bound_pages(old volumes) + covered(document, spans[..at])
     invariant are_sound(manifest, entries, sealed, volumes)
+    invariant part_count(volumes) == part_count(old volumes) + at
 
     volumes.push(Volume { front, content: span.size(), parts: [Part { document, span }] })
   }
@@ -150,6 +162,9 @@ fn add_document(manifest: Manifest, entries: Entries, edit volumes: List<Volume>
     bound_pages(volumes) == bound_pages(old volumes) + pages_between(document, 0, document_pages)
   }
 
+  spec parts =
+    fewest_parts(manifest, is_sealed(manifest, document), entry_count(entries, 1), document)
+  claim if succeeds { part_count(volumes) == part_count(old volumes) + parts }
   claim if fails TooLarge { part, front } {
     is_obstacle(manifest, part, front) and front.entries == entry_count(entries, 1)
   }
@@ -160,6 +175,13 @@ fn add_document(manifest: Manifest, entries: Entries, edit volumes: List<Volume>
   if last >= 0 and opening_span(manifest, entries, volumes[last], document) is some(opening) {
     rest = split_from(manifest, entries, document, opening.end)
     if 1 + rest.size <= alone.size {
+      proof opening_saves_no_part(
+        manifest,
+        entries,
+        volumes[last],
+        manifest.documents[document],
+        opening,
+      )
       proof spans_cover(document, rest, opening.end, document_pages)
       add_to_last_volume(manifest, entries, edit volumes, Part { document, span: opening })
       add_volumes(manifest, entries, edit volumes, document, rest)
@@ -173,6 +195,12 @@ fn add_document(manifest: Manifest, entries: Entries, edit volumes: List<Volume>
 fn fill_volumes(manifest: Manifest, entries: Entries, series: Series) -> List<Volume> {
   claim if succeeds { has_every_page(manifest, series.is_sealed, result) }
   claim if succeeds { are_sound(manifest, entries, series.is_sealed, result) }
+  spec least_entries = entry_count(entries, 1)
+  claim if succeeds {
+    part_count(result)
+      == fewest_in_all(manifest, series.is_sealed, least_entries, manifest.documents.size)
+  }
+
   claim if fails TooLarge { part, front } {
     is_obstacle(manifest, part, front) and front.entries == entry_count(entries, 1)
   }
@@ -182,6 +210,8 @@ fn fill_volumes(manifest: Manifest, entries: Entries, series: Series) -> List<Vo
     // So far, the volumes hold just the series' pages from the documents before this one.
     invariant bound_pages(volumes) == listed_pages(manifest.documents, series.is_sealed, document)
     invariant are_sound(manifest, entries, series.is_sealed, volumes)
+    invariant part_count(volumes)
+      == fewest_in_all(manifest, series.is_sealed, least_entries, document)
 
     if manifest.documents[document].sealed == series.is_sealed {
       add_document(manifest, entries, edit volumes, document)
@@ -191,27 +221,38 @@ fn fill_volumes(manifest: Manifest, entries: Entries, series: Series) -> List<Vo
   volumes
 }
 
+fn count_parts(volumes: [Volume]) -> Size { volumes.sum(volume => Int(volume.parts.size)) }
+
 // When every volume lists the whole series, a split makes every index longer, which can force more
 // splits. So this starts with an entry for each document, and packs again until the index has one
 // for each part. Less room never means fewer parts, so the count only rises, and it stops at the
 // shortest index that any plan can have.
 fn fill_with_series_index(manifest: Manifest, series: Series) -> List<Volume> {
+  claim never panics except [Extent.plus, count_parts, prelude.Slice.sum]
   claim if succeeds { has_every_page(manifest, series.is_sealed, result) }
   claim if succeeds {
     any count: Size {
-      count == result.sum(volume => Int(volume.parts.size))
-        and are_sound(manifest, :exactly(count), series.is_sealed, result)
+      count == part_count(result) and are_sound(manifest, :exactly(count), series.is_sealed, result)
     }
   }
 
   claim if fails TooLarge { part, front } { is_obstacle(manifest, part, front) }
 
+  spec documents = manifest.documents.size
+  spec pages = listed_pages(manifest.documents, series.is_sealed, documents).size
+
   var reserved: Size = manifest.documents.count(document => document.sealed == series.is_sealed)
+  proof parts_are_bounded(manifest, series.is_sealed, reserved, documents)
   loop {
+    invariant reserved <= fewest_in_all(manifest, series.is_sealed, reserved, documents) <= pages
+    decreases pages - reserved
+
     volumes = fill_volumes(manifest, :exactly(reserved), series)
-    needed = volumes.sum(volume => Int(volume.parts.size))
+    needed = count_parts(volumes)
     if needed == reserved { return volumes }
     if needed < reserved { panic("a longer index can't lead to fewer parts") }
+    proof longer_index_saves_no_part(manifest, series.is_sealed, reserved, needed, documents)
+    proof parts_are_bounded(manifest, series.is_sealed, needed, documents)
     reserved = needed
   }
 }

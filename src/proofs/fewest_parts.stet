@@ -1,0 +1,100 @@
+// How many parts the packing makes with an index of a given length. A longer one never makes fewer.
+part of volumes
+
+spec fn room_with(manifest: Manifest, entries: Int) -> Room {
+  Room {
+    limit: manifest.max_volume(),
+    taken_pages: front_pages(manifest, entries),
+    taken_bytes: front_bytes(manifest, entries),
+  }
+}
+
+// A document of the other series has no parts.
+spec fn fewest_parts(manifest: Manifest, sealed: Bool, entries: Int, document: Int) -> Int {
+  if not is_in_series(manifest, sealed, document) { return 0 }
+  fewest_spans(manifest.documents[document], room_with(manifest, entries), 0)
+}
+
+// The total for the first `count` documents.
+spec fn fewest_in_all(manifest: Manifest, sealed: Bool, entries: Int, count: Int) -> Int {
+  if count <= 0 { return 0 }
+  fewest_in_all(manifest, sealed, entries, count - 1)
+    + fewest_parts(manifest, sealed, entries, count - 1)
+}
+
+proof fn longer_index_takes_room(manifest: Manifest, short: Int, long: Int) {
+  require 0 <= short <= long
+  claim is_no_larger(room_with(manifest, long), room_with(manifest, short))
+
+  prove index_pages(manifest, short) <= index_pages(manifest, long)
+}
+
+proof fn longer_index_saves_no_part(
+  manifest: Manifest,
+  sealed: Bool,
+  short: Int,
+  long: Int,
+  count: Int,
+) {
+  require 0 <= short <= long, 0 <= count <= manifest.documents.size
+  claim fewest_in_all(manifest, sealed, short, count)
+    <= fewest_in_all(manifest, sealed, long, count)
+
+  if count > 0 {
+    longer_index_takes_room(manifest, short, long)
+    no_more_spans(
+      manifest.documents[count - 1],
+      room_with(manifest, long),
+      room_with(manifest, short),
+      0,
+      0,
+    )
+    longer_index_saves_no_part(manifest, sealed, short, long, count - 1)
+  }
+}
+
+// There's at least a part for each document, and at most one for each page.
+proof fn parts_are_bounded(manifest: Manifest, sealed: Bool, entries: Int, count: Int) {
+  require 0 <= count <= manifest.documents.size
+  claim manifest.documents[..count].count(document => document.sealed == sealed)
+    <= fewest_in_all(manifest, sealed, entries, count)
+    <= listed_pages(manifest.documents, sealed, count).size
+
+  if count > 0 { parts_are_bounded(manifest, sealed, entries, count - 1) }
+}
+
+// A span that fits after a volume's other parts would also fit alone, so it can't save a part.
+proof fn opening_saves_no_part(
+  manifest: Manifest,
+  entries: Entries,
+  volume: Volume,
+  document: Document,
+  opening: Span,
+) {
+  require is_fileable(manifest, volume, entry_count(entries, volume.parts.size))
+  require opening.start == 0,
+    is_span_of(document, opening),
+    fits_after(manifest, entries, volume, opening)
+
+  spec room = room_with(manifest, entry_count(entries, 1))
+  claim fewest_spans(document, room, 0) <= 1 + fewest_spans(document, room, opening.end)
+
+  longer_index_takes_room(
+    manifest,
+    entry_count(entries, 1),
+    entry_count(entries, volume.parts.size + 1),
+  )
+  prove every part in volume.parts {
+    part.span.bytes >= 0 and part.span.end - part.span.start >= 0
+  }
+
+  prove volume.content.pages >= 0 and volume.content.bytes >= 0
+  prove can_span(document, room, 0, opening.end)
+  no_more_spans(
+    document,
+    room,
+    room,
+    opening.end,
+    reach(document, room, 0, document.page_bytes.size),
+  )
+}
