@@ -1,6 +1,6 @@
 // The plan for a whole record.
 import ./manifest { Manifest }
-import ./rules { are_submitted, is_obstacle, is_valid_series }
+import ./rules { are_submitted, is_fair_refusal, is_valid_series }
 import ./sizes { Extent }
 import ./submissions { Submission, group }
 import ./volumes { Series, TooLarge, Volume, pack }
@@ -25,10 +25,7 @@ pub fn make_plan(manifest: Manifest) -> Plan {
   claim never panics except [Extent.plus, volumes.count_parts, prelude.Slice.sum]
   claim if succeeds { is_valid_plan(manifest, false, result.public) }
   claim if succeeds { is_valid_plan(manifest, true, result.sealed) }
-  claim if fails TooLarge { part, front } {
-    is_obstacle(manifest, part, front)
-      and (if manifest.index.lists is :volume { front.entries == 1 })
-  }
+  claim if fails TooLarge { part, front } { is_fair_refusal(manifest, part, front) }
 
   Plan { public: plan_series(manifest, :public), sealed: plan_series(manifest, :sealed) }
 }

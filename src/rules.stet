@@ -131,6 +131,15 @@ pub spec fn holds_only(manifest: Manifest, sealed: Bool, volumes: [Volume]) -> B
   }
 }
 
+// Any way to file the series that the court would take, however it splits the documents.
+pub spec fn is_filing(manifest: Manifest, sealed: Bool, volumes: [Volume]) -> Bool {
+  has_every_page(manifest, sealed, volumes) and all_are_fileable(manifest, volumes)
+}
+
+pub spec fn cannot_be_filed(manifest: Manifest, sealed: Bool) -> Bool {
+  every volumes: List<Volume> { not is_filing(manifest, sealed, volumes) }
+}
+
 // All that SPEC.md asks of the volumes of one series.
 pub spec fn is_valid_series(manifest: Manifest, sealed: Bool, volumes: [Volume]) -> Bool {
   has_every_page(manifest, sealed, volumes)
@@ -146,6 +155,13 @@ pub spec fn is_obstacle(manifest: Manifest, part: Part, front: FrontMatter) -> B
     and is_true_front(manifest, front)
     and is_unbreakable(manifest.documents[part.document], part.span)
     and not volume_fits(manifest, front.entries, part.span.end - part.span.start, part.span.bytes)
+}
+
+// There's no way to file the series of the pages that are named, and the reason given is true.
+pub spec fn is_fair_refusal(manifest: Manifest, part: Part, front: FrontMatter) -> Bool {
+  is_obstacle(manifest, part, front)
+    and (if manifest.index.lists is :volume { front.entries == 1 })
+    and cannot_be_filed(manifest, manifest.documents[part.document].sealed)
 }
 
 pub spec fn total_pages(volumes: [Volume]) -> Int {

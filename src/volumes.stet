@@ -1,16 +1,17 @@
 // Packs the public or the sealed documents into volumes.
-part proofs/fewest_parts, proofs/volumes
+part proofs/fewest_parts, proofs/other_plans, proofs/volumes
 
 import ./manifest { Document, Manifest }
 import ./rules {
-  front_bytes, front_pages, index_pages, is_in_series, part_count, bound_pages, has_every_page,
-  is_fileable, is_obstacle, is_true_front, is_true_part, is_valid_series, is_whole_if_it_fits,
-  listed_pages, pages_between, pages_of_parts, volume_fits,
+  byte_count, page_count, cannot_be_filed, entries_needed, is_fair_refusal, is_filing, front_bytes,
+  front_pages, index_pages, is_in_series, part_count, bound_pages, has_every_page, is_fileable,
+  is_obstacle, is_true_front, is_true_part, is_valid_series, is_whole_if_it_fits, listed_pages,
+  pages_between, pages_of_parts, volume_fits,
 }
 import ./sizes { Extent }
 import ./splitting {
-  Room, Span, can_span, fewest_spans, is_no_larger, no_more_spans, reach, is_span_of, longest_span,
-  may_end_at, runs_between, split,
+  Room, Span, can_span, fewest_spans, is_no_larger, no_more_spans, tail_fits, reach, is_span_of,
+  longest_span, may_end_at, runs_between, split,
 }
 
 pub table Series | is_sealed: Bool {
@@ -59,6 +60,7 @@ fn split_from(manifest: Manifest, entries: Entries, document: Size, start: Size)
   spec page_bytes = manifest.documents[document].page_bytes
   require start <= manifest.documents[document].page_bytes.size
   proved require start == 0 or may_end_at(manifest.documents[document], start)
+  proved require is_unavoidable(manifest, is_sealed(manifest, document), entry_count(entries, 1))
   claim if succeeds {
     runs_between(result, start, page_bytes.size) and every span in result {
       is_span_of(manifest.documents[document], span) and fits_alone(manifest, entries, span)
@@ -75,13 +77,13 @@ fn split_from(manifest: Manifest, entries: Entries, document: Size, start: Size)
     succeeds and result.size == 1
   }
 
-  claim if fails TooLarge { part, front } {
-    is_obstacle(manifest, part, front) and front.entries == entry_count(entries, 1)
-  }
+  claim if fails TooLarge { part, front } { is_fair_refusal(manifest, part, front) }
 
   front = front_matter(manifest, entries, 1)
   split(manifest.documents[document], start, front.size, manifest.max_volume()) catch e {
-    fail TooLarge { part: Part { document, span: e.span }, front }
+    part = Part { document, span: e.span }
+    proof obstacle_stops_every_plan(manifest, is_sealed(manifest, document), part, front)
+    fail TooLarge { part, front }
   }
 }
 
@@ -153,6 +155,7 @@ fn add_volumes(
 fn add_document(manifest: Manifest, entries: Entries, edit volumes: List<Volume>, document: Size) {
   require document < manifest.documents.size
   proved require are_sound(manifest, entries, is_sealed(manifest, document), volumes)
+  proved require is_unavoidable(manifest, is_sealed(manifest, document), entry_count(entries, 1))
   claim if succeeds {
     are_sound(manifest, entries, is_sealed(manifest, document), volumes)
   }
@@ -165,9 +168,7 @@ fn add_document(manifest: Manifest, entries: Entries, edit volumes: List<Volume>
   spec parts =
     fewest_parts(manifest, is_sealed(manifest, document), entry_count(entries, 1), document)
   claim if succeeds { part_count(volumes) == part_count(old volumes) + parts }
-  claim if fails TooLarge { part, front } {
-    is_obstacle(manifest, part, front) and front.entries == entry_count(entries, 1)
-  }
+  claim if fails TooLarge { part, front } { is_fair_refusal(manifest, part, front) }
 
   alone = split_from(manifest, entries, document, 0)
   proof spans_cover(document, alone, 0, document_pages)
@@ -193,17 +194,16 @@ fn add_document(manifest: Manifest, entries: Entries, edit volumes: List<Volume>
 }
 
 fn fill_volumes(manifest: Manifest, entries: Entries, series: Series) -> List<Volume> {
+  spec least_entries = entry_count(entries, 1)
+  proved require is_unavoidable(manifest, series.is_sealed, least_entries)
   claim if succeeds { has_every_page(manifest, series.is_sealed, result) }
   claim if succeeds { are_sound(manifest, entries, series.is_sealed, result) }
-  spec least_entries = entry_count(entries, 1)
   claim if succeeds {
     part_count(result)
       == fewest_in_all(manifest, series.is_sealed, least_entries, manifest.documents.size)
   }
 
-  claim if fails TooLarge { part, front } {
-    is_obstacle(manifest, part, front) and front.entries == entry_count(entries, 1)
-  }
+  claim if fails TooLarge { part, front } { is_fair_refusal(manifest, part, front) }
 
   var volumes = List<Volume>()
   for document in 0..manifest.documents.size {
@@ -228,6 +228,7 @@ fn count_parts(volumes: [Volume]) -> Size { volumes.sum(volume => Int(volume.par
 // for each part. Less room never means fewer parts, so the count only rises, and it stops at the
 // shortest index that any plan can have.
 fn fill_with_series_index(manifest: Manifest, series: Series) -> List<Volume> {
+  proved require manifest.index.lists is :series
   claim never panics except [Extent.plus, count_parts, prelude.Slice.sum]
   claim if succeeds { has_every_page(manifest, series.is_sealed, result) }
   claim if succeeds {
@@ -236,14 +237,17 @@ fn fill_with_series_index(manifest: Manifest, series: Series) -> List<Volume> {
     }
   }
 
-  claim if fails TooLarge { part, front } { is_obstacle(manifest, part, front) }
+  claim if fails TooLarge { part, front } { is_fair_refusal(manifest, part, front) }
 
   spec documents = manifest.documents.size
   spec pages = listed_pages(manifest.documents, series.is_sealed, documents).size
 
   var reserved: Size = manifest.documents.count(document => document.sealed == series.is_sealed)
   proof parts_are_bounded(manifest, series.is_sealed, reserved, documents)
+  proof parts_are_bounded(manifest, series.is_sealed, 0, documents)
+  proof growth_is_unavoidable(manifest, series.is_sealed, 0)
   loop {
+    invariant is_unavoidable(manifest, series.is_sealed, reserved)
     invariant reserved <= fewest_in_all(manifest, series.is_sealed, reserved, documents) <= pages
     decreases pages - reserved
 
@@ -253,6 +257,7 @@ fn fill_with_series_index(manifest: Manifest, series: Series) -> List<Volume> {
     if needed < reserved { panic("a longer index can't lead to fewer parts") }
     proof longer_index_saves_no_part(manifest, series.is_sealed, reserved, needed, documents)
     proof parts_are_bounded(manifest, series.is_sealed, needed, documents)
+    proof growth_is_unavoidable(manifest, series.is_sealed, reserved)
     reserved = needed
   }
 }
@@ -260,10 +265,7 @@ fn fill_with_series_index(manifest: Manifest, series: Series) -> List<Volume> {
 // Returns the series in as few parts as possible, and among such plans, in the fewest volumes.
 pub fn pack(manifest: Manifest, series: Series) -> List<Volume> {
   claim if succeeds { is_valid_series(manifest, series.is_sealed, result) }
-  claim if fails TooLarge { part, front } {
-    is_obstacle(manifest, part, front)
-      and (if manifest.index.lists is :volume { front.entries == 1 })
-  }
+  claim if fails TooLarge { part, front } { is_fair_refusal(manifest, part, front) }
 
   match manifest.index.lists {
     :volume => fill_volumes(manifest, :own_parts, series)

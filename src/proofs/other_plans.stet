@@ -1,0 +1,212 @@
+// Compares the packing with any other way to file a series. Each page is in one of that plan's
+// parts, which can't reach further than the longest span from that page does.
+part of volumes
+
+spec fn all_parts(volumes: [Volume]) -> [Part] { volumes.flat_map(volume => volume.parts) }
+
+spec fn has_page(part: Part, document: Int, page: Int) -> Bool {
+  part.document == document and part.span.start <= page < part.span.end
+}
+
+spec fn fits_beside_index(manifest: Manifest, entries: Int, part: Part) -> Bool {
+  part.document < manifest.documents.size
+    and can_span(
+      manifest.documents[part.document],
+      room_with(manifest, entries),
+      part.span.start,
+      part.span.end,
+    )
+}
+
+// The parts have all the series' pages, and each would fit alone beside an index of this length.
+spec fn is_division(manifest: Manifest, sealed: Bool, entries: Int, parts: [Part]) -> Bool {
+  pages_of_parts(parts) == listed_pages(manifest.documents, sealed, manifest.documents.size)
+    and every part in parts { fits_beside_index(manifest, entries, part) }
+}
+
+proof fn parts_add_up(volumes: [Volume]) {
+  claim pages_of_parts(all_parts(volumes)) == bound_pages(volumes)
+  claim all_parts(volumes).size == part_count(volumes)
+
+  if volumes.size > 0 { parts_add_up(volumes[..volumes.size - 1]) }
+}
+
+proof fn part_fits_alone(manifest: Manifest, volume: Volume, short: Int, long: Int, at: Int) {
+  require is_fileable(manifest, volume, long), 0 <= short <= long, 0 <= at < volume.parts.size
+  claim fits_beside_index(manifest, short, volume.parts[at])
+
+  longer_index_takes_room(manifest, short, long)
+  prove every part in volume.parts {
+    part.span.bytes >= 0 and part.span.end - part.span.start >= 0
+  }
+
+  prove volume.parts[at].span.bytes <= byte_count(volume.parts)
+  prove volume.parts[at].span.end - volume.parts[at].span.start <= page_count(volume.parts)
+}
+
+proof fn filing_is_division(manifest: Manifest, sealed: Bool, entries: Int, other: [Volume]) {
+  require is_filing(manifest, sealed, other), 0 <= entries <= entries_needed(manifest, other, 1)
+  claim is_division(manifest, sealed, entries, all_parts(other))
+
+  parts_add_up(other)
+  prove every volume in other {
+    every part in volume.parts { fits_beside_index(manifest, entries, part) }
+  } by {
+    prove every at in 0..volume.parts.size {
+      fits_beside_index(manifest, entries, volume.parts[at])
+    } by {
+      part_fits_alone(
+        manifest,
+        volume,
+        entries,
+        entries_needed(manifest, other, volume.parts.size),
+        at,
+      )
+    }
+  }
+}
+
+proof fn page_is_listed(documents: [Document], count: Int, document: Int, page: Int) {
+  require 0 <= document < count <= documents.size, 0 <= page < documents[document].page_bytes.size
+  claim listed_pages(documents, documents[document].sealed, count).has((document, page))
+
+  if document < count - 1 { page_is_listed(documents, count - 1, document, page) }
+  prove pages_between(document, 0, documents[document].page_bytes.size)[page] == (document, page)
+}
+
+proof fn page_has_a_part(parts: [Part], document: Int, page: Int) {
+  require pages_of_parts(parts).has((document, page))
+  claim any part in parts { has_page(part, document, page) }
+}
+
+// The part of a division that has this page.
+spec fn part_with(
+  manifest: Manifest,
+  sealed: Bool,
+  entries: Int,
+  parts: [Part],
+  document: Int,
+  page: Int,
+) -> Part {
+  require is_division(manifest, sealed, entries, parts), is_in_series(manifest, sealed, document)
+  require 0 <= page < manifest.documents[document].page_bytes.size
+  claim parts.has(result)
+    and has_page(result, document, page)
+    and fits_beside_index(manifest, entries, result)
+
+  proof page_is_listed(manifest.documents, manifest.documents.size, document, page)
+  proof page_has_a_part(parts, document, page)
+
+  parts[parts.find_where(part => has_page(part, document, page)) else never]
+}
+
+// How many parts have any of the document's pages from this one on.
+spec fn parts_from(parts: [Part], document: Int, page: Int) -> Int {
+  parts.count(part => part.document == document and part.span.end > page)
+}
+
+proof fn part_is_passed(parts: [Part], part: Part, page: Int, later: Int) {
+  require parts.has(part), page < part.span.end <= later
+  claim parts_from(parts, part.document, later) < parts_from(parts, part.document, page)
+}
+
+proof fn longest_spans_stay_ahead(
+  manifest: Manifest,
+  sealed: Bool,
+  entries: Int,
+  parts: [Part],
+  document: Int,
+  page: Int,
+) {
+  require is_division(manifest, sealed, entries, parts),
+    is_in_series(manifest, sealed, document),
+    page >= 0
+  decreases max(manifest.documents[document].page_bytes.size - page, 0)
+
+  spec source = manifest.documents[document]
+  spec room = room_with(manifest, entries)
+  claim fewest_spans(source, room, page) <= parts_from(parts, document, page)
+
+  if page < source.page_bytes.size {
+    part = part_with(manifest, sealed, entries, parts, document, page)
+    next = reach(source, room, page, source.page_bytes.size)
+    tail_fits(source, room, room, part.span.start, page, part.span.end)
+    part_is_passed(parts, part, page, next)
+    longest_spans_stay_ahead(manifest, sealed, entries, parts, document, next)
+  }
+}
+
+proof fn division_has_no_fewer(
+  manifest: Manifest,
+  sealed: Bool,
+  entries: Int,
+  parts: [Part],
+  count: Int,
+) {
+  require is_division(manifest, sealed, entries, parts)
+  claim fewest_in_all(manifest, sealed, entries, count)
+    <= parts.count(part => part.document < count)
+
+  if count > 0 {
+    last = count - 1
+    division_has_no_fewer(manifest, sealed, entries, parts, last)
+    if is_in_series(manifest, sealed, last) {
+      longest_spans_stay_ahead(manifest, sealed, entries, parts, last, 0)
+    }
+
+    prove parts.count(part => part.document < last) + parts_from(parts, last, 0)
+      <= parts.count(part => part.document < count)
+  }
+}
+
+// Every index in every way to file the series has at least this many entries.
+spec fn is_unavoidable(manifest: Manifest, sealed: Bool, entries: Int) -> Bool {
+  if manifest.index.lists is :volume { return entries == 1 }
+  entries >= 0 and every other: List<Volume> {
+    if is_filing(manifest, sealed, other) { entries <= part_count(other) }
+  }
+}
+
+// An index of the series needs an entry for each part that an unavoidable index leads to.
+proof fn growth_is_unavoidable(manifest: Manifest, sealed: Bool, entries: Int) {
+  require manifest.index.lists is :series, is_unavoidable(manifest, sealed, entries)
+
+  spec needed = fewest_in_all(manifest, sealed, entries, manifest.documents.size)
+  claim is_unavoidable(manifest, sealed, needed)
+
+  parts_are_bounded(manifest, sealed, entries, manifest.documents.size)
+  prove every other: List<Volume> {
+    if is_filing(manifest, sealed, other) { needed <= part_count(other) }
+  } by {
+    parts_add_up(other)
+    filing_is_division(manifest, sealed, entries, other)
+    division_has_no_fewer(manifest, sealed, entries, all_parts(other), manifest.documents.size)
+  }
+}
+
+// The part that has an obstacle's first page would have to have all of it.
+proof fn obstacle_stops_every_plan(
+  manifest: Manifest,
+  sealed: Bool,
+  obstacle: Part,
+  front: FrontMatter,
+) {
+  require is_obstacle(manifest, obstacle, front), is_in_series(manifest, sealed, obstacle.document)
+  require is_unavoidable(manifest, sealed, front.entries)
+
+  claim cannot_be_filed(manifest, sealed)
+
+  room = room_with(manifest, front.entries)
+  source = manifest.documents[obstacle.document]
+  span = obstacle.span
+  prove every other: List<Volume> { not is_filing(manifest, sealed, other) } by {
+    if is_filing(manifest, sealed, other) {
+      filing_is_division(manifest, sealed, front.entries, other)
+      part =
+        part_with(manifest, sealed, front.entries, all_parts(other), obstacle.document, span.start)
+      tail_fits(source, room, room, part.span.start, span.start, part.span.end)
+      prove span.end <= part.span.end
+      prove span.bytes <= source.page_bytes[span.start..part.span.end].sum()
+    }
+  }
+}
