@@ -140,12 +140,31 @@ pub spec fn cannot_be_filed(manifest: Manifest, sealed: Bool) -> Bool {
   every volumes: List<Volume> { not is_filing(manifest, sealed, volumes) }
 }
 
+pub spec fn parts_of(volumes: [Volume], document: Int) -> Int {
+  volumes.sum(volume => volume.parts.count(part => part.document == document))
+}
+
+// No way to file the series has any document in fewer parts, or fewer parts in all. Each other way
+// is measured with its own index, so a split can't be excused by the entries that it adds.
+pub spec fn has_fewest_parts(manifest: Manifest, sealed: Bool, volumes: [Volume]) -> Bool {
+  every other: List<Volume> {
+    if is_filing(manifest, sealed, other) { has_no_more_parts(manifest, volumes, other) }
+  }
+}
+
+pub spec fn has_no_more_parts(manifest: Manifest, volumes: [Volume], other: [Volume]) -> Bool {
+  part_count(volumes) <= part_count(other) and every document in 0..manifest.documents.size {
+    parts_of(volumes, document) <= parts_of(other, document)
+  }
+}
+
 // All that SPEC.md asks of the volumes of one series.
 pub spec fn is_valid_series(manifest: Manifest, sealed: Bool, volumes: [Volume]) -> Bool {
   has_every_page(manifest, sealed, volumes)
     and holds_only(manifest, sealed, volumes)
     and all_are_fileable(manifest, volumes)
     and has_no_needless_split(manifest, volumes)
+    and has_fewest_parts(manifest, sealed, volumes)
 }
 
 // The part lies between two neighboring permitted breaks, and is too large for a volume that has

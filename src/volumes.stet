@@ -3,10 +3,10 @@ part proofs/fewest_parts, proofs/other_plans, proofs/volumes
 
 import ./manifest { Document, Manifest }
 import ./rules {
-  byte_count, page_count, cannot_be_filed, entries_needed, is_fair_refusal, is_filing, front_bytes,
-  front_pages, index_pages, is_in_series, part_count, bound_pages, has_every_page, is_fileable,
-  is_obstacle, is_true_front, is_true_part, is_valid_series, is_whole_if_it_fits, listed_pages,
-  pages_between, pages_of_parts, volume_fits,
+  byte_count, has_fewest_parts, has_no_more_parts, parts_of, page_count, cannot_be_filed,
+  entries_needed, is_fair_refusal, is_filing, front_bytes, front_pages, index_pages, is_in_series,
+  part_count, bound_pages, has_every_page, is_fileable, is_obstacle, is_true_front, is_true_part,
+  is_valid_series, is_whole_if_it_fits, listed_pages, pages_between, pages_of_parts, volume_fits,
 }
 import ./sizes { Extent }
 import ./splitting {
@@ -113,7 +113,7 @@ fn add_to_last_volume(
   claim are_sound(manifest, entries, is_sealed(manifest, part.document), volumes)
   claim bound_pages(volumes)
     == bound_pages(old volumes) + pages_between(part.document, part.span.start, part.span.end)
-  claim part_count(volumes) == part_count(old volumes) + 1
+  claim gains_parts(old volumes, volumes, part.document, 1)
 
   edit volume = volumes[volumes.size - 1]
   volume.parts.push(part)
@@ -138,13 +138,13 @@ fn add_volumes(
 
   claim are_sound(manifest, entries, sealed, volumes)
   claim bound_pages(volumes) == bound_pages(old volumes) + covered(document, spans)
-  claim part_count(volumes) == part_count(old volumes) + spans.size
+  claim gains_parts(old volumes, volumes, document, spans.size)
 
   front = front_matter(manifest, entries, 1)
   for at, span in spans {
     invariant bound_pages(volumes) == bound_pages(old volumes) + covered(document, spans[..at])
     invariant are_sound(manifest, entries, sealed, volumes)
-    invariant part_count(volumes) == part_count(old volumes) + at
+    invariant gains_parts(old volumes, volumes, document, at)
 
     volumes.push(Volume { front, content: span.size(), parts: [Part { document, span }] })
   }
@@ -167,7 +167,7 @@ fn add_document(manifest: Manifest, entries: Entries, edit volumes: List<Volume>
 
   spec parts =
     fewest_parts(manifest, is_sealed(manifest, document), entry_count(entries, 1), document)
-  claim if succeeds { part_count(volumes) == part_count(old volumes) + parts }
+  claim if succeeds { gains_parts(old volumes, volumes, document, parts) }
   claim if fails TooLarge { part, front } { is_fair_refusal(manifest, part, front) }
 
   alone = split_from(manifest, entries, document, 0)
@@ -199,10 +199,10 @@ fn fill_volumes(manifest: Manifest, entries: Entries, series: Series) -> List<Vo
   claim if succeeds { has_every_page(manifest, series.is_sealed, result) }
   claim if succeeds { are_sound(manifest, entries, series.is_sealed, result) }
   claim if succeeds {
-    part_count(result)
-      == fewest_in_all(manifest, series.is_sealed, least_entries, manifest.documents.size)
+    are_fewest(manifest, series.is_sealed, least_entries, manifest.documents.size, result)
   }
 
+  claim if succeeds { has_fewest_parts(manifest, series.is_sealed, result) }
   claim if fails TooLarge { part, front } { is_fair_refusal(manifest, part, front) }
 
   var volumes = List<Volume>()
@@ -210,14 +210,14 @@ fn fill_volumes(manifest: Manifest, entries: Entries, series: Series) -> List<Vo
     // So far, the volumes hold just the series' pages from the documents before this one.
     invariant bound_pages(volumes) == listed_pages(manifest.documents, series.is_sealed, document)
     invariant are_sound(manifest, entries, series.is_sealed, volumes)
-    invariant part_count(volumes)
-      == fewest_in_all(manifest, series.is_sealed, least_entries, document)
+    invariant are_fewest(manifest, series.is_sealed, least_entries, document, volumes)
 
     if manifest.documents[document].sealed == series.is_sealed {
       add_document(manifest, entries, edit volumes, document)
     }
   }
 
+  proof no_plan_has_fewer(manifest, series.is_sealed, least_entries, volumes)
   volumes
 }
 
@@ -231,6 +231,7 @@ fn fill_with_series_index(manifest: Manifest, series: Series) -> List<Volume> {
   proved require manifest.index.lists is :series
   claim never panics except [Extent.plus, count_parts, prelude.Slice.sum]
   claim if succeeds { has_every_page(manifest, series.is_sealed, result) }
+  claim if succeeds { has_fewest_parts(manifest, series.is_sealed, result) }
   claim if succeeds {
     any count: Size {
       count == part_count(result) and are_sound(manifest, :exactly(count), series.is_sealed, result)

@@ -22,6 +22,26 @@ spec fn fewest_in_all(manifest: Manifest, sealed: Bool, entries: Int, count: Int
     + fewest_parts(manifest, sealed, entries, count - 1)
 }
 
+// Each of the first `count` documents is in the fewest parts, and the rest have none.
+spec fn are_fewest(
+  manifest: Manifest,
+  sealed: Bool,
+  entries: Int,
+  count: Int,
+  volumes: [Volume],
+) -> Bool {
+  part_count(volumes) == fewest_in_all(manifest, sealed, entries, count) and every document: Int {
+    parts_of(volumes, document)
+      == if document < count { fewest_parts(manifest, sealed, entries, document) } else { 0 }
+  }
+}
+
+spec fn gains_parts(before: [Volume], after: [Volume], document: Int, count: Int) -> Bool {
+  part_count(after) == part_count(before) + count and every other: Int {
+    parts_of(after, other) == parts_of(before, other) + if other == document { count } else { 0 }
+  }
+}
+
 proof fn longer_index_takes_room(manifest: Manifest, short: Int, long: Int) {
   require 0 <= short <= long
   claim is_no_larger(room_with(manifest, long), room_with(manifest, short))

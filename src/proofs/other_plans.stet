@@ -210,3 +210,33 @@ proof fn obstacle_stops_every_plan(
     }
   }
 }
+
+proof fn parts_of_document_add_up(volumes: [Volume], document: Int) {
+  claim parts_from(all_parts(volumes), document, 0) <= parts_of(volumes, document)
+
+  if volumes.size > 0 {
+    parts_of_document_add_up(volumes[..volumes.size - 1], document)
+  }
+}
+
+proof fn no_plan_has_fewer(manifest: Manifest, sealed: Bool, entries: Int, volumes: [Volume]) {
+  require is_unavoidable(manifest, sealed, entries)
+  require are_fewest(manifest, sealed, entries, manifest.documents.size, volumes)
+  claim has_fewest_parts(manifest, sealed, volumes)
+
+  prove every other: List<Volume> {
+    if is_filing(manifest, sealed, other) { has_no_more_parts(manifest, volumes, other) }
+  } by {
+    parts_add_up(other)
+    filing_is_division(manifest, sealed, entries, other)
+    division_has_no_fewer(manifest, sealed, entries, all_parts(other), manifest.documents.size)
+    prove every document in 0..manifest.documents.size {
+      parts_of(volumes, document) <= parts_of(other, document)
+    } by {
+      parts_of_document_add_up(other, document)
+      if is_in_series(manifest, sealed, document) {
+        longest_spans_stay_ahead(manifest, sealed, entries, all_parts(other), document, 0)
+      }
+    }
+  }
+}
