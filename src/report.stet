@@ -1,18 +1,24 @@
 // Writes a plan for the clerk. She counts documents, volumes and pages from 1.
 import unicode
 import ./manifest { Manifest }
-import ./paging
+import ./paging { Beginning }
+import ./rules { is_true_front }
 import ./plan { Plan, SeriesPlan }
 import ./sizes { Extent, Limit }
 import ./submissions { Submission }
 import ./volumes { FrontMatter, Part, Series, TooLarge, Volume }
+import ./wording
 
 table title(series: Series) -> Str {
   :public => "Public"
   :sealed => "SEALED"
 }
 
-fn with_commas(number: i128) -> Text { number.text().with_commas() }
+fn with_commas(number: i128) -> Text {
+  claim result == decimal_with_commas(number)
+
+  number.text().with_commas()
+}
 
 fn plural(noun: Str, count: i128) -> Text {
   if count == 1 { noun } else { "{noun}s" }
@@ -21,10 +27,14 @@ fn plural(noun: Str, count: i128) -> Text {
 fn counted(count: i128, noun: Str) -> Text { "{with_commas(count)} {plural(noun, count)}" }
 
 fn describe_size(size: Extent) -> Text {
+  claim result == wording.size_text(size.pages, size.bytes)
+
   "{counted(size.pages, "page")}, {counted(size.bytes, "byte")}"
 }
 
 fn describe_limit(limit: Limit) -> Text {
+  claim result == wording.limit_text(limit.pages, limit.bytes)
+
   var amounts = List<Text>()
   if limit.pages is some(pages) { amounts.push(counted(pages, "page")) }
   if limit.bytes is some(bytes) { amounts.push(counted(bytes, "byte")) }
@@ -37,6 +47,8 @@ fn number_range(first: i128, count: i128) -> Text {
 
 // Writes "page 3" or "pages 3-5" for a range that's counted from 0 and leaves out its end.
 fn named_range(noun: Str, start: Size, end: Size) -> Text {
+  claim result == wording.named_range_text(noun, start + 1, end)
+
   "{plural(noun, end - start)} {number_range(start + 1, end - start)}"
 }
 
@@ -52,6 +64,8 @@ fn document_name(manifest: Manifest, document: Size) -> Text {
 }
 
 fn describe_part(manifest: Manifest, part: Part) -> Text {
+  claim result == wording.part_text(manifest, part)
+
   name = document_name(manifest, part.document)
   total = manifest.documents[part.document].page_bytes.size
   if part.span.size().pages == total { return name }
@@ -60,11 +74,16 @@ fn describe_part(manifest: Manifest, part: Part) -> Text {
 
 // The empty first column indents the table.
 fn contents_row(first_page: i128, size: Extent, contents: Str) -> List<Text> {
+  claim wording.is_contents_row(result, first_page - 1, size.pages, size.bytes, contents)
+
   ["", number_range(first_page, size.pages), with_commas(size.bytes), contents]
 }
 
-// The table's formatter replaces control characters, so a title can't forge a line of the plan.
-fn contents_table(manifest: Manifest, volume: Volume) -> Text {
+fn contents_rows(manifest: Manifest, volume: Volume) -> List<List<Text>> {
+  claim if is_true_front(manifest, volume.front) {
+    wording.are_contents_rows(manifest, volume, result)
+  }
+
   cover = Extent { pages: manifest.cover.pages, bytes: manifest.cover.bytes }
   index = Extent {
     pages: volume.front.size.pages - cover.pages,
@@ -81,17 +100,30 @@ fn contents_table(manifest: Manifest, volume: Volume) -> Text {
     rows.push(contents_row(pages[at], part.span.size(), describe_part(manifest, part)))
   }
 
-  unicode.format_table(rows, [:left, :right, :right])
+  rows
 }
 
-fn beginnings_table(manifest: Manifest, volumes: [Volume]) -> Text {
+fn beginning_rows(manifest: Manifest, beginnings: [Beginning]) -> List<List<Text>> {
+  claim wording.are_beginning_rows(manifest, beginnings, result)
+
   var rows: List<List<Text>> = [["", "Volume", "Page", "Document"]]
-  for beginning in paging.beginnings(volumes) {
+  for beginning in beginnings {
     name = document_name(manifest, beginning.document)
     rows.push(["", "{beginning.volume}", "{beginning.page}", name])
   }
 
-  unicode.format_table(rows, [:left, :right, :right])
+  rows
+}
+
+// The table's formatter replaces control characters, so a title can't forge a line of the plan.
+fn in_columns(rows: [List<Text>]) -> Text { unicode.format_table(rows, [:left, :right, :right]) }
+
+fn contents_table(manifest: Manifest, volume: Volume) -> Text {
+  in_columns(contents_rows(manifest, volume))
+}
+
+fn beginnings_table(manifest: Manifest, volumes: [Volume]) -> Text {
+  in_columns(beginning_rows(manifest, paging.beginnings(volumes)))
 }
 
 // This names nothing from the other series, so the public section has no sealed titles.
@@ -127,6 +159,9 @@ pub fn describe_plan(manifest: Manifest, plan: Plan) -> Text {
 }
 
 pub fn describe_too_large(manifest: Manifest, problem: TooLarge) -> Text {
+  proved require is_true_front(manifest, problem.front)
+  claim result == wording.refusal_text(manifest, problem)
+
   needed = problem.front.size.plus(problem.part.span.size())
   "{describe_part(manifest, problem.part)} doesn't fit in a volume, and has no permitted break. "
     + "With the cover and an index of {describe_entries(problem.front)} "

@@ -1,0 +1,125 @@
+// The exact text that the clerk is to read, for the claims in report.stet and main.stet. None of
+// this runs. Sizes and page numbers are worked out again here from the manifest and the parts.
+import ./manifest { Manifest }
+import ./paging { Beginning }
+import ./rules { front_bytes, front_pages, index_pages, page_count }
+import ./volumes { Part, TooLarge, Volume }
+
+pub spec fn count_text(count: Int, one: [u8], several: [u8]) -> [u8] {
+  decimal_with_commas(count) + " " + if count == 1 { one } else { several }
+}
+
+pub spec fn size_text(pages: Int, bytes: Int) -> [u8] {
+  count_text(pages, "page", "pages") + ", " + count_text(bytes, "byte", "bytes")
+}
+
+// Both ends are counted from 1, and included.
+pub spec fn range_text(first: Int, last: Int) -> [u8] {
+  if first == last {
+    signed_decimal(first)
+  } else {
+    signed_decimal(first) + "-" + signed_decimal(last)
+  }
+}
+
+pub spec fn named_range_text(noun: [u8], first: Int, last: Int) -> [u8] {
+  noun + (if first == last { " " } else { "s " }) + range_text(first, last)
+}
+
+pub spec fn name_text(manifest: Manifest, document: Int) -> [u8] {
+  listed = manifest.documents.get(document) else return []
+  "#" + signed_decimal(document + 1) + " " + listed.title
+}
+
+// Only a part that's less than its whole document says which pages it has.
+pub spec fn part_text(manifest: Manifest, part: Part) -> [u8] {
+  listed = manifest.documents.get(part.document) else return []
+  name = name_text(manifest, part.document)
+  if part.span.end - part.span.start == listed.page_bytes.size { return name }
+  pages = named_range_text("page", part.span.start + 1, part.span.end)
+  name + " (" + pages + " of " + signed_decimal(listed.page_bytes.size) + ")"
+}
+
+spec fn has_cells(row: [Text], first: [u8], second: [u8], third: [u8]) -> Bool {
+  row.size == 4 and row[0] == "" and row[1] == first and row[2] == second and row[3] == third
+}
+
+// The row is for something of this size, which comes after this many of its volume's pages.
+pub spec fn is_contents_row(row: [Text], after: Int, pages: Int, bytes: Int, name: [u8]) -> Bool {
+  has_cells(row, range_text(after + 1, after + pages), decimal_with_commas(bytes), name)
+}
+
+pub spec fn is_part_row(manifest: Manifest, volume: Volume, at: Int, row: [Text]) -> Bool {
+  part = volume.parts.get(at) else return false
+  after = front_pages(manifest, volume.front.entries) + page_count(volume.parts[..at])
+  pages = part.span.end - part.span.start
+  is_contents_row(row, after, pages, part.span.bytes, part_text(manifest, part))
+}
+
+// The rows are the headings, the cover, the index, and then each part in order.
+pub spec fn are_contents_rows(manifest: Manifest, volume: Volume, rows: [List<Text>]) -> Bool {
+  cover = manifest.cover
+  index = index_pages(manifest, volume.front.entries)
+  index_name = "Index, " + count_text(volume.front.entries, "entry", "entries")
+  rows.size == 3 + volume.parts.size
+    and has_cells(rows[0], "Pages", "Bytes", "Contents")
+    and is_contents_row(rows[1], 0, cover.pages, cover.bytes, "Cover")
+    and is_contents_row(
+      rows[2],
+      cover.pages,
+      index,
+      index * manifest.index.bytes_per_page,
+      index_name,
+    )
+    and every at in 0..volume.parts.size { is_part_row(manifest, volume, at, rows[3 + at]) }
+}
+
+// The rows are the headings, and then each beginning in order.
+pub spec fn are_beginning_rows(
+  manifest: Manifest,
+  beginnings: [Beginning],
+  rows: [List<Text>],
+) -> Bool {
+  rows.size == 1 + beginnings.size
+    and has_cells(rows[0], "Volume", "Page", "Document")
+    and every at, beginning in beginnings {
+      has_cells(
+        rows[1 + at],
+        signed_decimal(beginning.volume),
+        signed_decimal(beginning.page),
+        name_text(manifest, beginning.document),
+      )
+    }
+}
+
+spec fn stricter(volume: Int?, submission: Int?) -> Int? {
+  own = volume else return submission
+  min(own, submission else own)
+}
+
+pub spec fn limit_text(pages: Int?, bytes: Int?) -> [u8] {
+  match (pages, bytes) {
+    (some(most_pages), some(most_bytes)) => size_text(most_pages, most_bytes)
+    (some(most), none) => count_text(most, "page", "pages")
+    (none, some(most)) => count_text(most, "byte", "bytes")
+    (none, none) => []
+  }
+}
+
+pub spec fn refusal_text(manifest: Manifest, problem: TooLarge) -> [u8] {
+  (span, entries) = (problem.part.span, problem.front.entries)
+  index = count_text(entries, "entry", "entries")
+  needed = size_text(
+    front_pages(manifest, entries) + span.end - span.start,
+    front_bytes(manifest, entries) + span.bytes,
+  )
+  limit = limit_text(
+    stricter(manifest.volume_limit.pages, manifest.submission_limit.pages),
+    stricter(manifest.volume_limit.bytes, manifest.submission_limit.bytes),
+  )
+
+  part_text(manifest, problem.part)
+    + " doesn't fit in a volume, and has no permitted break. "
+    + ("With the cover and an index of " + index + " it needs " + needed)
+    + (", and the limit is " + limit + ".")
+}
