@@ -4,8 +4,10 @@ import io
 import json
 import system
 import ./manifest
-import ./plan { make_plan }
+import ./plan { is_valid_plan, make_plan }
 import ./report
+import ./rules { is_fair_refusal }
+import ./wording
 
 // Divides a court record into volumes and submissions, and prints the plan.
 data Options {
@@ -32,6 +34,32 @@ fn describe_mistake(source: [u8], mistake: json.Error) -> Text {
 }
 
 fn main() -> u8 {
+  // Apart from the help, all that's printed is a valid plan for the manifest that was read.
+  claim never uses Stdout except [io.write_stdout, cli.read, cli.report]
+  claim io.write_stdout.calls.size <= 1
+  claim before io.write_stdout(text) {
+    last manifest.parse returned given
+      and last make_plan returned made
+      and is_valid_plan(given, false, made.public)
+      and is_valid_plan(given, true, made.sealed)
+      and text == wording.plan_text(given, made)
+  }
+
+  // The clerk is only told that a record can't be filed if that's so, and the figures are true.
+  claim before report_error(code, message) {
+    if code == exit_no_plan {
+      last manifest.parse returned given and any make_plan(_) failed problem {
+        is_fair_refusal(given, problem.part, problem.front)
+          and message == wording.refusal_text(given, problem)
+      }
+    }
+  }
+
+  // Once the manifest has been read, the exit code says what became of it.
+  claim if manifest.parse returned _ {
+    (result == 0) == (io.write_stdout returned _) and (result == 1) == (make_plan failed _)
+  }
+
   options = cli.read<Options>("volumes") catch e { return cli.report(e) }
   source = io.reader_or_stdin(options.manifest.path()).read_all() catch e {
     return report_error(exit_bad_input, "{e}")

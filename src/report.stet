@@ -2,8 +2,8 @@
 import unicode
 import ./manifest { Manifest }
 import ./paging { Beginning }
-import ./rules { is_true_front }
-import ./plan { Plan, SeriesPlan }
+import ./rules { all_are_fileable, holds_only, has_every_page, is_true_front }
+import ./plan { Plan, SeriesPlan, is_valid_plan }
 import ./sizes { Extent, Limit }
 import ./submissions { Submission }
 import ./volumes { FrontMatter, Part, Series, TooLarge, Volume }
@@ -118,26 +118,74 @@ fn beginning_rows(manifest: Manifest, beginnings: [Beginning]) -> List<List<Text
 // The table's formatter replaces control characters, so a title can't forge a line of the plan.
 fn in_columns(rows: [List<Text>]) -> Text { unicode.format_table(rows, [:left, :right, :right]) }
 
-fn contents_table(manifest: Manifest, volume: Volume) -> Text {
+pub fn contents_table(manifest: Manifest, volume: Volume) -> Text {
+  claim if is_true_front(manifest, volume.front) {
+    any rows: List<List<Text>> {
+      wording.are_contents_rows(manifest, volume, rows) and result == in_columns(rows)
+    }
+  }
+
   in_columns(contents_rows(manifest, volume))
 }
 
-fn beginnings_table(manifest: Manifest, volumes: [Volume]) -> Text {
+pub fn beginnings_table(manifest: Manifest, volumes: [Volume]) -> Text {
+  claim every sealed: Bool {
+    if has_every_page(manifest, sealed, volumes) {
+      any found: List<Beginning>, rows: List<List<Text>> {
+        paging.has_every_document(manifest, sealed, found)
+          and (every beginning in found { paging.is_found(volumes, beginning) })
+          and wording.are_beginning_rows(manifest, found, rows)
+          and result == in_columns(rows)
+      }
+    }
+  }
+
   in_columns(beginning_rows(manifest, paging.beginnings(volumes)))
+}
+
+fn add_volume(manifest: Manifest, series: Series, volumes: [Volume], at: Size, edit text: Text) {
+  proved require holds_only(manifest, series.is_sealed, volumes),
+    all_are_fileable(manifest, volumes)
+  claim text == old text + wording.volume_text(manifest, volumes, at)
+
+  volume = volumes[at]
+  text.add("\n{title(series)} volume {at + 1}: {describe_size(volume.size())}\n")
+  text.add(contents_table(manifest, volume))
+}
+
+fn add_submission(
+  manifest: Manifest,
+  series: Series,
+  plan: SeriesPlan,
+  index: Size,
+  edit text: Text,
+) {
+  proved require is_valid_plan(manifest, series.is_sealed, plan)
+  claim text == old text + wording.submission_text(manifest, series.is_sealed, plan, index)
+
+  submission = plan.submissions[index]
+  text.add("\n-- {title(series)} submission {index + 1}: {describe_submission(submission)} --\n")
+  spec before = text
+  for at in submission.start..submission.end {
+    invariant text == before + wording.volumes_text(manifest, plan.volumes, submission.start, at)
+
+    add_volume(manifest, series, plan.volumes, at, edit text)
+  }
 }
 
 // This names nothing from the other series, so the public section has no sealed titles.
 fn series_section(manifest: Manifest, series: Series, plan: SeriesPlan) -> Text {
+  proved require is_valid_plan(manifest, series.is_sealed, plan)
+  claim result == wording.series_text(manifest, series.is_sealed, plan)
+
   totals =
     "{plan.volumes.size.with_noun("volume")} in {plan.submissions.size.with_noun("submission")}"
   var text = "== {title(series)} series: {totals} ==\n"
-  for index, submission in plan.submissions {
-    text.add("\n-- {title(series)} submission {index + 1}: {describe_submission(submission)} --\n")
-    for at in submission.start..submission.end {
-      volume = plan.volumes[at]
-      text.add("\n{title(series)} volume {at + 1}: {describe_size(volume.size())}\n")
-      text.add(contents_table(manifest, volume))
-    }
+  spec heading = text
+  for index in 0..plan.submissions.size {
+    invariant text == heading + wording.submissions_text(manifest, series.is_sealed, plan, index)
+
+    add_submission(manifest, series, plan, index, edit text)
   }
 
   text.add("\nWhere each {series.name} document begins\n")
@@ -146,6 +194,10 @@ fn series_section(manifest: Manifest, series: Series, plan: SeriesPlan) -> Text 
 }
 
 pub fn describe_plan(manifest: Manifest, plan: Plan) -> Text {
+  proved require is_valid_plan(manifest, false, plan.public),
+    is_valid_plan(manifest, true, plan.sealed)
+  claim result == wording.plan_text(manifest, plan)
+
   var sections = List<Text>()
   if not plan.public.volumes.is_empty() {
     sections.push(series_section(manifest, :public, plan.public))

@@ -2,7 +2,13 @@
 // this runs. Sizes and page numbers are worked out again here from the manifest and the parts.
 import ./manifest { Manifest }
 import ./paging { Beginning }
-import ./rules { front_bytes, front_pages, index_pages, page_count }
+import ./plan { Plan, SeriesPlan }
+import ./report { beginnings_table, contents_table }
+import ./rules {
+  byte_count, front_bytes, front_pages, index_pages, is_in_series, page_count, total_bytes,
+  total_pages,
+}
+import ./submissions { Submission }
 import ./volumes { Part, TooLarge, Volume }
 
 pub spec fn count_text(count: Int, one: [u8], several: [u8]) -> [u8] {
@@ -24,6 +30,10 @@ pub spec fn range_text(first: Int, last: Int) -> [u8] {
 
 pub spec fn named_range_text(noun: [u8], first: Int, last: Int) -> [u8] {
   noun + (if first == last { " " } else { "s " }) + range_text(first, last)
+}
+
+spec fn series_word(sealed: Bool) -> [u8] {
+  if sealed { "SEALED" } else { "Public" }
 }
 
 pub spec fn name_text(manifest: Manifest, document: Int) -> [u8] {
@@ -90,6 +100,62 @@ pub spec fn are_beginning_rows(
         name_text(manifest, beginning.document),
       )
     }
+}
+
+// Whether a volume is headed as sealed goes by the documents in it, and not by where it's printed.
+pub spec fn volume_text(manifest: Manifest, volumes: [Volume], at: Int) -> [u8] {
+  volume = volumes.get(at) else return []
+  is_sealed = any part in volume.parts { is_in_series(manifest, true, part.document) }
+  size = size_text(
+    front_pages(manifest, volume.front.entries) + page_count(volume.parts),
+    front_bytes(manifest, volume.front.entries) + byte_count(volume.parts),
+  )
+
+  heading = "\n" + series_word(is_sealed) + " volume " + signed_decimal(at + 1) + ": " + size + "\n"
+  heading + contents_table(manifest, volume)
+}
+
+pub spec fn volumes_text(manifest: Manifest, volumes: [Volume], start: Int, end: Int) -> [u8] {
+  range_list(start, end).flat_map(at => volume_text(manifest, volumes, at))
+}
+
+pub spec fn submission_text(manifest: Manifest, sealed: Bool, plan: SeriesPlan, at: Int) -> [u8] {
+  Submission { start, end, .. } = plan.submissions.get(at) else return []
+  if not (start <= end <= plan.volumes.size) { return [] }
+  size = size_text(total_pages(plan.volumes[start..end]), total_bytes(plan.volumes[start..end]))
+  ("\n-- " + series_word(sealed) + " submission " + signed_decimal(at + 1) + ": ")
+    + (named_range_text("volume", start + 1, end) + ", " + size + " --\n")
+    + volumes_text(manifest, plan.volumes, start, end)
+}
+
+pub spec fn submissions_text(
+  manifest: Manifest,
+  sealed: Bool,
+  plan: SeriesPlan,
+  count: Int,
+) -> [u8] {
+  range_list(0, count).flat_map(at => submission_text(manifest, sealed, plan, at))
+}
+
+pub spec fn series_text(manifest: Manifest, sealed: Bool, plan: SeriesPlan) -> [u8] {
+  volumes = count_text(plan.volumes.size, "volume", "volumes")
+  submissions = count_text(plan.submissions.size, "submission", "submissions")
+  ("== " + series_word(sealed) + " series: " + volumes + " in " + submissions + " ==\n")
+    + submissions_text(manifest, sealed, plan, plan.submissions.size)
+    + ("\nWhere each " + (if sealed { "sealed" } else { "public" }) + " document begins\n")
+    + beginnings_table(manifest, plan.volumes)
+}
+
+// The public section comes first, and a series that has no volumes has no section.
+pub spec fn plan_text(manifest: Manifest, plan: Plan) -> [u8] {
+  public = series_text(manifest, false, plan.public)
+  sealed = series_text(manifest, true, plan.sealed)
+  match (plan.public.volumes.size > 0, plan.sealed.volumes.size > 0) {
+    (true, true) => public + "\n" + sealed
+    (true, false) => public
+    (false, true) => sealed
+    (false, false) => []
+  }
 }
 
 spec fn stricter(volume: Int?, submission: Int?) -> Int? {
