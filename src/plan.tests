@@ -1,9 +1,8 @@
-// Compares the planner with a model that tries every way to divide a small record. The model is
-// written from SPEC.md, and calls none of the planner's code.
+// Compares the planner with two models. One tries every way to divide a small record, and the other
+// finds the best cost for a longer one. They're written from SPEC.md, and call none of the planner.
 import random
-import ./manifest { Cover, Document, Index, SubmissionLimit }
 import ./paging { Beginning, beginnings }
-import ./sizes { Limit }
+import ./samples { crowded_record, random_record }
 
 data Page { document: Size, number: Int, bytes: Int }
 
@@ -65,17 +64,25 @@ fn can_submit(record: Manifest, division: Division, volumes: [List<Page>]) -> Bo
     and is_under(sizes.sum(size => size.1), record.submission_limit.bytes)
 }
 
-fn can_file(record: Manifest, division: Division) -> Bool {
-  for at, volume in division {
-    first = volume[0]
-    document = record.documents[first.document]
-    is_permitted = document.break_anywhere or document.break_after.has(first.number - 1)
-    if first.number > 1 and not is_permitted { return false }
+fn can_start_volume(record: Manifest, page: Page) -> Bool {
+  document = record.documents[page.document]
+  page.number == 1 or document.break_anywhere or document.break_after.has(page.number - 1)
+}
 
+// Whether the court takes a volume of this size, in a submission of its own.
+fn is_accepted(record: Manifest, pages: Int, bytes: Int) -> Bool {
+  is_under(pages, record.volume_limit.pages)
+    and is_under(bytes, record.volume_limit.bytes)
+    and is_under(pages, record.submission_limit.pages)
+    and is_under(bytes, record.submission_limit.bytes)
+}
+
+fn can_file(record: Manifest, division: Division) -> Bool {
+  for volume in division {
     (pages, bytes) = measure(record, division, volume)
-    if not is_under(pages, record.volume_limit.pages) { return false }
-    if not is_under(bytes, record.volume_limit.bytes) { return false }
-    if not can_submit(record, division, division[at..at + 1]) { return false }
+    if not (can_start_volume(record, volume[0]) and is_accepted(record, pages, bytes)) {
+      return false
+    }
   }
 
   true
@@ -135,56 +142,6 @@ fn expect_best_plan(record: Manifest, plan: SeriesPlan, options: [Division]) {
   expect next == chosen.size
 }
 
-fn random_limit(edit rng: random.Rng, low: Int, choices: Int) -> Int? {
-  if rng.below(3) == 0 { none } else { low + rng.below(choices) }
-}
-
-// The sizes are close to the limits, so that most records need several volumes, and some can't be
-// filed. There are at most 9 pages, since the model's work doubles with each.
-fn random_record(edit rng: random.Rng) -> Manifest {
-  var documents = List<Document>(), left = 1 + rng.below(9)
-  while left > 0 {
-    pages = 1 + rng.below(min(left, 7))
-    break_anywhere = rng.below(3) == 0
-    var break_after = Set<Int>()
-    for page in 1..=pages {
-      if not break_anywhere and rng.below(3) > 0 { break_after.add(page) }
-    }
-
-    documents.push(Document {
-      title: "Exhibit",
-      sealed: rng.below(5) == 0,
-      page_bytes: List.filled_by(pages, _ => 1 + rng.below(5)),
-      break_after,
-      break_anywhere,
-    })
-
-    left -= pages
-  }
-
-  var volume_limit = Limit {
-    pages: random_limit(edit rng, 4, 6),
-    bytes: random_limit(edit rng, 9, 14),
-  }
-
-  if volume_limit == Limit {} { volume_limit.pages = 6 }
-  Manifest {
-    volume_limit,
-    submission_limit: SubmissionLimit {
-      pages: random_limit(edit rng, 4, 20),
-      bytes: random_limit(edit rng, 10, 50),
-      volumes: random_limit(edit rng, 1, 3),
-    },
-    cover: Cover { pages: 1 + rng.below(2), bytes: 1 + rng.below(2) },
-    index: Index {
-      lists: if rng.below(2) == 0 { :volume } else { :series },
-      entries_per_page: 1 + rng.below(3),
-      bytes_per_page: 1 + rng.below(2),
-    },
-    documents,
-  }
-}
-
 test "the plan is the best of all the ways to divide a record, if there's any" (seed: u32) {
   set_time_limit(120s)
   var rng = random.new(seed)
@@ -200,4 +157,73 @@ test "the plan is the best of all the ways to divide a record, if there's any" (
       expect_best_plan(record, plan.sealed, sealed)
     }
   }
+}
+
+// The fewest parts, and then volumes, if every index has this many pages. For each page in turn, it
+// tries every volume that could start there.
+fn best_beside_index(record: Manifest, pages: [Page], index: Int) -> (Int, Int)? {
+  var best: List<(Int, Int)?> = List.filled(pages.size + 1, none)
+  best[0] = (0, 0)
+  for start, first in pages {
+    (parts, volumes) = best[start] else continue
+    if not can_start_volume(record, first) { continue }
+
+    var bytes = record.cover.bytes + index * record.index.bytes_per_page, own_parts = 0
+    for at in start..pages.size {
+      bytes += pages[at].bytes
+      if at == start or pages[at].number == 1 { own_parts += 1 }
+      if not is_accepted(record, record.cover.pages + index + at + 1 - start, bytes) { break }
+      cost = (parts + own_parts, volumes + 1)
+      if cost <= (best[at + 1] else cost) { best[at + 1] = cost }
+    }
+  }
+
+  best[pages.size]
+}
+
+// Tries every length of a public index of the series, until one leaves no way to file it.
+fn best_with_series_index(record: Manifest) -> (Int, Int)? {
+  pages = series_pages(record, false)
+  var costs = List<(Int, Int)>()
+  for index in 1..=pages.size {
+    cost = best_beside_index(record, pages, index) else break
+    if cost.0 <= index * record.index.entries_per_page { costs.push(cost) }
+  }
+
+  costs.min()
+}
+
+test "with an index of the series, a longer record gets the best plan, if there's any" (seed: u32) {
+  set_time_limit(120s)
+  var rng = random.new(seed)
+  for _ in 0..5 {
+    record = crowded_record(edit rng)
+    if best_with_series_index(record) is some(best) {
+      packed = make_plan(record).public.volumes
+      expect (packed.sum(volume => Int(volume.parts.size)), Int(packed.size)) == best
+    } else {
+      expect make_plan(record) fails TooLarge { .. }
+    }
+  }
+}
+
+// How many times the splits so far lengthen the index enough to force more.
+fn chain_length(record: Manifest) -> Int {
+  pages = series_pages(record, false)
+  var entries: Int = record.documents.size, rounds = 0
+  loop {
+    index = entries.ceil_div(record.index.entries_per_page)
+    (parts, _) = best_beside_index(record, pages, index) else return rounds
+    if parts == entries { return rounds }
+    entries = parts
+    rounds += 1
+  }
+}
+
+test "the longer records often have a chain of splits, which may end in a plan or a refusal" {
+  var rng = random.new(1)
+  chained =
+    List.filled_by(300, _ => crowded_record(edit rng)).filter(each => chain_length(each) >= 4)
+  refused = chained.count(record => best_with_series_index(record) is none)
+  expect refused >= 10 and chained.size - refused >= 10
 }

@@ -1,6 +1,7 @@
 // Small manifests for the tests.
-import ./manifest { Cover, Document, Index, IndexScope, Manifest }
-import ./sizes { Limit }
+import random
+import ./manifest { Cover, Document, Index, IndexScope, Manifest, SubmissionLimit }
+import ./sizes { Limit, Positive }
 
 // A public document whose pages are 10 bytes each.
 pub fn document(pages: Size, break_after: [Int] = []) -> Document {
@@ -22,6 +23,90 @@ pub fn record(documents: [Document], lists: IndexScope = :volume) -> Manifest {
     volume_limit: Limit { pages: 10 },
     cover: Cover { pages: 1, bytes: 100 },
     index: Index { lists, entries_per_page: 2, bytes_per_page: 50 },
+    documents,
+  }
+}
+
+fn random_limit(edit rng: random.Rng, low: Int, choices: Int) -> Int? {
+  if rng.below(3) == 0 { none } else { low + rng.below(choices) }
+}
+
+// The sizes are close to the limits, so that most records need several volumes, and some can't be
+// filed. There are at most 9 pages, since the model's work doubles with each.
+pub fn random_record(edit rng: random.Rng) -> Manifest {
+  var documents = List<Document>(), left = 1 + rng.below(9)
+  while left > 0 {
+    pages = 1 + rng.below(min(left, 7))
+    break_anywhere = rng.below(3) == 0
+    var break_after = Set<Int>()
+    for page in 1..=pages {
+      if not break_anywhere and rng.below(3) > 0 { break_after.add(page) }
+    }
+
+    documents.push(Document {
+      title: "Exhibit",
+      sealed: rng.below(5) == 0,
+      page_bytes: List.filled_by(pages, _ => 1 + rng.below(5)),
+      break_after,
+      break_anywhere,
+    })
+
+    left -= pages
+  }
+
+  var volume_limit = Limit {
+    pages: random_limit(edit rng, 4, 6),
+    bytes: random_limit(edit rng, 9, 14),
+  }
+
+  if volume_limit == Limit {} { volume_limit.pages = 6 }
+  Manifest {
+    volume_limit,
+    submission_limit: SubmissionLimit {
+      pages: random_limit(edit rng, 4, 20),
+      bytes: random_limit(edit rng, 10, 50),
+      volumes: random_limit(edit rng, 1, 3),
+    },
+    cover: Cover { pages: 1 + rng.below(2), bytes: 1 + rng.below(2) },
+    index: Index {
+      lists: if rng.below(2) == 0 { :volume } else { :series },
+      entries_per_page: 1 + rng.below(3),
+      bytes_per_page: 1 + rng.below(2),
+    },
+    documents,
+  }
+}
+
+// A public record with an index of the series, and up to 10 documents that each nearly fill a
+// volume. Their lengths fall about as fast as the index grows, so one split often forces the next.
+pub fn crowded_record(edit rng: random.Rng) -> Manifest {
+  count = 2 + rng.below(9)
+  entries_per_page = 1 + rng.below(2)
+  room = 12 + rng.below(8)
+  var documents = List<Document>()
+  for at in 0..count {
+    pages = if rng.below(8) == 0 {
+      1 + rng.below(40)
+    } else {
+      room + rng.below(3) - at / entries_per_page
+    }
+
+    breaks = List.filled_by(pages, page => page + 1).filter(_ => rng.below(3) > 0)
+    page_bytes: List<Positive> = List.filled_by(pages, _ => 9 + rng.below(3))
+    documents.push(Document { ..document(pages, breaks), page_bytes })
+  }
+
+  rng.shuffle(edit documents)
+  most = 1 + count.ceil_div(entries_per_page) + room
+  Manifest {
+    volume_limit: match rng.below(3) {
+      0 => Limit { pages: most }
+      1 => Limit { bytes: most * 10 }
+      else => Limit { pages: most, bytes: most * 10 }
+    },
+    submission_limit: SubmissionLimit { volumes: random_limit(edit rng, 1, 4) },
+    cover: Cover { pages: 1, bytes: 10 },
+    index: Index { lists: :series, entries_per_page, bytes_per_page: 10 },
     documents,
   }
 }

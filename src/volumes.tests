@@ -65,6 +65,25 @@ test "a split lengthens an index of the series, which can force another split" {
   expect pack(record(documents, :series), :public).all(volume => volume.front.entries == 4)
 }
 
+// Each entry takes a page, so 30 of them leave room for 100. The first 29 documents have 101, 100,
+// 99 … 73 pages, and each one's split takes the page that the next one needed.
+fn chain_ending_with(last: Document) -> Manifest {
+  var chain = record(List.filled_by(29, at => transcript(101 - at)) + [last], :series)
+  chain.volume_limit = Limit { pages: 131 }
+  chain.index.entries_per_page = 1
+  chain
+}
+
+test "a long chain of splits goes just as far as it has to" {
+  expect pack(chain_ending_with(transcript(71)), :public)[0].front.entries == 59
+  expect pack(chain_ending_with(document(71)), :public)[0].front.entries == 59
+  expect pack(chain_ending_with(transcript(72)), :public)[0].front.entries == 60
+  expect pack(chain_ending_with(document(72)), :public) fails TooLarge {
+    part: Part { document: 29, span: Span { start: 0, end: 72, bytes: 720 } },
+    front: FrontMatter { entries: 59, size: Extent { pages: 60, bytes: 3050 } },
+  }
+}
+
 test "a document isn't split to make room for the entry that its own split would need" {
   expect outline(record([transcript(8), transcript(8)], :series)) == "A1-8 | B1-8"
 }
