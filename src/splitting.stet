@@ -95,10 +95,8 @@ fn shortest_span(document: Document, start: Size) -> Span {
 
   var end = start + 1, bytes = i128(document.page_bytes[start])
   while not can_end_at(document, end) {
-    invariant start < end <= document.page_bytes.size
     invariant 0 <= bytes <= (end - start) * Int.max_value()
 
-    prove end < document.page_bytes.size
     bytes += document.page_bytes[end]
     end += 1
   }
@@ -132,10 +130,6 @@ pub fn split(document: Document, start: Size, front: Extent, limit: Limit) -> Li
   while next < document.page_bytes.size {
     invariant next <= document.page_bytes.size and runs_between(spans, start, next)
     invariant spans.size + fewest_spans(document, room, next) == fewest_spans(document, room, start)
-    invariant next == start or may_end_at(document, next)
-    invariant if pages_fit(document, start, document.page_bytes.size, front, limit) {
-      spans.size == 0 or (spans.size == 1 and next == document.page_bytes.size)
-    }
 
     span = longest_span(document, next, front, limit)
       else fail Unbreakable { span: shortest_span(document, next) }

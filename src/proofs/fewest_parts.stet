@@ -42,13 +42,6 @@ spec fn gains_parts(before: [Volume], after: [Volume], document: Int, count: Int
   }
 }
 
-proof fn longer_index_takes_room(manifest: Manifest, short: Int, long: Int) {
-  require 0 <= short <= long
-  claim is_no_larger(room_with(manifest, long), room_with(manifest, short))
-
-  prove index_pages(manifest, short) <= index_pages(manifest, long)
-}
-
 proof fn longer_index_saves_no_part(
   manifest: Manifest,
   sealed: Bool,
@@ -61,7 +54,6 @@ proof fn longer_index_saves_no_part(
     <= fewest_in_all(manifest, sealed, long, count)
 
   if count > 0 {
-    longer_index_takes_room(manifest, short, long)
     no_more_spans(
       manifest.documents[count - 1],
       room_with(manifest, long),
@@ -99,17 +91,10 @@ proof fn opening_saves_no_part(
   spec room = room_with(manifest, entry_count(entries, 1))
   claim fewest_spans(document, room, 0) <= 1 + fewest_spans(document, room, opening.end)
 
-  longer_index_takes_room(
-    manifest,
-    entry_count(entries, 1),
-    entry_count(entries, volume.parts.size + 1),
-  )
   prove every part in volume.parts {
     part.span.bytes >= 0 and part.span.end - part.span.start >= 0
   }
 
-  prove volume.content.pages >= 0 and volume.content.bytes >= 0
-  prove can_span(document, room, 0, opening.end)
   no_more_spans(
     document,
     room,

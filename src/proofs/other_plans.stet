@@ -34,14 +34,6 @@ proof fn parts_add_up(volumes: [Volume]) {
 proof fn part_fits_alone(manifest: Manifest, volume: Volume, short: Int, long: Int, at: Int) {
   require is_fileable(manifest, volume, long), 0 <= short <= long, 0 <= at < volume.parts.size
   claim fits_beside_index(manifest, short, volume.parts[at])
-
-  longer_index_takes_room(manifest, short, long)
-  prove every part in volume.parts {
-    part.span.bytes >= 0 and part.span.end - part.span.start >= 0
-  }
-
-  prove volume.parts[at].span.bytes <= byte_count(volume.parts)
-  prove volume.parts[at].span.end - volume.parts[at].span.start <= page_count(volume.parts)
 }
 
 proof fn filing_is_division(manifest: Manifest, sealed: Bool, entries: Int, other: [Volume]) {
@@ -105,11 +97,6 @@ spec fn parts_from(parts: [Part], document: Int, page: Int) -> Int {
   parts.count(part => part.document == document and part.span.end > page)
 }
 
-proof fn part_is_passed(parts: [Part], part: Part, page: Int, later: Int) {
-  require parts.has(part), page < part.span.end <= later
-  claim parts_from(parts, part.document, later) < parts_from(parts, part.document, page)
-}
-
 proof fn longest_spans_stay_ahead(
   manifest: Manifest,
   sealed: Bool,
@@ -131,7 +118,9 @@ proof fn longest_spans_stay_ahead(
     part = part_with(manifest, sealed, entries, parts, document, page)
     next = reach(source, room, page, source.page_bytes.size)
     tail_fits(source, room, room, part.span.start, page, part.span.end)
-    part_is_passed(parts, part, page, next)
+
+    // The longest span leaves that whole part behind, so each span uses up at least one.
+    prove part.span.end <= next
     longest_spans_stay_ahead(manifest, sealed, entries, parts, document, next)
   }
 }
@@ -153,13 +142,11 @@ proof fn division_has_no_fewer(
     if is_in_series(manifest, sealed, last) {
       longest_spans_stay_ahead(manifest, sealed, entries, parts, last, 0)
     }
-
-    prove parts.count(part => part.document < last) + parts_from(parts, last, 0)
-      <= parts.count(part => part.document < count)
   }
 }
 
-// Every index in every way to file the series has at least this many entries.
+// Every index in every way to file the series has at least this many entries. For an index of its
+// own volume, that's one.
 spec fn is_unavoidable(manifest: Manifest, sealed: Bool, entries: Int) -> Bool {
   if manifest.index.lists is :volume { return entries == 1 }
   entries >= 0 and every other: List<Volume> {
@@ -174,7 +161,6 @@ proof fn growth_is_unavoidable(manifest: Manifest, sealed: Bool, entries: Int) {
   spec needed = fewest_in_all(manifest, sealed, entries, manifest.documents.size)
   claim is_unavoidable(manifest, sealed, needed)
 
-  parts_are_bounded(manifest, sealed, entries, manifest.documents.size)
   prove every other: List<Volume> {
     if is_filing(manifest, sealed, other) { needed <= part_count(other) }
   } by {
@@ -205,8 +191,6 @@ proof fn obstacle_stops_every_plan(
       part =
         part_with(manifest, sealed, front.entries, all_parts(other), obstacle.document, span.start)
       tail_fits(source, room, room, part.span.start, span.start, part.span.end)
-      prove span.end <= part.span.end
-      prove span.bytes <= source.page_bytes[span.start..part.span.end].sum()
     }
   }
 }

@@ -30,8 +30,6 @@ proof fn only_first_part_begins(document: Int, start: Int, end: Int) {
   claim begun_in(pages_between(document, start, end)) == if start == 0 { [document] } else { [] }
 
   if start < end - 1 { only_first_part_begins(document, start, end - 1) }
-  prove pages_between(document, start, end)
-    == pages_between(document, start, end - 1) + [(document, end - 1)]
 }
 
 proof fn each_document_begins_once(manifest: Manifest, sealed: Bool, count: Int) {

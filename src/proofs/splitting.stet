@@ -60,9 +60,6 @@ pub proof fn tail_fits(
 ) {
   require is_no_larger(tight, roomy), start <= later < end, can_span(document, tight, start, end)
   claim can_span(document, roomy, later, end)
-
-  prove document.page_bytes[start..end].sum()
-    == document.page_bytes[start..later].sum() + document.page_bytes[later..end].sum()
 }
 
 // Starting later, or with more room, never takes more spans.
@@ -74,7 +71,6 @@ pub proof fn no_more_spans(document: Document, tight: Room, roomy: Room, start: 
   pages = document.page_bytes.size
   if later < pages {
     end = reach(document, tight, start, pages)
-    if later + 1 < end { tail_fits(document, tight, roomy, start, later, end) }
     no_more_spans(document, tight, roomy, end, reach(document, roomy, later, pages))
   }
 }

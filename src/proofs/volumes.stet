@@ -22,8 +22,6 @@ proof fn last_volume_grows(before: [Volume], after: [Volume], part: Part) {
 
   claim bound_pages(after)
     == bound_pages(before) + pages_between(part.document, part.span.start, part.span.end)
-
-  prove bound_pages(after) == bound_pages(after[..last]) + pages_of_parts(after[last].parts)
 }
 
 spec fn entry_count(entries: Entries, own_parts: Int) -> Int {
