@@ -4,6 +4,8 @@
 - **What does a volume's index list?** SPEC.md says only that indexes grow as documents split.
   Some courts want each volume to list its own contents, and others want every volume to list the
   whole series. The manifest has to say which, and there's no default.
+- **Does a document "fit in one volume" if other documents' splits crowd it out?** With an index of
+  the series, it fits if any way to file the series keeps it whole.
 - **Can part of a document be sealed?** Here a sealed item is a whole document. A document that's
   sealed in part has to be listed as several. The public series has no slip sheet or index entry
   for a sealed document, unless the clerk lists a slip sheet as a public document.

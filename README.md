@@ -55,25 +55,44 @@ Each document is split into as few parts as possible. Among those plans, it take
 fewest volumes. It then fills each submission in turn.
 
 ## What's proved
-For every plan that's worked out, in the terms of [src/rules.stet](src/rules.stet):
+The proofs start from the manifest as it was read.
+
+**Every plan,** in the terms of [src/rules.stet](src/rules.stet):
 - Every page appears exactly once, in order within its public or sealed series.
 - A sealed page is never in a public volume, nor a public page in a sealed one.
 - Each volume fits the limits with its cover and index included, and the index has room for every
   entry.
-- A document that fits in one volume is never split. With `"lists": "series"`, that means beside
-  the index that this plan has.
+- A document that fits in one volume is never split. No other way to file the series has any
+  document in fewer parts, or a shorter index of the series. So a document is only split if no plan
+  could keep it whole.
 - A document is only split at a permitted break.
 - Every volume is in exactly one submission, in order, and each submission fits its limits.
-- A volume and page that are worked out for a document's beginning hold its first page.
+- The list of beginnings has each document of the series once, in order, with the volume and page
+  that hold its first page.
 
-If a record is refused, the pages that it names have no permitted break between them, and don't fit
-beside the cover and an index of the stated length. With `"lists": "volume"`, that's one entry.
+**A refusal.** A record is refused only if there's no way to file it. The pages that the message
+names have no permitted break between them, and don't fit beside the cover and an index of the
+stated length. The size that it says they need is true, and so is the limit.
+
+**The printing,** in the terms of [src/wording.stet](src/wording.stet):
+- Apart from the help, all that's sent to standard output is one whole plan. Once the manifest has
+  been read, the exit code is 0 just when that was written, and 1 just when the record was refused.
+- A volume that has a sealed page is headed SEALED, and is in a SEALED submission and section.
+- Every number in a heading, and every cell of a table, is the plan's. The proof stops where a
+  table's cells go to the library that lines them up, and goes on with the text that it returns.
+
+**Planning ends,** with either kind of index. It can't crash, unless memory runs out or a total
+overflows. The totals are checked at run time. By a hand calculation, not a proof, none can overflow
+on a record of fewer than a billion pages.
 
 ## What's only tested
-- The plan has the fewest parts and volumes, and submissions are filled. An index of the series is
-  as short as it can be, and a record is refused only if no plan exists. Every document is in the
-  list of beginnings. These are compared with a model that tries every division of small records.
-- Reading the manifest, and printing the plan. A script assembles a record of a million pages from
-  the printed plan, and checks the rules on that. Planning it takes about a tenth of a second.
-- The planner finishes without a crash. It checks at run time that a longer index never leads to
-  fewer parts.
+- The plan has the fewest volumes, and submissions are filled. These are compared with a model that
+  tries every division of records of up to 9 pages. With an index of the series, a second model
+  checks the counts of parts and volumes on records of up to about 200 pages, which are made so that
+  one split forces the next.
+- Reading the manifest, and refusing one that has a mistake.
+- Lining up a table's columns and replacing the control characters in a title. Tests assemble
+  generated records from the printed plan, and a script does so for a million pages. Planning that
+  takes about a tenth of a second.
+- A refusal's message reaches standard error, and printing finishes without a crash.
+- The public section doesn't depend on a sealed document's title or size.
