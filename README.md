@@ -80,6 +80,7 @@ stated length. The size that it says they need is true, and so is the limit.
 - A volume that has a sealed page is headed SEALED, and is in a SEALED submission and section.
 - Every number in a heading, and every cell of a table, is the plan's. The proof stops where a
   table's cells go to the library that lines them up, and goes on with the text that it returns.
+  It assumes that making a table finishes.
 
 **Planning ends,** with either kind of index. It can't crash, unless memory runs out or a total
 overflows. The totals are checked at run time. By a hand calculation, not a proof, none can overflow
