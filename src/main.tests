@@ -78,6 +78,13 @@ test "a mistake in the manifest is refused, with its place" with scenarios {
   })
 }
 
+test "a misspelled name is placed on its own line, and not on its value's" with scenarios {
+  with_tool(() => {
+    expect run_edited(`"cover": `, "\"covers\":\n")
+      == refusal(`line 3: covers isn't allowed here. Did you mean cover?`)
+  })
+}
+
 test "the example's whole plan" with scenarios {
   with_tool(() => {
     expect run_command("-", input: appeal) == CommandResult { stdout: appeal_plan }
