@@ -1,4 +1,5 @@
 // These tests run the real main on a simulated machine.
+import random
 import server/scenarios { CommandResult, run_command, start_command }
 
 const small_record = """
@@ -83,6 +84,42 @@ test "a misspelled name is placed on its own line, and not on its value's" with 
     expect run_edited(`"cover": `, "\"covers\":\n")
       == refusal(`line 3: covers isn't allowed here. Did you mean cover?`)
   })
+}
+
+// The small record's names, values and punctuation.
+fn small_record_tokens() -> List<Text> {
+  var spaced: Text = small_record
+  for mark in ["\{", "}", "[", "]", ":", ","] { spaced = spaced.replace(mark, " {mark} ") }
+  spaced.words().map(word => "{word}")
+}
+
+// Makes a name unknown, a value invalid, or punctuation a syntax error.
+fn spoiled(tokens: [Text], at: Size) -> Text {
+  if tokens.get(at + 1) == ":" { return `"unknown"` }
+  if "\{}[]:,".contains(tokens[at]) { "@" } else { "-1.5" }
+}
+
+fn lines_named(message: Str) -> List<Int> {
+  message.split_text("line ")
+    .list()[1..]
+    .filter_map(rest => { rest[..rest.skip(0, ascii_set("0123456789"))].to_int() })
+}
+
+test "however a manifest is laid out, a mistake's message names just its line" (seed: u32) {
+  var rng = random.new(seed)
+  tokens = small_record_tokens()
+  for mistake in 0..tokens.size {
+    var source = "", line = 0
+    for at, token in tokens {
+      source.add([" ", " ", "\n", "\r\n", "\n\n  "][rng.below(5)])
+      if at == mistake { line = 1 + source.count("\n") }
+      source.add(if at == mistake { spoiled(tokens, at) } else { token })
+    }
+
+    var message = ""
+    _ = manifest.parse(source) catch e { message = describe_mistake(source, e) }
+    expect lines_named(message) == [line]
+  }
 }
 
 test "the example's whole plan" with scenarios {
