@@ -28,9 +28,9 @@ fn report_error(exit_code: u8, message: Str) -> u8 {
 // Adds the manifest's line number to the message. Those for bad syntax and unknown names have it.
 fn describe_mistake(source: [u8], mistake: json.Error) -> Text {
   message = "{mistake}"
+  if "{mistake.reason}".contains("line ") { return message }
   offset = mistake.offset else return message
-  line = "line {source.first_items(offset).count(byte => byte == '\n') + 1}"
-  if message.contains(line) { message } else { "{line}: {message}" }
+  "line {source.first_items(offset).count(byte => byte == '\n') + 1}: {message}"
 }
 
 fn main() -> u8 {
