@@ -86,6 +86,15 @@ test "a misspelled name is placed on its own line, and not on its value's" with 
   })
 }
 
+test "a mistake's message gives the name that the clerk wrote" with scenarios {
+  with_tool(() => {
+    expect run_edited(`"break_after"`, `"docket"`)
+      == refusal(`"documents[0].docket": line 6: the name at column 71 isn't allowed here`)
+    expect run_edited("Complaint", `\ud800`)
+      == refusal(`line 6: "documents[0].title": has half of a surrogate pair`)
+  })
+}
+
 // The small record's names, values and punctuation.
 fn small_record_tokens() -> List<Text> {
   var spaced: Text = small_record
