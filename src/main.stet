@@ -27,7 +27,7 @@ fn report_error(exit_code: u8, message: Str) -> u8 {
 
 // Adds the manifest's line number to the message. Those for bad syntax and unknown names have it.
 fn describe_mistake(source: [u8], mistake: json.Error) -> Text {
-  message = "{mistake}"
+  message = mistake.public_message()
   if "{mistake.reason}".contains("line ") { return message }
   offset = mistake.offset else return message
   "line {source.first_items(offset).count(byte => byte == '\n') + 1}: {message}"

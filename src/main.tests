@@ -54,7 +54,7 @@ test "a document has to say, just once, whether it's sealed" with scenarios {
 test "a mistake in the manifest is refused, with its place" with scenarios {
   with_tool(() => {
     expect run_edited(`"bytes": 5000`, `"byte": 5000`)
-      == refusal(`"volume_limit": line 2: byte isn't allowed here. Did you mean bytes?`)
+      == refusal(`"volume_limit.byte": line 2: byte isn't allowed here. Did you mean bytes?`)
     expect run_edited(`"pages": 10, "bytes": 5000`, "")
       == refusal(`line 2: "volume_limit": must give pages, bytes or both`)
     expect run_edited(`"entries_per_page": 2`, `"entries_per_page": 0`)
@@ -82,7 +82,7 @@ test "a mistake in the manifest is refused, with its place" with scenarios {
 test "a misspelled name is placed on its own line, and not on its value's" with scenarios {
   with_tool(() => {
     expect run_edited(`"cover": `, "\"covers\":\n")
-      == refusal(`line 3: covers isn't allowed here. Did you mean cover?`)
+      == refusal(`"covers": line 3: covers isn't allowed here. Did you mean cover?`)
   })
 }
 
