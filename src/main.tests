@@ -158,6 +158,14 @@ test "a title can't add lines to the plan" with scenarios {
   })
 }
 
+test "a title of invisible marks is blank" with scenarios {
+  with_tool(() => {
+    expect run_edited("Complaint", `\u200e \u00ad`)
+      == refusal(`line 6: "documents[0].title": can't be blank`)
+    expect run_edited("Complaint", `\u200eA`).stdout.count("#1 A\n") == 2
+  })
+}
+
 test "a record that can't be filed gets a reason and no plan" with scenarios {
   with_tool(() => {
     expect run_edited("[300, 200]", "[300, 4851]") == CommandResult {
