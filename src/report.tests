@@ -91,6 +91,18 @@ test "no title adds a line to the plan, or changes what comes before it on its o
   }
 }
 
+test "no character that's accepted as a title leaves its cell blank" {
+  set_time_limit(120s)
+  var unseen = List<Text>()
+  for code in 0..=0x10ffff {
+    char = Char.of(u32(code)) else continue
+    name = Title.of("{char}") else continue
+    if in_columns([[name]]).is_blank() { unseen.push(code.hex(4)) }
+  }
+
+  expect unseen == []
+}
+
 test "the public section doesn't depend on a sealed document's title or size" (
   name: Title,
   extra: u8,
