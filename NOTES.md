@@ -38,7 +38,7 @@
 - Every index entry takes the same room, however long its title, and a partly filled index page
   costs as many bytes as a full one.
 - A series with no documents has no volumes, and no section in the plan. A manifest with no
-  documents, a document with no pages and a blank title are refused.
+  documents, a document with no pages, and a title of only spaces or invisible marks are refused.
 - `break_after` may be in any order, and may name the last page, which changes nothing.
 - If the record can't be divided, no plan is printed for either series. The message names the first
   pages that were found not to fit, looking at the public series first.

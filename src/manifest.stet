@@ -1,8 +1,9 @@
 // The manifest: what the clerk says about her record and the court's limits.
 import json { Json }
+import unicode
 import ./sizes { Limit, Positive }
 
-pub type Title = Text where not it.is_blank(), "can't be blank"
+pub type Title = Text where is_visible(it), "can't be blank"
 pub type PageSizes = List<Positive> where it.size > 0, "must have the size of at least one page"
 pub type Documents = List<Document> where it.size > 0, "must have at least one document"
 
@@ -44,6 +45,11 @@ pub data Document {
     break_after.is_empty() or not break_anywhere, "can't have both break_after and break_anywhere"
 
 pub Manifest is Json
+
+// Unlike is_blank, this also looks past direction marks, soft hyphens and the like.
+fn is_visible(text: Str) -> Bool {
+  text.chars.any(char => not (char.is_space() or unicode.is_default_ignorable(char)))
+}
 
 pub fn SubmissionLimit.size(self) -> Limit { Limit { pages: @pages, bytes: @bytes } }
 
