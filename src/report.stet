@@ -115,13 +115,16 @@ fn beginning_rows(manifest: Manifest, beginnings: [Beginning]) -> List<List<Text
   rows
 }
 
+const alignments: [unicode.Align; 3] = [:left, :right, :right]
+
 // The table's formatter replaces control characters, so a title can't forge a line of the plan.
-fn in_columns(rows: [List<Text>]) -> Text { unicode.format_table(rows, [:left, :right, :right]) }
+fn in_columns(rows: [List<Text>]) -> Text { unicode.format_table(rows, alignments) }
 
 pub fn contents_table(manifest: Manifest, volume: Volume) -> Text {
   claim if is_true_front(manifest, volume.front) {
     any rows: List<List<Text>> {
-      wording.are_contents_rows(manifest, volume, rows) and result == in_columns(rows)
+      wording.are_contents_rows(manifest, volume, rows)
+        and result == unicode.format_table(rows, alignments)
     }
   }
 
@@ -135,7 +138,7 @@ pub fn beginnings_table(manifest: Manifest, volumes: [Volume]) -> Text {
         paging.has_every_document(manifest, sealed, found)
           and (every beginning in found { paging.is_found(volumes, beginning) })
           and wording.are_beginning_rows(manifest, found, rows)
-          and result == in_columns(rows)
+          and result == unicode.format_table(rows, alignments)
       }
     }
   }
