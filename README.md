@@ -75,8 +75,9 @@ names have no permitted break between them, and don't fit beside the cover and a
 stated length. The size that it says they need is true, and so is the limit.
 
 **The printing,** in the terms of [src/wording.stet](src/wording.stet):
-- Apart from the help, all that's sent to standard output is one whole plan. Once the manifest has
-  been read, the exit code is 0 just when that was written, and 1 just when the record was refused.
+- Apart from the help, all that's sent to standard output is one whole plan. Once the command
+  line has been read, the exit code is 0 just when that was written, 1 just when the record was
+  refused, 2 just when the manifest couldn't be read, and 3 just when writing failed.
 - A volume that has a sealed page is headed SEALED, and is in a SEALED submission and section.
 - Every number in a heading, and every cell of a table, is the plan's. The proof stops where a
   table's cells go to the library that lines them up, and goes on with the text that it returns.

@@ -55,9 +55,13 @@ fn main() -> u8 {
     }
   }
 
-  // Once the manifest has been read, the exit code says what became of it.
-  claim if manifest.parse returned _ {
-    (result == 0) == (io.write_stdout returned _) and (result == 1) == (make_plan failed _)
+  // Once a manifest has been named, the exit code says what became of it, and no failure is silent.
+  claim if cli.read returned _ {
+    (result == 0) == (io.write_stdout returned _)
+      and (result == 1) == (make_plan failed _)
+      and (result != 2) == (manifest.parse returned _)
+      and (result == 3) == (io.write_stdout failed _)
+      and (result != 0) == (report_error called)
   }
 
   options = cli.read<Options>("volumes") catch e { return cli.report(e) }
