@@ -66,7 +66,8 @@ The proofs start from the manifest as it was read.
   document in fewer parts, or a shorter index of the series. So a document is only split if no plan
   could keep it whole.
 - A document is only split at a permitted break.
-- Every volume is in exactly one submission, in order, and each submission fits its limits.
+- Every volume is in exactly one submission, in order, and each submission fits its limits. A new
+  one is only begun if the next volume doesn't fit in the last.
 - The list of beginnings has each document of the series once, in order, with the volume and page
   that hold its first page.
 
@@ -88,10 +89,9 @@ overflows. The totals are checked at run time. By a hand calculation, not a proo
 on a record of fewer than a billion pages.
 
 ## What's only tested
-- The plan has the fewest volumes, and submissions are filled. These are compared with a model that
-  tries every division of records of up to 9 pages. With an index of the series, a second model
-  checks the counts of parts and volumes on records of up to about 200 pages, which are made so that
-  one split forces the next.
+- The plan has the fewest volumes. It's compared with a model that tries every division of records
+  of up to 9 pages. With an index of the series, a second model checks the counts of parts and
+  volumes on records of up to about 200 pages, which are made so that one split forces the next.
 - Reading the manifest, and refusing one that has a mistake.
 - Lining up a table's columns and replacing the control characters in a title. Tests assemble
   generated records from the printed plan, and a script does so for a million pages. Planning that

@@ -221,3 +221,23 @@ pub spec fn are_submitted(
     and (every at in 1..submissions.size { submissions[at].start == submissions[at - 1].end })
     and every submission in submissions { is_submittable(limit, volumes, submission) }
 }
+
+// The court wouldn't take the submission if the next volume were added to it.
+pub spec fn is_full(limit: SubmissionLimit, volumes: [Volume], submission: Submission) -> Bool {
+  next = volumes.get(submission.end) else return false
+  not submission_fits(
+    limit,
+    submission.end - submission.start + 1,
+    submission.size.pages + next.front.size.pages + next.content.pages,
+    submission.size.bytes + next.front.size.bytes + next.content.bytes,
+  )
+}
+
+// Every submission but the last is full.
+pub spec fn are_filled(
+  limit: SubmissionLimit,
+  volumes: [Volume],
+  submissions: [Submission],
+) -> Bool {
+  every at in 1..submissions.size { is_full(limit, volumes, submissions[at - 1]) }
+}
