@@ -73,7 +73,9 @@ The proofs start from the manifest as it was read.
 
 **A refusal.** A record is refused only if there's no way to file it. The pages that the message
 names have no permitted break between them, and don't fit beside the cover and an index of the
-stated length. The size that it says they need is true, and so is the limit.
+stated length. That length isn't overstated: however the series is split, until each part fits or
+has no break left, the index has at least that many entries. The size that the message says the
+pages need is true, and so is the limit.
 
 **The printing,** in the terms of [src/wording.stet](src/wording.stet):
 - Apart from the help, all that's sent to standard output is one whole plan. Once the command

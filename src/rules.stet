@@ -176,10 +176,33 @@ pub spec fn is_obstacle(manifest: Manifest, part: Part, front: FrontMatter) -> B
     and not volume_fits(manifest, front.entries, part.span.end - part.span.start, part.span.bytes)
 }
 
+// The parts have all the series' pages, and each either fits beside an index of them all or can't
+// be split any further. Even a series that can't be filed can be divided like this.
+pub spec fn is_attempt(manifest: Manifest, sealed: Bool, parts: [Part]) -> Bool {
+  pages_of_parts(parts) == listed_pages(manifest.documents, sealed, manifest.documents.size)
+    and every part in parts {
+      is_true_part(manifest, part)
+        and (volume_fits(manifest, parts.size, part.span.end - part.span.start, part.span.bytes)
+          or is_unbreakable(manifest.documents[part.document], part.span))
+    }
+}
+
+// Unlike a list in the code, this has no greatest length.
+pub spec data Attempt { parts: List<Part> }
+
+// However the clerk tries to divide the series, every index has at least this many entries. For an
+// index of its own volume, that's one.
+pub spec fn is_unavoidable(manifest: Manifest, sealed: Bool, entries: Int) -> Bool {
+  if manifest.index.lists is :volume { return entries == 1 }
+  entries >= 0 and every attempt: Attempt {
+    if is_attempt(manifest, sealed, attempt.parts) { entries <= attempt.parts.size }
+  }
+}
+
 // There's no way to file the series of the pages that are named, and the reason given is true.
 pub spec fn is_fair_refusal(manifest: Manifest, part: Part, front: FrontMatter) -> Bool {
   is_obstacle(manifest, part, front)
-    and (if manifest.index.lists is :volume { front.entries == 1 })
+    and is_unavoidable(manifest, manifest.documents[part.document].sealed, front.entries)
     and cannot_be_filed(manifest, manifest.documents[part.document].sealed)
 }
 

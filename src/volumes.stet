@@ -7,11 +7,12 @@ import ./rules {
   entries_needed, is_fair_refusal, is_filing, front_bytes, front_pages, index_pages, is_in_series,
   part_count, bound_pages, has_every_page, is_fileable, is_obstacle, is_true_front, is_true_part,
   is_valid_series, is_whole_if_it_fits, listed_pages, pages_between, pages_of_parts, volume_fits,
+  Attempt, is_attempt, is_unavoidable,
 }
 import ./sizes { Extent }
 import ./splitting {
   Room, Span, can_span, fewest_spans, is_no_larger, no_more_spans, tail_fits, reach, is_span_of,
-  longest_span, may_end_at, runs_between, split,
+  is_unbreakable, longest_span, may_end_at, runs_between, split,
 }
 
 pub table Series | is_sealed: Bool {
@@ -245,8 +246,7 @@ fn fill_with_series_index(manifest: Manifest, series: Series) -> List<Volume> {
 
   var reserved: Size = manifest.documents.count(document => document.sealed == series.is_sealed)
   proof parts_are_bounded(manifest, series.is_sealed, reserved, documents)
-  proof parts_are_bounded(manifest, series.is_sealed, 0, documents)
-  proof growth_is_unavoidable(manifest, series.is_sealed, 0)
+  proof an_entry_each_is_unavoidable(manifest, series.is_sealed)
   loop {
     invariant is_unavoidable(manifest, series.is_sealed, reserved)
     invariant reserved <= fewest_in_all(manifest, series.is_sealed, reserved, documents) <= pages
@@ -258,7 +258,8 @@ fn fill_with_series_index(manifest: Manifest, series: Series) -> List<Volume> {
     if needed < reserved { panic("a longer index can't lead to fewer parts") }
     proof longer_index_saves_no_part(manifest, series.is_sealed, reserved, needed, documents)
     proof parts_are_bounded(manifest, series.is_sealed, needed, documents)
-    proof growth_is_unavoidable(manifest, series.is_sealed, reserved)
+    proof volumes_are_division(manifest, series.is_sealed, reserved, volumes)
+    proof growth_is_unavoidable(manifest, series.is_sealed, reserved, all_parts(volumes))
     reserved = needed
   }
 }

@@ -36,8 +36,12 @@ proof fn part_fits_alone(manifest: Manifest, volume: Volume, short: Int, long: I
   claim fits_beside_index(manifest, short, volume.parts[at])
 }
 
-proof fn filing_is_division(manifest: Manifest, sealed: Bool, entries: Int, other: [Volume]) {
-  require is_filing(manifest, sealed, other), 0 <= entries <= entries_needed(manifest, other, 1)
+proof fn volumes_are_division(manifest: Manifest, sealed: Bool, entries: Int, other: [Volume]) {
+  require has_every_page(manifest, sealed, other), entries >= 0
+  require every volume in other {
+    is_fileable(manifest, volume, volume.front.entries) and entries <= volume.front.entries
+  }
+
   claim is_division(manifest, sealed, entries, all_parts(other))
 
   parts_add_up(other)
@@ -47,13 +51,7 @@ proof fn filing_is_division(manifest: Manifest, sealed: Bool, entries: Int, othe
     prove every at in 0..volume.parts.size {
       fits_beside_index(manifest, entries, volume.parts[at])
     } by {
-      part_fits_alone(
-        manifest,
-        volume,
-        entries,
-        entries_needed(manifest, other, volume.parts.size),
-        at,
-      )
+      part_fits_alone(manifest, volume, entries, volume.front.entries, at)
     }
   }
 }
@@ -145,32 +143,116 @@ proof fn division_has_no_fewer(
   }
 }
 
-// Every index in every way to file the series has at least this many entries. For an index of its
-// own volume, that's one.
-spec fn is_unavoidable(manifest: Manifest, sealed: Bool, entries: Int) -> Bool {
-  if manifest.index.lists is :volume { return entries == 1 }
-  entries >= 0 and every other: List<Volume> {
-    if is_filing(manifest, sealed, other) { entries <= part_count(other) }
+// A filing is an attempt in which everything fits, so it has room for any unavoidable index.
+proof fn filing_has_room(manifest: Manifest, sealed: Bool, entries: Int, other: [Volume]) {
+  require is_filing(manifest, sealed, other), is_unavoidable(manifest, sealed, entries)
+  claim is_division(manifest, sealed, entries, all_parts(other))
+
+  parts_add_up(other)
+  if manifest.index.lists is :series {
+    volumes_are_division(manifest, sealed, part_count(other), other)
+    prove is_attempt(manifest, sealed, all_parts(other))
+  }
+
+  volumes_are_division(manifest, sealed, entries, other)
+}
+
+proof fn each_document_has_a_part(manifest: Manifest, sealed: Bool, parts: [Part], count: Int) {
+  require is_attempt(manifest, sealed, parts), 0 <= count <= manifest.documents.size
+  claim manifest.documents[..count].count(document => document.sealed == sealed)
+    <= parts.count(part => part.document < count)
+
+  if count > 0 {
+    each_document_has_a_part(manifest, sealed, parts, count - 1)
+    if is_in_series(manifest, sealed, count - 1) {
+      page_is_listed(manifest.documents, manifest.documents.size, count - 1, 0)
+      page_has_a_part(parts, count - 1, 0)
+    }
   }
 }
 
-// An index of the series needs an entry for each part that an unavoidable index leads to.
-proof fn growth_is_unavoidable(manifest: Manifest, sealed: Bool, entries: Int) {
+proof fn an_entry_each_is_unavoidable(manifest: Manifest, sealed: Bool) {
+  require manifest.index.lists is :series
+
+  spec documents = manifest.documents.count(document => document.sealed == sealed)
+  claim is_unavoidable(manifest, sealed, documents)
+
+  prove every attempt: Attempt {
+    if is_attempt(manifest, sealed, attempt.parts) { documents <= attempt.parts.size }
+  } by {
+    parts = attempt.parts
+    each_document_has_a_part(manifest, sealed, parts, manifest.documents.size)
+  }
+}
+
+proof fn listed_page_is_in_series(
+  manifest: Manifest,
+  sealed: Bool,
+  count: Int,
+  document: Int,
+  page: Int,
+) {
+  require listed_pages(manifest.documents, sealed, count).has((document, page))
+  claim is_in_series(manifest, sealed, document)
+
+  if count > 0 and listed_pages(manifest.documents, sealed, count - 1).has((document, page)) {
+    listed_page_is_in_series(manifest, sealed, count - 1, document, page)
+  }
+}
+
+proof fn part_is_in_series(manifest: Manifest, sealed: Bool, parts: [Part], at: Int) {
+  require is_attempt(manifest, sealed, parts), 0 <= at < parts.size
+  claim is_in_series(manifest, sealed, parts[at].document)
+
+  (document, start) = (Int(parts[at].document), Int(parts[at].span.start))
+  prove pages_between(document, start, parts[at].span.end)[0] == (document, start)
+  prove pages_of_parts(parts).has((document, start))
+  listed_page_is_in_series(manifest, sealed, manifest.documents.size, document, start)
+}
+
+// The part of a division that has the first of some unbreakable pages has to have them all.
+proof fn unbreakable_part_fits(
+  manifest: Manifest,
+  sealed: Bool,
+  entries: Int,
+  division: [Part],
+  part: Part,
+) {
+  require is_division(manifest, sealed, entries, division)
+  require is_in_series(manifest, sealed, part.document), is_true_part(manifest, part)
+  require is_unbreakable(manifest.documents[part.document], part.span)
+  claim fits_beside_index(manifest, entries, part)
+
+  room = room_with(manifest, entries)
+  outer = part_with(manifest, sealed, entries, division, part.document, part.span.start).span
+  tail_fits(manifest.documents[part.document], room, room, outer.start, part.span.start, outer.end)
+}
+
+// If the series can be divided to fit beside an unavoidable index, so does every attempt. So the
+// index needs an entry for each of the fewest parts that fit beside it.
+proof fn growth_is_unavoidable(manifest: Manifest, sealed: Bool, entries: Int, division: [Part]) {
   require manifest.index.lists is :series, is_unavoidable(manifest, sealed, entries)
+  require is_division(manifest, sealed, entries, division)
 
   spec needed = fewest_in_all(manifest, sealed, entries, manifest.documents.size)
   claim is_unavoidable(manifest, sealed, needed)
 
-  prove every other: List<Volume> {
-    if is_filing(manifest, sealed, other) { needed <= part_count(other) }
+  parts_are_bounded(manifest, sealed, entries, manifest.documents.size)
+  prove every attempt: Attempt {
+    if is_attempt(manifest, sealed, attempt.parts) { needed <= attempt.parts.size }
   } by {
-    parts_add_up(other)
-    filing_is_division(manifest, sealed, entries, other)
-    division_has_no_fewer(manifest, sealed, entries, all_parts(other), manifest.documents.size)
+    parts = attempt.parts
+    prove every at in 0..parts.size { fits_beside_index(manifest, entries, parts[at]) } by {
+      part_is_in_series(manifest, sealed, parts, at)
+      if is_unbreakable(manifest.documents[parts[at].document], parts[at].span) {
+        unbreakable_part_fits(manifest, sealed, entries, division, parts[at])
+      }
+    }
+
+    division_has_no_fewer(manifest, sealed, entries, parts, manifest.documents.size)
   }
 }
 
-// The part that has an obstacle's first page would have to have all of it.
 proof fn obstacle_stops_every_plan(
   manifest: Manifest,
   sealed: Bool,
@@ -182,15 +264,10 @@ proof fn obstacle_stops_every_plan(
 
   claim cannot_be_filed(manifest, sealed)
 
-  room = room_with(manifest, front.entries)
-  source = manifest.documents[obstacle.document]
-  span = obstacle.span
   prove every other: List<Volume> { not is_filing(manifest, sealed, other) } by {
     if is_filing(manifest, sealed, other) {
-      filing_is_division(manifest, sealed, front.entries, other)
-      part =
-        part_with(manifest, sealed, front.entries, all_parts(other), obstacle.document, span.start)
-      tail_fits(source, room, room, part.span.start, span.start, part.span.end)
+      filing_has_room(manifest, sealed, front.entries, other)
+      unbreakable_part_fits(manifest, sealed, front.entries, all_parts(other), obstacle)
     }
   }
 }
@@ -212,7 +289,7 @@ proof fn no_plan_has_fewer(manifest: Manifest, sealed: Bool, entries: Int, volum
     if is_filing(manifest, sealed, other) { has_no_more_parts(manifest, volumes, other) }
   } by {
     parts_add_up(other)
-    filing_is_division(manifest, sealed, entries, other)
+    filing_has_room(manifest, sealed, entries, other)
     division_has_no_fewer(manifest, sealed, entries, all_parts(other), manifest.documents.size)
     prove every document in 0..manifest.documents.size {
       parts_of(volumes, document) <= parts_of(other, document)
