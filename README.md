@@ -92,8 +92,8 @@ on a record of fewer than a billion pages.
 
 ## What's only tested
 - The plan has the fewest volumes. It's compared with a model that tries every division of records
-  of up to 9 pages. With an index of the series, a second model checks the counts of parts and
-  volumes on records of up to about 200 pages, which are made so that one split forces the next.
+  of up to 9 pages. A second model checks the counts of parts and volumes on records of up to about
+  200 pages, with either kind of index, including those where one split forces the next.
 - Reading the manifest, and refusing one that has a mistake.
 - Lining up a table's columns and replacing the control characters in a title. Tests assemble
   generated records from the printed plan, and a script does so for a million pages. Planning that

@@ -2,7 +2,7 @@
 // finds the best cost for a longer one. They're written from SPEC.md, and call none of the planner.
 import random
 import ./paging { Beginning, beginnings }
-import ./samples { crowded_record, random_record }
+import ./samples { crowded_record, mixed_record, random_record }
 
 data Page { document: Size, number: Int, bytes: Int }
 
@@ -159,19 +159,21 @@ test "the plan is the best of all the ways to divide a record, if there's any" (
   }
 }
 
-// The fewest parts, and then volumes, if every index has this many pages. For each page in turn, it
-// tries every volume that could start there.
-fn best_beside_index(record: Manifest, pages: [Page], index: Int) -> (Int, Int)? {
+// The fewest parts, and then volumes, if every index has this many pages, or else just enough for
+// its own volume. For each page in turn, it tries every volume that could start there.
+fn best_beside_index(record: Manifest, pages: [Page], fixed_index: Int?) -> (Int, Int)? {
   var best: List<(Int, Int)?> = List.filled(pages.size + 1, none)
   best[0] = (0, 0)
   for start, first in pages {
     (parts, volumes) = best[start] else continue
     if not can_start_volume(record, first) { continue }
 
-    var bytes = record.cover.bytes + index * record.index.bytes_per_page, own_parts = 0
+    var content = 0, own_parts = 0
     for at in start..pages.size {
-      bytes += pages[at].bytes
+      content += pages[at].bytes
       if at == start or pages[at].number == 1 { own_parts += 1 }
+      index = fixed_index else own_parts.ceil_div(record.index.entries_per_page)
+      bytes = record.cover.bytes + index * record.index.bytes_per_page + content
       if not is_accepted(record, record.cover.pages + index + at + 1 - start, bytes) { break }
       cost = (parts + own_parts, volumes + 1)
       if cost <= (best[at + 1] else cost) { best[at + 1] = cost }
@@ -179,6 +181,26 @@ fn best_beside_index(record: Manifest, pages: [Page], index: Int) -> (Int, Int)?
   }
 
   best[pages.size]
+}
+
+fn expect_cost(record: Manifest, best: (Int, Int)?) {
+  if best is some(cost) {
+    packed = make_plan(record).public.volumes
+    expect (packed.sum(volume => Int(volume.parts.size)), Int(packed.size)) == cost
+  } else {
+    expect make_plan(record) fails TooLarge { .. }
+  }
+}
+
+test "with an index of each volume, a longer record gets the best plan, if there's any" (
+  seed: u32,
+) {
+  set_time_limit(120s)
+  var rng = random.new(seed)
+  for _ in 0..5 {
+    record = mixed_record(edit rng)
+    expect_cost(record, best_beside_index(record, series_pages(record, false), none))
+  }
 }
 
 // Tries every length of a public index of the series, until one leaves no way to file it.
@@ -198,12 +220,7 @@ test "with an index of the series, a longer record gets the best plan, if there'
   var rng = random.new(seed)
   for _ in 0..5 {
     record = crowded_record(edit rng)
-    if best_with_series_index(record) is some(best) {
-      packed = make_plan(record).public.volumes
-      expect (packed.sum(volume => Int(volume.parts.size)), Int(packed.size)) == best
-    } else {
-      expect make_plan(record) fails TooLarge { .. }
-    }
+    expect_cost(record, best_with_series_index(record))
   }
 }
 

@@ -77,6 +77,30 @@ pub fn random_record(edit rng: random.Rng) -> Manifest {
   }
 }
 
+// Its pages have about 10 bytes, and most are followed by a permitted break.
+fn uneven_document(edit rng: random.Rng, pages: Size) -> Document {
+  breaks = List.filled_by(pages, page => page + 1).filter(_ => rng.below(3) > 0)
+  page_bytes: List<Positive> = List.filled_by(pages, _ => 9 + rng.below(3))
+  Document { ..document(pages, breaks), page_bytes }
+}
+
+// A public record of up to 21 documents, where each volume has an index of its own. Many short
+// documents lie between long ones, so a volume's index often grows as it's filled.
+pub fn mixed_record(edit rng: random.Rng) -> Manifest {
+  var documents = List<Document>()
+  for _ in 0..2 + rng.below(20) {
+    pages = 1 + rng.below(if rng.below(4) == 0 { 30 } else { 3 })
+    documents.push(uneven_document(edit rng, pages))
+  }
+
+  Manifest {
+    volume_limit: Limit { pages: 8 + rng.below(12), bytes: random_limit(edit rng, 100, 100) },
+    cover: Cover { pages: 1, bytes: 10 },
+    index: Index { lists: :volume, entries_per_page: 1 + rng.below(3), bytes_per_page: 15 },
+    documents,
+  }
+}
+
 // A public record with an index of the series, and up to 10 documents that each nearly fill a
 // volume. Their lengths fall about as fast as the index grows, so one split often forces the next.
 pub fn crowded_record(edit rng: random.Rng) -> Manifest {
@@ -91,9 +115,7 @@ pub fn crowded_record(edit rng: random.Rng) -> Manifest {
       room + rng.below(3) - at / entries_per_page
     }
 
-    breaks = List.filled_by(pages, page => page + 1).filter(_ => rng.below(3) > 0)
-    page_bytes: List<Positive> = List.filled_by(pages, _ => 9 + rng.below(3))
-    documents.push(Document { ..document(pages, breaks), page_bytes })
+    documents.push(uneven_document(edit rng, pages))
   }
 
   rng.shuffle(edit documents)
