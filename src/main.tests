@@ -187,6 +187,25 @@ test "the largest numbers don't overflow" with scenarios {
   })
 }
 
+test "a plan is printed even if its numbers are too large for an Int" with scenarios {
+  with_tool(() => {
+    input = small_record
+      .replace(`"pages": 10, `, "")
+      .replace(`"pages": 1,`, "\"pages\": {Int.max_value()},")
+    expect run_command("-", input: input).stdout
+      .contains("9223372036854775809-9223372036854775810    500  #1 Complaint\n")
+  })
+}
+
+test "a refusal arrives whole, on one line, however long the title" with scenarios {
+  with_tool(() => {
+    input = small_record.replace("[300, 200]", "[300, 4851]")
+    title = "Exhibit ".repeat(1000)
+    expect run_command("-", input: input.replace("Complaint", title)).stderr
+      == run_command("-", input: input).stderr.replace("Complaint", title)
+  })
+}
+
 test "a plan that can't be delivered is a failure" with scenarios {
   with_tool(() => {
     process = start_command("record.json")
