@@ -128,6 +128,7 @@ pub fn split(document: Document, start: Size, front: Extent, limit: Limit) -> Li
 
   var spans = List<Span>(), next = start
   while next < document.page_bytes.size {
+    // The spans so far cover the pages up to next, and can still be finished in the fewest.
     invariant next <= document.page_bytes.size and runs_between(spans, start, next)
     invariant spans.size + fewest_spans(document, room, next) == fewest_spans(document, room, start)
 

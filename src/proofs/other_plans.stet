@@ -166,7 +166,6 @@ proof fn each_document_has_a_part(manifest: Manifest, sealed: Bool, parts: [Part
     each_document_has_a_part(manifest, sealed, parts, count - 1)
     if is_in_series(manifest, sealed, count - 1) {
       page_is_listed(manifest.documents, manifest.documents.size, count - 1, 0)
-      page_has_a_part(parts, count - 1, 0)
     }
   }
 }
@@ -206,7 +205,6 @@ proof fn part_is_in_series(manifest: Manifest, sealed: Bool, parts: [Part], at: 
 
   (document, start) = (Int(parts[at].document), Int(parts[at].span.start))
   prove pages_between(document, start, parts[at].span.end)[0] == (document, start)
-  prove pages_of_parts(parts).has((document, start))
   listed_page_is_in_series(manifest, sealed, manifest.documents.size, document, start)
 }
 
@@ -237,7 +235,6 @@ proof fn growth_is_unavoidable(manifest: Manifest, sealed: Bool, entries: Int, d
   spec needed = fewest_in_all(manifest, sealed, entries, manifest.documents.size)
   claim is_unavoidable(manifest, sealed, needed)
 
-  parts_are_bounded(manifest, sealed, entries, manifest.documents.size)
   prove every attempt: Attempt {
     if is_attempt(manifest, sealed, attempt.parts) { needed <= attempt.parts.size }
   } by {
