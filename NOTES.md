@@ -13,6 +13,12 @@
   kept whole by permitting breaks only between exhibits.
 - **What limits a submission?** Here it's any of bytes, pages and a number of volumes. Public and
   sealed volumes never share one.
+- **Which matters more, fewer volumes or fewer submissions?** Here it's volumes, which aren't made
+  smaller to save a submission. With limits of 300 pages a volume and 500 a submission, 15 documents
+  of 99 pages take 5 volumes in 5 submissions, though 6 volumes would go in 3.
+- **Will the public section be published?** Here the plan is for the clerk alone. The gaps in the
+  public section's document numbers show where sealed documents fall, and a refusal can name one.
+  To publish it, each series would need its own numbers.
 
 ## Rules that must always hold
 1. Every page appears exactly once, in order within its public or sealed series.
@@ -30,7 +36,7 @@
   begins in a partly filled volume only if that costs it no extra part. Its earlier parts are as
   long as they can be.
 - A volume also has to fit in one submission, so the lower of the two limits applies to it.
-- Volumes aren't made smaller to save a submission.
+- A limit's `pages`, `bytes` or `volumes` may be `null`, which sets no limit, like leaving it out.
 - Each series numbers its volumes and its submissions from 1. Each volume numbers its pages from 1,
   starting with the cover, and then the index.
 - A document's number (#3) is its place in the manifest, counting sealed ones. Titles may repeat.
@@ -41,5 +47,6 @@
   documents, a document with no pages, and a title of only spaces or invisible marks are refused.
 - `break_after` may be in any order, and may name the last page, which changes nothing.
 - If the record can't be divided, no plan is printed for either series. The message names the first
-  pages that were found not to fit, looking at the public series first.
+  pages that were found not to fit, looking at the public series first. It does so even if the cover
+  and index alone are over the limit.
 - A control character in a title is shown in the plan as U+FFFD.

@@ -54,6 +54,11 @@ adds up the sizes that you give, so leave a margin if merging files makes them l
 Each document is split into as few parts as possible. Among those plans, it takes one with the
 fewest volumes. It then fills each submission in turn.
 
+With an index of the series, it packs the record again whenever splits lengthen the index. So at
+worst, the time is the record's pages times the index's. A million pages take about 2 s if the index
+grows by 400 pages, one at a time. A record of 20,000 documents that's contrived to do that 20,000
+times takes over 20 s.
+
 ## What's proved
 The proofs start from the manifest as it was read.
 

@@ -2,7 +2,7 @@
 
 pub type Positive = Int where it >= 1, "must be at least 1"
 
-// These are i128s so that no sum of a manifest's numbers can overflow.
+// These are i128s, since a sum of a manifest's numbers needn't fit in an Int.
 pub data Extent { pages: i128 = 0, bytes: i128 = 0 }
 
 pub fn Extent.plus(self, other: Extent) -> Extent {
