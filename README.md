@@ -43,6 +43,7 @@ manifest or the command line, and 3 if the plan couldn't be written out.
 | `submission_limit` | Optional. The most `pages`, `bytes` or `volumes` in one submission. |
 | `cover` | The size of each volume's cover. |
 | `index` | Each document, or each part of a split one, takes one entry. With `"lists": "volume"` an index lists its own volume. With `"series"` it lists the whole public or sealed series, so each split lengthens every index. |
+| `page_numbers` | Optional. With `"volume"`, the default, each volume's pages are numbered from 1. With `"series"`, they run on through the public or the sealed volumes. |
 | `documents` | In the record's order. Each needs a `title`, `sealed`, and the size of each page in `page_bytes`. |
 | `break_after` | Optional. The document's own pages, counted from 1, after which it may be split. |
 | `break_anywhere` | Optional, in place of `break_after`. With neither, the document is never split. |

@@ -26,6 +26,17 @@ fn run_edited(from: Str, to: Str) -> CommandResult {
   run_command("-", input: small_record.replace(from, to))
 }
 
+// A document whose pages are 1,000 bytes each.
+fn listed(title: Str, pages: Size, sealed: Bool = false, breaks: Bool = false) -> Text {
+  contents = "\"page_bytes\": {List.filled(pages, 1000)}, \"break_anywhere\": {breaks}"
+  "\{\"title\": \"{title}\", \"sealed\": {sealed}, {contents}}"
+}
+
+fn record_with(settings: [Str], documents: [Text]) -> Text {
+  cover = `"cover": {"pages": 1, "bytes": 400}`
+  "\{{settings.join(", ")}, {cover}, \"documents\": [{documents.join(", ")}]}"
+}
+
 fn refusal(message: Str) -> CommandResult {
   CommandResult { exit_code: 2, stderr: "volumes: {message}\n" }
 }
@@ -211,5 +222,83 @@ test "a plan that can't be delivered is a failure" with scenarios {
     process = start_command("record.json")
     process.close_output()
     expect process.wait_for_exit(1m) == 3
+  })
+}
+
+test "page numbers run on across submissions, and each series begins at 1" with scenarios {
+  input = record_with(
+    [
+      `"volume_limit": {"pages": 8}`,
+      `"submission_limit": {"volumes": 2}`,
+      `"page_numbers": "series"`,
+      `"index": {"lists": "volume", "entries_per_page": 2, "bytes_per_page": 150}`,
+    ],
+    [
+      listed("Complaint", 3),
+      listed("Tax returns", 2, sealed: true),
+      listed("Trial transcript", 9, breaks: true),
+      listed("Judgment", 1),
+    ],
+  )
+  expected = """
+    == Public series: 3 volumes in 2 submissions ==
+
+    -- Public submission 1: volumes 1-2, 16 pages, 13,100 bytes --
+
+    Public volume 1: 8 pages, 6,550 bytes
+      Pages  Bytes  Contents
+          1    400  Cover
+          2    150  Index, 2 entries
+        3-5  3,000  #1 Complaint
+        6-8  3,000  #3 Trial transcript (pages 1-3 of 9)
+
+    Public volume 2: 8 pages, 6,550 bytes
+      Pages  Bytes  Contents
+          9    400  Cover
+         10    150  Index, 1 entry
+      11-16  6,000  #3 Trial transcript (pages 4-9 of 9)
+
+    -- Public submission 2: volume 3, 3 pages, 1,550 bytes --
+
+    Public volume 3: 3 pages, 1,550 bytes
+      Pages  Bytes  Contents
+         17    400  Cover
+         18    150  Index, 1 entry
+         19  1,000  #4 Judgment
+
+    Where each public document begins
+      Volume  Page  Document
+           1     3  #1 Complaint
+           1     6  #3 Trial transcript
+           3    19  #4 Judgment
+
+    == SEALED series: 1 volume in 1 submission ==
+
+    -- SEALED submission 1: volume 1, 4 pages, 2,550 bytes --
+
+    SEALED volume 1: 4 pages, 2,550 bytes
+      Pages  Bytes  Contents
+          1    400  Cover
+          2    150  Index, 1 entry
+        3-4  2,000  #2 Tax returns
+
+    Where each sealed document begins
+      Volume  Page  Document
+           1     3  #2 Tax returns
+
+    """
+
+  with_tool(() => {
+    expect run_command("-", input: input) == CommandResult { stdout: expected }
+  })
+}
+
+test "pages are numbered by volume unless the manifest says otherwise" with scenarios {
+  with_tool(() => {
+    expect run_edited(`"cover"`, `"page_numbers": "volume", "cover"`) == run_command("record.json")
+    expect run_edited(`"cover"`, `"page_numbers": "record", "cover"`)
+      == refusal(`line 3: "page_numbers": must be volume or series`)
+    expect run_edited(`"cover"`, `"page_numbers": null, "cover"`)
+      == refusal(`line 3: "page_numbers": is null`)
   })
 }

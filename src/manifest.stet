@@ -12,6 +12,7 @@ pub data Manifest {
   submission_limit: SubmissionLimit = SubmissionLimit {},
   cover: Cover,
   index: Index,
+  page_numbers: PageNumbers = :volume,
   documents: Documents,
 }
 
@@ -25,6 +26,9 @@ pub data SubmissionLimit {
 }
 
 pub data Cover { pages: Positive, bytes: Positive }
+
+// Whether page numbers start again in each volume, or run on through its series.
+pub type PageNumbers = volume | series
 
 // Whether each volume's index lists that volume's own parts, or those of its whole series.
 pub type IndexScope = volume | series

@@ -41,6 +41,7 @@ fn write(record: Manifest) -> Text {
         ("bytes_per_page", "{record.index.bytes_per_page}"),
       ]),
     ),
+    ("page_numbers", "\"{record.page_numbers.name}\""),
     ("documents", "[{record.documents.map(write_document).join(", ")}]"),
   ])
 }

@@ -1,22 +1,36 @@
 // Where things are in the finished volumes. Here volumes and pages are counted from 1, and a
-// volume's page 1 is the first page of its cover.
+// volume's page numbers begin with its cover.
 part proofs/paging
 
 import ./manifest { Manifest }
 import ./rules {
   bound_pages, has_every_page, is_in_series, listed_pages, page_count, pages_between,
-  pages_of_parts,
+  pages_of_parts, total_pages,
 }
 import ./volumes { Part, Volume }
 
 pub data Beginning { document: Size, volume: Int, page: i128 }
 
+// How many page numbers come before the cover of the volume at this position.
+pub spec fn numbered_before(manifest: Manifest, volumes: [Volume], at: Int) -> Int {
+  match manifest.page_numbers {
+    :volume => 0
+    :series => if 0 <= at <= volumes.size { total_pages(volumes[..at]) } else { 0 }
+  }
+}
+
+pub spec fn are_cover_pages(manifest: Manifest, volumes: [Volume], pages: [i128]) -> Bool {
+  pages.size == volumes.size
+    and every at, page in pages { page == 1 + numbered_before(manifest, volumes, at) }
+}
+
 // Whether a reader who opens that volume at that page finds the document's first page.
-pub spec fn is_found(volumes: [Volume], beginning: Beginning) -> Bool {
+pub spec fn is_found(manifest: Manifest, volumes: [Volume], beginning: Beginning) -> Bool {
   if not (1 <= beginning.volume <= volumes.size) { return false }
   volume = volumes[beginning.volume - 1]
   pages = pages_of_parts(volume.parts)
-  at = beginning.page - 1 - volume.front.size.pages
+  before = numbered_before(manifest, volumes, beginning.volume - 1)
+  at = beginning.page - before - 1 - volume.front.size.pages
   0 <= at < pages.size and pages[at].0 == beginning.document and pages[at].1 == 0
 }
 
@@ -31,14 +45,27 @@ pub spec fn has_every_document(manifest: Manifest, sealed: Bool, beginnings: [Be
     == listed_documents(manifest, sealed, manifest.documents.size)
 }
 
-// Returns the page on which each of the volume's parts starts.
-pub fn first_pages(volume: Volume) -> List<i128> {
-  claim result.size == volume.parts.size
-  claim every at, page in result {
-    page == 1 + volume.front.size.pages + page_count(volume.parts[..at])
+// Returns the number of each volume's first page.
+pub fn cover_pages(manifest: Manifest, volumes: [Volume]) -> List<i128> {
+  claim are_cover_pages(manifest, volumes, result)
+
+  var pages = List<i128>(), next: i128 = 1
+  for volume in volumes {
+    pages.push(next)
+    if manifest.page_numbers is :series { next += volume.size().pages }
   }
 
-  var pages = List<i128>(), next = volume.front.size.pages + 1
+  pages
+}
+
+// Returns the page on which each of the volume's parts starts.
+pub fn first_pages(volume: Volume, cover_page: i128) -> List<i128> {
+  claim result.size == volume.parts.size
+  claim every at, page in result {
+    page == cover_page + volume.front.size.pages + page_count(volume.parts[..at])
+  }
+
+  var pages = List<i128>(), next = cover_page + volume.front.size.pages
   for part in volume.parts {
     pages.push(next)
     next += part.span.size().pages
@@ -47,25 +74,26 @@ pub fn first_pages(volume: Volume) -> List<i128> {
   pages
 }
 
-pub fn beginnings(volumes: [Volume]) -> List<Beginning> {
+pub fn beginnings(manifest: Manifest, volumes: [Volume]) -> List<Beginning> {
   require every volume in volumes {
     every part in volume.parts { part.span.start < part.span.end }
   }
 
-  claim every beginning in result { is_found(volumes, beginning) }
-  claim every manifest: Manifest, sealed: Bool {
+  claim every beginning in result { is_found(manifest, volumes, beginning) }
+  claim every sealed: Bool {
     if has_every_page(manifest, sealed, volumes) { has_every_document(manifest, sealed, result) }
   } by {
     each_document_begins_once(manifest, sealed, manifest.documents.size)
   }
 
+  covers = cover_pages(manifest, volumes)
   var found = List<Beginning>()
   for index, volume in volumes {
-    invariant every beginning in found { is_found(volumes, beginning) }
+    invariant every beginning in found { is_found(manifest, volumes, beginning) }
     invariant found.map(beginning => Int(beginning.document))
       == begun_in(bound_pages(volumes[..index]))
 
-    pages = first_pages(volume)
+    pages = first_pages(volume, covers[index])
     for at, part in volume.parts {
       invariant found.map(beginning => Int(beginning.document))
         == begun_in(bound_pages(volumes[..index])) + begun_in(pages_of_parts(volume.parts[..at]))

@@ -114,19 +114,21 @@ fn expect_best_plan(record: Manifest, plan: SeriesPlan, options: [Division]) {
     if other_parts == parts { expect chosen.size <= other.size }
   }
 
-  var starts = List<Beginning>()
+  var starts = List<Beginning>(), earlier = 0
   for at, volume in chosen {
     size = plan.volumes[at].size()
     expect (Int(size.pages), Int(size.bytes)) == measure(record, chosen, volume)
-    front = record.cover.pages + index_pages(record, chosen, volume)
+    front = earlier + record.cover.pages + index_pages(record, chosen, volume)
     for offset, page in volume {
       if page.number == 1 {
         starts.push(Beginning { document: page.document, volume: at + 1, page: front + offset + 1 })
       }
     }
+
+    if record.page_numbers is :series { earlier = front + volume.size }
   }
 
-  expect beginnings(plan.volumes) == starts
+  expect beginnings(record, plan.volumes) == starts
 
   var next = 0
   for submission in plan.submissions {

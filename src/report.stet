@@ -79,9 +79,9 @@ fn contents_row(first_page: i128, size: Extent, contents: Str) -> List<Text> {
   ["", number_range(first_page, size.pages), with_commas(size.bytes), contents]
 }
 
-fn contents_rows(manifest: Manifest, volume: Volume) -> List<List<Text>> {
+fn contents_rows(manifest: Manifest, volume: Volume, cover_page: i128) -> List<List<Text>> {
   claim if is_true_front(manifest, volume.front) {
-    wording.are_contents_rows(manifest, volume, result)
+    wording.are_contents_rows(manifest, volume, cover_page - 1, result)
   }
 
   cover = Extent { pages: manifest.cover.pages, bytes: manifest.cover.bytes }
@@ -92,10 +92,10 @@ fn contents_rows(manifest: Manifest, volume: Volume) -> List<List<Text>> {
 
   var rows: List<List<Text>> = [
     ["", "Pages", "Bytes", "Contents"],
-    contents_row(1, cover, "Cover"),
-    contents_row(1 + cover.pages, index, "Index, {describe_entries(volume.front)}"),
+    contents_row(cover_page, cover, "Cover"),
+    contents_row(cover_page + cover.pages, index, "Index, {describe_entries(volume.front)}"),
   ]
-  pages = paging.first_pages(volume)
+  pages = paging.first_pages(volume, cover_page)
   for at, part in volume.parts {
     rows.push(contents_row(pages[at], part.span.size(), describe_part(manifest, part)))
   }
@@ -120,15 +120,15 @@ const alignments: [unicode.Align; 3] = [:left, :right, :right]
 // The table's formatter replaces control characters, so a title can't forge a line of the plan.
 fn in_columns(rows: [List<Text>]) -> Text { unicode.format_table(rows, alignments) }
 
-pub fn contents_table(manifest: Manifest, volume: Volume) -> Text {
+pub fn contents_table(manifest: Manifest, volume: Volume, cover_page: i128) -> Text {
   claim if is_true_front(manifest, volume.front) {
     any rows: List<List<Text>> {
-      wording.are_contents_rows(manifest, volume, rows)
+      wording.are_contents_rows(manifest, volume, cover_page - 1, rows)
         and result == unicode.format_table(rows, alignments)
     }
   }
 
-  in_columns(contents_rows(manifest, volume))
+  in_columns(contents_rows(manifest, volume, cover_page))
 }
 
 pub fn beginnings_table(manifest: Manifest, volumes: [Volume]) -> Text {
@@ -136,34 +136,44 @@ pub fn beginnings_table(manifest: Manifest, volumes: [Volume]) -> Text {
     if has_every_page(manifest, sealed, volumes) {
       any found: List<Beginning>, rows: List<List<Text>> {
         paging.has_every_document(manifest, sealed, found)
-          and (every beginning in found { paging.is_found(volumes, beginning) })
+          and (every beginning in found { paging.is_found(manifest, volumes, beginning) })
           and wording.are_beginning_rows(manifest, found, rows)
           and result == unicode.format_table(rows, alignments)
       }
     }
   }
 
-  in_columns(beginning_rows(manifest, paging.beginnings(volumes)))
+  in_columns(beginning_rows(manifest, paging.beginnings(manifest, volumes)))
 }
 
-fn add_volume(manifest: Manifest, series: Series, volumes: [Volume], at: Size, edit text: Text) {
+fn add_volume(
+  manifest: Manifest,
+  series: Series,
+  volumes: [Volume],
+  at: Size,
+  cover_page: i128,
+  edit text: Text,
+) {
   proved require holds_only(manifest, series.is_sealed, volumes),
     all_are_fileable(manifest, volumes)
+  proved require cover_page == 1 + paging.numbered_before(manifest, volumes, at)
   claim text == old text + wording.volume_text(manifest, volumes, at)
 
   volume = volumes[at]
   text.add("\n{title(series)} volume {at + 1}: {describe_size(volume.size())}\n")
-  text.add(contents_table(manifest, volume))
+  text.add(contents_table(manifest, volume, cover_page))
 }
 
 fn add_submission(
   manifest: Manifest,
   series: Series,
   plan: SeriesPlan,
+  covers: [i128],
   index: Size,
   edit text: Text,
 ) {
   proved require is_valid_plan(manifest, series.is_sealed, plan)
+  proved require paging.are_cover_pages(manifest, plan.volumes, covers)
   claim text == old text + wording.submission_text(manifest, series.is_sealed, plan, index)
 
   submission = plan.submissions[index]
@@ -172,7 +182,7 @@ fn add_submission(
   for at in submission.start..submission.end {
     invariant text == before + wording.volumes_text(manifest, plan.volumes, submission.start, at)
 
-    add_volume(manifest, series, plan.volumes, at, edit text)
+    add_volume(manifest, series, plan.volumes, at, covers[at], edit text)
   }
 }
 
@@ -185,10 +195,11 @@ fn series_section(manifest: Manifest, series: Series, plan: SeriesPlan) -> Text 
     "{plan.volumes.size.with_noun("volume")} in {plan.submissions.size.with_noun("submission")}"
   var text = "== {title(series)} series: {totals} ==\n"
   spec heading = text
+  covers = paging.cover_pages(manifest, plan.volumes)
   for index in 0..plan.submissions.size {
     invariant text == heading + wording.submissions_text(manifest, series.is_sealed, plan, index)
 
-    add_submission(manifest, series, plan, index, edit text)
+    add_submission(manifest, series, plan, covers, index, edit text)
   }
 
   text.add("\nWhere each {series.name} document begins\n")

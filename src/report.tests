@@ -34,24 +34,32 @@ fn pages_named(given: Manifest, words: [Str], count: Size) -> List<Page> {
 // Does what a clerk would with the tables under one series' headings. She binds each volume, and
 // then opens them wherever a document is said to begin. Returns the pages bound, and those opened.
 fn assemble(given: Manifest, text: Str, series: Series) -> (List<Page>, List<Page>) {
-  var bound = List<List<Page>>(), opened = List<Page>()
+  var bound = List<List<Page>>(), opened = List<Page>(), covers = List<Int>()
   for paragraph in text.split_text("\n\n") {
     rows = paragraph.lines().map(line => line.words().list())
     match rows[0] {
       [heading, "volume", at, size, ..] if heading.lower_ascii() == series.name => {
+        cover = if given.page_numbers is :series {
+          1 + bound.sum(pages => Int(pages.size))
+        } else {
+          1
+        }
+
         var volume = List<Page>()
         for row in rows[2..] {
           places = numbers_in(row[0])
-          expect places[0] == volume.size + 1
+          expect places[0] == cover + volume.size
           volume.extend(pages_named(given, row[2..], places.size))
-          expect places.last() == volume.size
+          expect places.last() == cover + volume.size - 1
         }
 
         expect number(at) == bound.size + 1 and number(size) == volume.size
         bound.push(volume)
+        covers.push(cover)
       }
       ["Where", "each", heading, ..] if heading == series.name => for row in rows[2..] {
-        page = bound[number(row[0]) - 1][number(row[1]) - 1]
+        at = number(row[0]) - 1
+        page = bound[at][number(row[1]) - covers[at]]
         expect page.0 == number(row[2])
         opened.push(page)
       }

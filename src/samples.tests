@@ -73,6 +73,7 @@ pub fn random_record(edit rng: random.Rng) -> Manifest {
       entries_per_page: 1 + rng.below(3),
       bytes_per_page: 1 + rng.below(2),
     },
+    page_numbers: if rng.below(2) == 0 { :volume } else { :series },
     documents,
   }
 }

@@ -1,7 +1,7 @@
 // The exact text that the clerk is to read, for the claims in report.stet and main.stet. None of
 // this runs. Sizes and page numbers are worked out again here from the manifest and the parts.
 import ./manifest { Manifest }
-import ./paging { Beginning }
+import ./paging { Beginning, numbered_before }
 import ./plan { Plan, SeriesPlan }
 import ./report { beginnings_table, contents_table }
 import ./rules {
@@ -54,34 +54,45 @@ spec fn has_cells(row: [Text], first: [u8], second: [u8], third: [u8]) -> Bool {
   row.size == 4 and row[0] == "" and row[1] == first and row[2] == second and row[3] == third
 }
 
-// The row is for something of this size, which comes after this many of its volume's pages.
+// The row is for something of this size, which comes after this many page numbers.
 pub spec fn is_contents_row(row: [Text], after: Int, pages: Int, bytes: Int, name: [u8]) -> Bool {
   has_cells(row, range_text(after + 1, after + pages), decimal_with_commas(bytes), name)
 }
 
-pub spec fn is_part_row(manifest: Manifest, volume: Volume, at: Int, row: [Text]) -> Bool {
+pub spec fn is_part_row(
+  manifest: Manifest,
+  volume: Volume,
+  before: Int,
+  at: Int,
+  row: [Text],
+) -> Bool {
   part = volume.parts.get(at) else return false
-  after = front_pages(manifest, volume.front.entries) + page_count(volume.parts[..at])
+  after = before + front_pages(manifest, volume.front.entries) + page_count(volume.parts[..at])
   pages = part.span.end - part.span.start
   is_contents_row(row, after, pages, part.span.bytes, part_text(manifest, part))
 }
 
 // The rows are the headings, the cover, the index, and then each part in order.
-pub spec fn are_contents_rows(manifest: Manifest, volume: Volume, rows: [List<Text>]) -> Bool {
+pub spec fn are_contents_rows(
+  manifest: Manifest,
+  volume: Volume,
+  before: Int,
+  rows: [List<Text>],
+) -> Bool {
   cover = manifest.cover
   index = index_pages(manifest, volume.front.entries)
   index_name = "Index, " + count_text(volume.front.entries, "entry", "entries")
   rows.size == 3 + volume.parts.size
     and has_cells(rows[0], "Pages", "Bytes", "Contents")
-    and is_contents_row(rows[1], 0, cover.pages, cover.bytes, "Cover")
+    and is_contents_row(rows[1], before, cover.pages, cover.bytes, "Cover")
     and is_contents_row(
       rows[2],
-      cover.pages,
+      before + cover.pages,
       index,
       index * manifest.index.bytes_per_page,
       index_name,
     )
-    and every at in 0..volume.parts.size { is_part_row(manifest, volume, at, rows[3 + at]) }
+    and every at in 0..volume.parts.size { is_part_row(manifest, volume, before, at, rows[3 + at]) }
 }
 
 // The rows are the headings, and then each beginning in order.
@@ -105,6 +116,7 @@ pub spec fn are_beginning_rows(
 // Whether a volume is headed as sealed goes by the documents in it, and not by where it's printed.
 pub spec fn volume_text(manifest: Manifest, volumes: [Volume], at: Int) -> [u8] {
   volume = volumes.get(at) else return []
+  cover_page = i128.of(1 + numbered_before(manifest, volumes, at)) else return []
   is_sealed = any part in volume.parts { is_in_series(manifest, true, part.document) }
   size = size_text(
     front_pages(manifest, volume.front.entries) + page_count(volume.parts),
@@ -112,7 +124,7 @@ pub spec fn volume_text(manifest: Manifest, volumes: [Volume], at: Int) -> [u8] 
   )
 
   heading = "\n" + series_word(is_sealed) + " volume " + signed_decimal(at + 1) + ": " + size + "\n"
-  heading + contents_table(manifest, volume)
+  heading + contents_table(manifest, volume, cover_page)
 }
 
 pub spec fn volumes_text(manifest: Manifest, volumes: [Volume], start: Int, end: Int) -> [u8] {
