@@ -33,6 +33,12 @@ fn describe_mistake(source: [u8], mistake: json.Error) -> Text {
   "line {source.first_items(offset).count(byte => byte == '\n') + 1}: {message}"
 }
 
+fn describe_long_title(mistake: manifest.TitleTooLong) -> Text {
+  "\"documents[{mistake.document}].title\": #{mistake.document + 1} {mistake.title} "
+    + "wraps to {mistake.lines.with_noun("line")}, "
+    + "but must take fewer than lines_per_page, which is {mistake.lines_per_page}"
+}
+
 fn main() -> u8 {
   // Apart from the help, all that's printed is a valid plan for the manifest that was read.
   claim never uses Stdout except [io.write_stdout, cli.read, cli.report]
@@ -70,7 +76,12 @@ fn main() -> u8 {
   }
 
   record = manifest.parse(source) catch e {
-    return report_error(exit_bad_input, describe_mistake(source, e))
+    message = match e {
+      json.Error(mistake) => describe_mistake(source, mistake)
+      manifest.TitleTooLong(mistake) => describe_long_title(mistake)
+    }
+
+    return report_error(exit_bad_input, message)
   }
 
   plan = make_plan(record) catch e {

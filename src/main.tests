@@ -137,7 +137,7 @@ test "however a manifest is laid out, a mistake's message names just its line" (
     }
 
     var message = ""
-    _ = manifest.parse(source) catch e { message = describe_mistake(source, e) }
+    _ = manifest.parse(source) catch json.Error(e) { message = describe_mistake(source, e) }
     expect lines_named(message) == [line]
   }
 }
@@ -300,5 +300,138 @@ test "pages are numbered by volume unless the manifest says otherwise" with scen
       == refusal(`line 3: "page_numbers": must be volume or series`)
     expect run_edited(`"cover"`, `"page_numbers": null, "cover"`)
       == refusal(`line 3: "page_numbers": is null`)
+  })
+}
+
+fn lined_record() -> Text {
+  record_with(
+    [
+      `"volume_limit": {"pages": 12}`,
+      `"index": {"lists": "volume", "lines_per_page": 4, "title_width": 20, "bytes_per_page": 150}`,
+    ],
+    [
+      listed("Complaint", 2),
+      listed("Medical records of the plaintiff", 2, sealed: true),
+      listed("Motion for summary judgment", 2),
+      listed("Trial transcript", 14, breaks: true),
+      listed("Judgment", 1),
+    ],
+  )
+}
+
+test "the plan reserves the pages that an index's lines take" with scenarios {
+  expected = """
+    == Public series: 2 volumes in 1 submission ==
+
+    -- Public submission 1: volumes 1-2, 24 pages, 20,250 bytes --
+
+    Public volume 1: 12 pages, 9,700 bytes
+      Pages  Bytes  Contents
+          1    400  Cover
+        2-3    300  Index, 3 entries
+        4-5  2,000  #1 Complaint
+        6-7  2,000  #3 Motion for summary judgment
+       8-12  5,000  #4 Trial transcript (pages 1-5 of 14)
+
+    Public volume 2: 12 pages, 10,550 bytes
+      Pages  Bytes  Contents
+          1    400  Cover
+          2    150  Index, 2 entries
+       3-11  9,000  #4 Trial transcript (pages 6-14 of 14)
+         12  1,000  #5 Judgment
+
+    Where each public document begins
+      Volume  Page  Document
+           1     4  #1 Complaint
+           1     6  #3 Motion for summary judgment
+           1     8  #4 Trial transcript
+           2    12  #5 Judgment
+
+    == SEALED series: 1 volume in 1 submission ==
+
+    -- SEALED submission 1: volume 1, 4 pages, 2,550 bytes --
+
+    SEALED volume 1: 4 pages, 2,550 bytes
+      Pages  Bytes  Contents
+          1    400  Cover
+          2    150  Index, 1 entry
+        3-4  2,000  #2 Medical records of the plaintiff
+
+    Where each sealed document begins
+      Volume  Page  Document
+           1     3  #2 Medical records of the plaintiff
+
+    """
+
+  with_tool(() => {
+    expect run_command("-", input: lined_record()) == CommandResult { stdout: expected }
+  })
+}
+
+test "an index's room is given by entries or by lines, and in no other way" with scenarios {
+  with_tool(() => {
+    (entries, lines, width) =
+      (`"entries_per_page": 2, `, `"lines_per_page": 2, `, `"title_width": 9, `)
+    expect run_edited(entries, lines + width) == run_command("record.json")
+    mixes: List<Text> = [
+      "",
+      lines,
+      width,
+      entries + lines,
+      entries + width,
+      entries + lines + width,
+    ]
+    for mix in mixes {
+      expect run_edited(entries, mix) == refusal(
+        `line 4: "index": must give either entries_per_page, or both lines_per_page and title_width`
+      )
+    }
+
+    expect run_edited(entries, lines + `"title_width": 0, `)
+      == refusal(`line 4: "index.title_width": must be at least 1`)
+    expect run_edited(entries, width + `"lines_per_page": 0, `)
+      == refusal(`line 4: "index.lines_per_page": must be at least 1`)
+    expect run_edited(entries, lines + width + `"entries_per_page": null, `)
+      == refusal(`line 4: "index.entries_per_page": is null`)
+  })
+}
+
+test "a manifest can't supply its own wrapped title" with scenarios {
+  with_tool(() => {
+    expect run_edited(`"sealed"`, `"title_lines": ["A"], "sealed"`).exit_code == 2
+  })
+}
+
+test "a title that fills an index page is a mistake" with scenarios {
+  input = record_with(
+    [
+      `"volume_limit": {"pages": 8}`,
+      `"index": {"lists": "volume", "lines_per_page": 2, "title_width": 20, "bytes_per_page": 150}`,
+    ],
+    [listed("Complaint", 1), listed("Motion for summary judgment", 1)],
+  )
+  with_tool(() => {
+    expect run_command("-", input: input) == refusal(
+      `"documents[1].title": #2 Motion for summary judgment wraps to 2 lines, `
+        + "but must take fewer than lines_per_page, which is 2"
+    )
+  })
+}
+
+test "a refusal counts the index pages that a split's lines take" with scenarios {
+  input = record_with(
+    [
+      `"volume_limit": {"pages": 6}`,
+      `"index": {"lists": "series", "lines_per_page": 3, "title_width": 12, "bytes_per_page": 150}`,
+    ],
+    [listed("Motion to dismiss", 5, breaks: true), listed("Order", 3)],
+  )
+  with_tool(() => {
+    expect run_command("-", input: input) == CommandResult {
+      exit_code: 1,
+      stderr: "volumes: #2 Order doesn't fit in a volume, and has no permitted break. With the "
+        + "cover and an index of 3 entries it needs 7 pages, 3,850 bytes, and the limit is 6 "
+        + "pages.\n",
+    }
   })
 }

@@ -2,6 +2,7 @@
 import json { Json }
 import unicode
 import ./sizes { Limit, Positive }
+import ./wrapping { wrap }
 
 pub type Title = Text where is_visible(it), "can't be blank"
 pub type PageSizes = List<Positive> where it.size > 0, "must have the size of at least one page"
@@ -33,7 +34,16 @@ pub type PageNumbers = volume | series
 // Whether each volume's index lists that volume's own parts, or those of its whole series.
 pub type IndexScope = volume | series
 
-pub data Index { lists: IndexScope, entries_per_page: Positive, bytes_per_page: Positive }
+pub data Index {
+  lists: IndexScope,
+  entries_per_page: Positive? = none,
+  lines_per_page: Positive? = none,
+  title_width: Positive? = none,
+  bytes_per_page: Positive,
+}
+  where (entries_per_page, lines_per_page, title_width) is (some(_), none, none)
+      | (none, some(_), some(_)),
+    "must give either entries_per_page, or both lines_per_page and title_width"
 
 pub data Document {
   title: Title,
@@ -43,16 +53,28 @@ pub data Document {
   // The pages after which it may be split, counted from 1.
   break_after: Set<Int> = Set(),
   break_anywhere: Bool = false,
+  // The title as wrap_titles wrapped it. It's empty if the index has no title_width.
+  title_lines: List<Text> = [],
 }
   where break_after.all(page => 1 <= page <= page_bytes.size),
     "has a break_after that isn't one of its pages",
     break_after.is_empty() or not break_anywhere, "can't have both break_after and break_anywhere"
 
 pub Manifest is Json
+pub Index is Json { null_is_none = false }
+pub Document is Json { skip title_lines }
+
+// A title that leaves no room on an index page for the line that a split would add.
+pub data TitleTooLong { document: Size, title: Title, lines: Size, lines_per_page: Positive }
 
 // Unlike is_blank, this also looks past direction marks, soft hyphens and the like.
 fn is_visible(text: Str) -> Bool {
   text.chars.any(char => not (char.is_space() or unicode.is_default_ignorable(char)))
+}
+
+// How many lines an index page holds, or else how many entries.
+pub fn Index.page_length(self) -> Positive {
+  @lines_per_page else @entries_per_page else panic("an index gives one or the other")
 }
 
 pub fn SubmissionLimit.size(self) -> Limit { Limit { pages: @pages, bytes: @bytes } }
@@ -60,5 +82,37 @@ pub fn SubmissionLimit.size(self) -> Limit { Limit { pages: @pages, bytes: @byte
 // A volume has to fit in a submission too, or it couldn't be filed.
 pub fn Manifest.max_volume(self) -> Limit { @volume_limit.combined_with(@submission_limit.size()) }
 
+// Any entry fits on an index page by itself.
+pub spec fn titles_fit(manifest: Manifest) -> Bool {
+  if manifest.index.lines_per_page is some(most) {
+    every document in manifest.documents { document.title_lines.size < most }
+  } else {
+    true
+  }
+}
+
+// Titles are wrapped just once, so the lines that are printed are those that were given room.
+pub fn wrap_titles(take manifest: Manifest) -> Manifest {
+  claim if succeeds { titles_fit(result) }
+
+  width = manifest.index.title_width else return manifest
+  lines_per_page = manifest.index.page_length()
+  for document in 0..manifest.documents.size {
+    title = manifest.documents[document].title
+    lines = wrap(title, width)
+    if lines.size >= lines_per_page {
+      fail TitleTooLong { document, title, lines: lines.size, lines_per_page }
+    }
+
+    manifest.documents[document].title_lines = lines
+  }
+
+  manifest
+}
+
 // An unknown or repeated name is refused, since a misspelled limit would otherwise be no limit.
-pub fn parse(source: [u8]) -> Manifest { json.decode_strict<Manifest>(source) }
+pub fn parse(source: [u8]) -> Manifest {
+  claim if succeeds { titles_fit(result) }
+
+  wrap_titles(json.decode_strict<Manifest>(source))
+}

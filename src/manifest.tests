@@ -1,5 +1,5 @@
 import random
-import ./samples { random_record }
+import ./samples { random_record, with_each_index }
 
 // Writes a JSON object by hand, so that the reader isn't checked against its own writer.
 fn object(fields: [(Str, Text)]) -> Text {
@@ -20,6 +20,17 @@ fn write_document(document: Document) -> Text {
   ])
 }
 
+fn write_index(index: Index) -> Text {
+  sizes = amounts([
+    ("entries_per_page", index.entries_per_page),
+    ("lines_per_page", index.lines_per_page),
+    ("title_width", index.title_width),
+    ("bytes_per_page", index.bytes_per_page),
+  ])
+
+  sizes.replace("}", ", \"lists\": \"{index.lists.name}\"}")
+}
+
 fn write(record: Manifest) -> Text {
   (volume, submission) = (record.volume_limit, record.submission_limit)
   object([
@@ -33,14 +44,7 @@ fn write(record: Manifest) -> Text {
       ]),
     ),
     ("cover", amounts([("pages", record.cover.pages), ("bytes", record.cover.bytes)])),
-    (
-      "index",
-      object([
-        ("lists", "\"{record.index.lists.name}\""),
-        ("entries_per_page", "{record.index.entries_per_page}"),
-        ("bytes_per_page", "{record.index.bytes_per_page}"),
-      ]),
-    ),
+    ("index", write_index(record.index)),
     ("page_numbers", "\"{record.page_numbers.name}\""),
     ("documents", "[{record.documents.map(write_document).join(", ")}]"),
   ])
@@ -48,8 +52,8 @@ fn write(record: Manifest) -> Text {
 
 test "a manifest is read just as it's written" (seed: u32) {
   var rng = random.new(seed)
-  record = random_record(edit rng)
-  expect parse(write(record)) == record
+  plain = random_record(edit rng)
+  for record in with_each_index(edit rng, plain) { expect parse(write(record)) == record }
 }
 
 test "leaving out the breaks permits none, and leaving out a limit sets none" {

@@ -23,7 +23,7 @@ pub fn make_plan(manifest: Manifest) -> Plan {
   claim terminates
 
   // These only add, and can't overflow on a record of fewer than a billion pages.
-  claim never panics except [Extent.plus, volumes.count_parts, prelude.Slice.sum]
+  claim never panics except [Extent.plus, prelude.Slice.sum]
   claim if succeeds { is_valid_plan(manifest, false, result.public) }
   claim if succeeds { is_valid_plan(manifest, true, result.sealed) }
   claim if fails TooLarge { part, front } { is_fair_refusal(manifest, part, front) }

@@ -2,7 +2,9 @@
 // finds the best cost for a longer one. They're written from SPEC.md, and call none of the planner.
 import random
 import ./paging { Beginning, beginnings }
-import ./samples { crowded_record, mixed_record, random_record }
+import ./samples {
+  crowded_record, crowded_record_by_lines, mixed_record, random_record, with_each_index,
+}
 
 data Page { document: Size, number: Int, bytes: Int }
 
@@ -34,15 +36,32 @@ fn divide(pages: [Page], cuts: Int) -> Division {
   division
 }
 
-fn part_count(volume: [Page]) -> Int { Set.of(volume.map(page => page.document)).size }
+// The lines of each part's entry. In the samples, each word of a title takes a line.
+fn entries_of(record: Manifest, volume: [Page]) -> List<Int> {
+  volume.chunks_by(page => page.document).map(part => {
+    document = record.documents[part[0].document]
+    document.title.words().count() + if part.size < document.page_bytes.size { 1 } else { 0 }
+  })
+}
 
-fn index_pages(record: Manifest, division: Division, volume: [Page]) -> Int {
-  entries = match record.index.lists {
-    :volume => part_count(volume)
-    :series => division.sum(each => part_count(each))
+fn pages_for(record: Manifest, entries: [Int]) -> Int {
+  if record.index.entries_per_page is some(most) { return entries.size.ceil_div(most) }
+  var pages = 1, first = 0
+  for at in 0..entries.size {
+    if not is_under(entries[first..at + 1].sum(), record.index.lines_per_page) {
+      pages += 1
+      first = at
+    }
   }
 
-  (entries + record.index.entries_per_page - 1) / record.index.entries_per_page
+  pages
+}
+
+fn index_pages(record: Manifest, division: Division, volume: [Page]) -> Int {
+  pages_for(record, match record.index.lists {
+    :volume => entries_of(record, volume)
+    :series => division.flat_map(each => entries_of(record, each))
+  })
 }
 
 // Returns the pages and the bytes.
@@ -147,8 +166,8 @@ fn expect_best_plan(record: Manifest, plan: SeriesPlan, options: [Division]) {
 test "the plan is the best of all the ways to divide a record, if there's any" (seed: u32) {
   set_time_limit(120s)
   var rng = random.new(seed)
-  for _ in 0..20 {
-    record = random_record(edit rng)
+  plain = List.filled_by(20, _ => random_record(edit rng))
+  for record in plain.flat_map(each => with_each_index(edit rng, each)) {
     public = every_fileable_division(record, false)
     sealed = every_fileable_division(record, true)
     if public.is_empty() or sealed.is_empty() {
@@ -174,9 +193,12 @@ fn best_beside_index(record: Manifest, pages: [Page], fixed_index: Int?) -> (Int
     for at in start..pages.size {
       content += pages[at].bytes
       if at == start or pages[at].number == 1 { own_parts += 1 }
-      index = fixed_index else own_parts.ceil_div(record.index.entries_per_page)
+      if not is_accepted(record, at + 1 - start, content) { break }
+
+      // A volume that's too large may fit with more pages, if they make its last document whole.
+      index = fixed_index else pages_for(record, entries_of(record, pages[start..at + 1]))
       bytes = record.cover.bytes + index * record.index.bytes_per_page + content
-      if not is_accepted(record, record.cover.pages + index + at + 1 - start, bytes) { break }
+      if not is_accepted(record, record.cover.pages + index + at + 1 - start, bytes) { continue }
       cost = (parts + own_parts, volumes + 1)
       if cost <= (best[at + 1] else cost) { best[at + 1] = cost }
     }
@@ -199,10 +221,21 @@ test "with an index of each volume, a longer record gets the best plan, if there
 ) {
   set_time_limit(120s)
   var rng = random.new(seed)
-  for _ in 0..5 {
-    record = mixed_record(edit rng)
+  plain = List.filled_by(5, _ => mixed_record(edit rng))
+  for record in plain.flat_map(each => with_each_index(edit rng, each)) {
     expect_cost(record, best_beside_index(record, series_pages(record, false), none))
   }
+}
+
+// The entries of the series, if each document is in its fewest parts beside this many index pages.
+fn fewest_entries(record: Manifest, index: Int) -> List<Int>? {
+  var entries = List<Int>()
+  for at, document in record.documents {
+    (parts, _) = try best_beside_index(record, pages_of(record, at), index)
+    entries.grow_by(parts, document.title.words().count() + if parts > 1 { 1 } else { 0 })
+  }
+
+  entries
 }
 
 // Tries every length of a public index of the series, until one leaves no way to file it.
@@ -211,7 +244,7 @@ fn best_with_series_index(record: Manifest) -> (Int, Int)? {
   var costs = List<(Int, Int)>()
   for index in 1..=pages.size {
     cost = best_beside_index(record, pages, index) else break
-    if cost.0 <= index * record.index.entries_per_page { costs.push(cost) }
+    if pages_for(record, fewest_entries(record, index) else break) <= index { costs.push(cost) }
   }
 
   costs.min()
@@ -220,29 +253,30 @@ fn best_with_series_index(record: Manifest) -> (Int, Int)? {
 test "with an index of the series, a longer record gets the best plan, if there's any" (seed: u32) {
   set_time_limit(120s)
   var rng = random.new(seed)
-  for _ in 0..5 {
-    record = crowded_record(edit rng)
+  plain = List.filled_by(5, _ => crowded_record(edit rng))
+  for record in plain + List.filled_by(5, _ => crowded_record_by_lines(edit rng)) {
     expect_cost(record, best_with_series_index(record))
   }
 }
 
 // How many times the splits so far lengthen the index enough to force more.
 fn chain_length(record: Manifest) -> Int {
-  pages = series_pages(record, false)
-  var entries: Int = record.documents.size, rounds = 0
+  var entries: List<Int> = record.documents.map(document => Int(document.title.words().count()))
+  var rounds = 0
   loop {
-    index = entries.ceil_div(record.index.entries_per_page)
-    (parts, _) = best_beside_index(record, pages, index) else return rounds
-    if parts == entries { return rounds }
-    entries = parts
+    needed = fewest_entries(record, pages_for(record, entries)) else return rounds
+    if needed == entries { return rounds }
+    entries = needed
     rounds += 1
   }
 }
 
 test "the longer records often have a chain of splits, which may end in a plan or a refusal" {
   var rng = random.new(1)
-  chained =
-    List.filled_by(300, _ => crowded_record(edit rng)).filter(each => chain_length(each) >= 4)
-  refused = chained.count(record => best_with_series_index(record) is none)
-  expect refused >= 10 and chained.size - refused >= 10
+  plain = List.filled_by(300, _ => crowded_record(edit rng))
+  for records in [plain, List.filled_by(300, _ => crowded_record_by_lines(edit rng))] {
+    chained = records.filter(each => chain_length(each) >= 4)
+    refused = chained.count(record => best_with_series_index(record) is none)
+    expect refused >= 10 and chained.size - refused >= 10
+  }
 }

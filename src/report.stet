@@ -56,7 +56,9 @@ fn describe_submission(submission: Submission) -> Text {
   "{named_range("volume", submission.start, submission.end)}, {describe_size(submission.size)}"
 }
 
-fn describe_entries(front: FrontMatter) -> Text { front.entries.with_noun("entry", "entries") }
+fn describe_entries(front: FrontMatter) -> Text {
+  front.index.entries.with_noun("entry", "entries")
+}
 
 // The number tells apart documents that have the same title.
 fn document_name(manifest: Manifest, document: Size) -> Text {

@@ -1,5 +1,6 @@
 // The terms in which the plan's claims are stated. None of this runs, and it calls none of the
 // planner's code.
+import ./indexing { IndexSize }
 import ./manifest { Document, Manifest, SubmissionLimit }
 import ./sizes { Limit, is_within }
 import ./splitting { is_span_of, is_unbreakable }
@@ -43,32 +44,79 @@ pub spec fn is_true_part(manifest: Manifest, part: Part) -> Bool {
     and is_span_of(manifest.documents[part.document], part.span)
 }
 
-// The front matter is a cover, and the fewest index pages that hold its entries.
+pub spec fn is_whole(manifest: Manifest, part: Part) -> Bool {
+  document = manifest.documents.get(part.document) else return false
+  part.span.end - part.span.start == document.page_bytes.size
+}
+
+// The room that a part's entry takes on an index page. With entries_per_page, it's always 1.
+pub spec fn entry_lines(manifest: Manifest, part: Part) -> Int {
+  if manifest.index.entries_per_page is not none { return 1 }
+  document = manifest.documents.get(part.document) else return 0
+  document.title_lines.size + if is_whole(manifest, part) { 0 } else { 1 }
+}
+
+pub spec fn page_room(manifest: Manifest) -> Int {
+  manifest.index.entries_per_page else manifest.index.lines_per_page else 0
+}
+
+pub spec data Layout { pages: Int, last_page_lines: Int }
+
+// Entries fill the pages in order. One that doesn't fit in what's left goes whole to the next.
+pub spec fn layout(manifest: Manifest, parts: [Part]) -> Layout {
+  claim min(parts.size, 1) <= result.pages <= parts.size and result.last_page_lines >= 0
+
+  last = parts.last() else return Layout { pages: 0, last_page_lines: 0 }
+  before = layout(manifest, parts[..parts.size - 1])
+  lines = entry_lines(manifest, last)
+  if before.pages == 0 or before.last_page_lines + lines > page_room(manifest) {
+    Layout { pages: before.pages + 1, last_page_lines: lines }
+  } else {
+    Layout { pages: before.pages, last_page_lines: before.last_page_lines + lines }
+  }
+}
+
+// With entries_per_page, that comes to the fewest pages that hold the entries.
+pub proof fn entries_fill_each_page(manifest: Manifest, parts: [Part]) {
+  require manifest.index.entries_per_page is not none
+
+  spec filled = layout(manifest, parts)
+  claim if parts.size > 0 {
+    parts.size == (filled.pages - 1) * page_room(manifest) + filled.last_page_lines
+      and 1 <= filled.last_page_lines <= page_room(manifest)
+  }
+
+  if parts.size > 0 { entries_fill_each_page(manifest, parts[..parts.size - 1]) }
+}
+
+pub spec fn is_index_of(manifest: Manifest, index: IndexSize, parts: [Part]) -> Bool {
+  index.entries == parts.size
+    and index.pages == layout(manifest, parts).pages
+    and index.last_page_lines == layout(manifest, parts).last_page_lines
+}
+
+// The front matter's size is that of a cover and its index's pages.
 pub spec fn is_true_front(manifest: Manifest, front: FrontMatter) -> Bool {
-  front.size.pages == front_pages(manifest, front.entries)
-    and front.size.bytes == front_bytes(manifest, front.entries)
+  front.size.pages == front_pages(manifest, front.index.pages)
+    and front.size.bytes == front_bytes(manifest, front.index.pages)
 }
 
-pub spec fn index_pages(manifest: Manifest, entries: Int) -> Int {
-  (entries + manifest.index.entries_per_page - 1) / manifest.index.entries_per_page
+pub spec fn front_pages(manifest: Manifest, index_pages: Int) -> Int {
+  manifest.cover.pages + index_pages
 }
 
-pub spec fn front_pages(manifest: Manifest, entries: Int) -> Int {
-  manifest.cover.pages + index_pages(manifest, entries)
-}
-
-pub spec fn front_bytes(manifest: Manifest, entries: Int) -> Int {
-  manifest.cover.bytes + index_pages(manifest, entries) * manifest.index.bytes_per_page
+pub spec fn front_bytes(manifest: Manifest, index_pages: Int) -> Int {
+  manifest.cover.bytes + index_pages * manifest.index.bytes_per_page
 }
 
 pub spec fn page_count(parts: [Part]) -> Int { parts.sum(part => part.span.end - part.span.start) }
 
 pub spec fn byte_count(parts: [Part]) -> Int { parts.sum(part => part.span.bytes) }
 
-// Whether the court takes a volume that has this many index entries, and this much after its index.
-pub spec fn volume_fits(manifest: Manifest, entries: Int, pages: Int, bytes: Int) -> Bool {
-  all_pages = front_pages(manifest, entries) + pages
-  all_bytes = front_bytes(manifest, entries) + bytes
+// Whether the court takes a volume that has this many index pages, and this much after its index.
+pub spec fn volume_fits(manifest: Manifest, index_pages: Int, pages: Int, bytes: Int) -> Bool {
+  all_pages = front_pages(manifest, index_pages) + pages
+  all_bytes = front_bytes(manifest, index_pages) + bytes
   is_within(manifest.volume_limit, all_pages, all_bytes)
     and submission_fits(manifest.submission_limit, 1, all_pages, all_bytes)
 }
@@ -78,23 +126,26 @@ pub spec fn submission_fits(limit: SubmissionLimit, volumes: Int, pages: Int, by
     and (if limit.volumes is some(most) { volumes <= most })
 }
 
-// The volume's stated sizes are true, and it fits with its cover and an index of this many entries.
-pub spec fn is_fileable(manifest: Manifest, volume: Volume, entries: Int) -> Bool {
+// The volume's stated sizes are true, and it fits with its cover and its stated index.
+pub spec fn is_fileable(manifest: Manifest, volume: Volume) -> Bool {
   volume.parts.size > 0
     and (every part in volume.parts { is_true_part(manifest, part) })
-    and volume.front.entries == entries
     and is_true_front(manifest, volume.front)
     and volume.content.pages == page_count(volume.parts)
     and volume.content.bytes == byte_count(volume.parts)
-    and volume_fits(manifest, entries, page_count(volume.parts), byte_count(volume.parts))
+    and volume_fits(
+      manifest,
+      volume.front.index.pages,
+      page_count(volume.parts),
+      byte_count(volume.parts),
+    )
 }
 
-// If the part's document fits in a volume with an index of this many entries, the part is all of
-// it.
-pub spec fn is_whole_if_it_fits(manifest: Manifest, part: Part, entries: Int) -> Bool {
+// If the part's document fits in a volume with an index of this many pages, the part is all of it.
+pub spec fn is_whole_if_it_fits(manifest: Manifest, part: Part, index_pages: Int) -> Bool {
   if part.document >= manifest.documents.size { return false }
   page_bytes = manifest.documents[part.document].page_bytes
-  if volume_fits(manifest, entries, page_bytes.size, page_bytes.sum()) {
+  if volume_fits(manifest, index_pages, page_bytes.size, page_bytes.sum()) {
     part.span.start == 0 and part.span.end == page_bytes.size
   } else {
     true
@@ -103,24 +154,35 @@ pub spec fn is_whole_if_it_fits(manifest: Manifest, part: Part, entries: Int) ->
 
 pub spec fn part_count(volumes: [Volume]) -> Int { volumes.sum(volume => Int(volume.parts.size)) }
 
-// How many entries a volume's index needs, if it has this many of the parts in these volumes.
-pub spec fn entries_needed(manifest: Manifest, volumes: [Volume], own_parts: Int) -> Int {
+pub spec fn all_parts(volumes: [Volume]) -> [Part] { volumes.flat_map(volume => volume.parts) }
+
+// The parts that the index of one of these volumes covers.
+pub spec fn listed_parts(manifest: Manifest, volumes: [Volume], volume: Volume) -> [Part] {
   match manifest.index.lists {
-    :volume => own_parts
-    :series => part_count(volumes)
+    :volume => volume.parts
+    :series => all_parts(volumes)
   }
 }
 
 pub spec fn all_are_fileable(manifest: Manifest, volumes: [Volume]) -> Bool {
   every volume in volumes {
-    is_fileable(manifest, volume, entries_needed(manifest, volumes, volume.parts.size))
+    is_fileable(manifest, volume)
+      and is_index_of(manifest, volume.front.index, listed_parts(manifest, volumes, volume))
+  }
+}
+
+// How many pages the index would have in a volume with just one part.
+pub spec fn index_pages_alone(manifest: Manifest, volumes: [Volume]) -> Int {
+  match manifest.index.lists {
+    :volume => 1
+    :series => layout(manifest, all_parts(volumes)).pages
   }
 }
 
 pub spec fn has_no_needless_split(manifest: Manifest, volumes: [Volume]) -> Bool {
   every volume in volumes {
     every part in volume.parts {
-      is_whole_if_it_fits(manifest, part, entries_needed(manifest, volumes, 1))
+      is_whole_if_it_fits(manifest, part, index_pages_alone(manifest, volumes))
     }
   }
 }
@@ -144,8 +206,9 @@ pub spec fn parts_of(volumes: [Volume], document: Int) -> Int {
   volumes.sum(volume => volume.parts.count(part => part.document == document))
 }
 
-// No way to file the series has any document in fewer parts, or fewer parts in all. Each other way
-// is measured with its own index, so a split can't be excused by the entries that it adds.
+// No way to file the series has any document in fewer parts, fewer parts in all, or a shorter index
+// of the series. Each other way is measured with its own index, so a split can't be excused by the
+// lines that it adds.
 pub spec fn has_fewest_parts(manifest: Manifest, sealed: Bool, volumes: [Volume]) -> Bool {
   every other: List<Volume> {
     if is_filing(manifest, sealed, other) { has_no_more_parts(manifest, volumes, other) }
@@ -153,9 +216,11 @@ pub spec fn has_fewest_parts(manifest: Manifest, sealed: Bool, volumes: [Volume]
 }
 
 pub spec fn has_no_more_parts(manifest: Manifest, volumes: [Volume], other: [Volume]) -> Bool {
-  part_count(volumes) <= part_count(other) and every document in 0..manifest.documents.size {
-    parts_of(volumes, document) <= parts_of(other, document)
-  }
+  part_count(volumes) <= part_count(other)
+    and index_pages_alone(manifest, volumes) <= index_pages_alone(manifest, other)
+    and every document in 0..manifest.documents.size {
+      parts_of(volumes, document) <= parts_of(other, document)
+    }
 }
 
 // All that SPEC.md asks of the volumes of one series.
@@ -173,16 +238,22 @@ pub spec fn is_obstacle(manifest: Manifest, part: Part, front: FrontMatter) -> B
   is_true_part(manifest, part)
     and is_true_front(manifest, front)
     and is_unbreakable(manifest.documents[part.document], part.span)
-    and not volume_fits(manifest, front.entries, part.span.end - part.span.start, part.span.bytes)
+    and not volume_fits(
+      manifest,
+      front.index.pages,
+      part.span.end - part.span.start,
+      part.span.bytes,
+    )
 }
 
 // The parts have all the series' pages, and each either fits beside an index of them all or can't
 // be split any further. Even a series that can't be filed can be divided like this.
 pub spec fn is_attempt(manifest: Manifest, sealed: Bool, parts: [Part]) -> Bool {
+  index_pages = layout(manifest, parts).pages
   pages_of_parts(parts) == listed_pages(manifest.documents, sealed, manifest.documents.size)
     and every part in parts {
       is_true_part(manifest, part)
-        and (volume_fits(manifest, parts.size, part.span.end - part.span.start, part.span.bytes)
+        and (volume_fits(manifest, index_pages, part.span.end - part.span.start, part.span.bytes)
           or is_unbreakable(manifest.documents[part.document], part.span))
     }
 }
@@ -190,19 +261,26 @@ pub spec fn is_attempt(manifest: Manifest, sealed: Bool, parts: [Part]) -> Bool 
 // Unlike a list in the code, this has no greatest length.
 pub spec data Attempt { parts: List<Part> }
 
-// However the clerk tries to divide the series, every index has at least this many entries. For an
-// index of its own volume, that's one.
-pub spec fn is_unavoidable(manifest: Manifest, sealed: Bool, entries: Int) -> Bool {
-  if manifest.index.lists is :volume { return entries == 1 }
-  entries >= 0 and every attempt: Attempt {
-    if is_attempt(manifest, sealed, attempt.parts) { entries <= attempt.parts.size }
+// However the clerk tries to divide the series, every index has at least this many entries and
+// pages. For an index of its own volume, that's one of each.
+pub spec fn is_unavoidable(manifest: Manifest, sealed: Bool, entries: Int, pages: Int) -> Bool {
+  if manifest.index.lists is :volume { return entries == 1 and pages == 1 }
+  entries >= 0 and pages >= 0 and every attempt: Attempt {
+    if is_attempt(manifest, sealed, attempt.parts) {
+      entries <= attempt.parts.size and pages <= layout(manifest, attempt.parts).pages
+    }
   }
 }
 
 // There's no way to file the series of the pages that are named, and the reason given is true.
 pub spec fn is_fair_refusal(manifest: Manifest, part: Part, front: FrontMatter) -> Bool {
   is_obstacle(manifest, part, front)
-    and is_unavoidable(manifest, manifest.documents[part.document].sealed, front.entries)
+    and is_unavoidable(
+      manifest,
+      manifest.documents[part.document].sealed,
+      front.index.entries,
+      front.index.pages,
+    )
     and cannot_be_filed(manifest, manifest.documents[part.document].sealed)
 }
 

@@ -1,6 +1,6 @@
 // Small manifests for the tests.
 import random
-import ./manifest { Cover, Document, Index, IndexScope, Manifest, SubmissionLimit }
+import ./manifest { Cover, Document, Index, IndexScope, Manifest, SubmissionLimit, wrap_titles }
 import ./sizes { Limit, Positive }
 
 // A public document whose pages are 10 bytes each.
@@ -25,6 +25,27 @@ pub fn record(documents: [Document], lists: IndexScope = :volume) -> Manifest {
     index: Index { lists, entries_per_page: 2, bytes_per_page: 50 },
     documents,
   }
+}
+
+// The document with a title that takes this many lines in a record from by_lines.
+pub fn titled(lines: Size, plain: Document) -> Document {
+  Document { ..plain, title: "Exhibit ".repeat(lines) }
+}
+
+pub fn by_lines(lines_per_page: Positive, plain: Manifest) -> Manifest {
+  index = Index { ..plain.index, entries_per_page: none, lines_per_page, title_width: 10 }
+  wrap_titles(Manifest { ..plain, index })
+}
+
+// The record with room by lines, and titles of any lengths that are permitted.
+pub fn by_random_lines(edit rng: random.Rng, take plain: Manifest) -> Manifest {
+  lines_per_page = 2 + rng.below(5)
+  for edit listed in plain.documents { listed = titled(1 + rng.below(lines_per_page - 1), listed) }
+  by_lines(lines_per_page, plain)
+}
+
+pub fn with_each_index(edit rng: random.Rng, plain: Manifest) -> List<Manifest> {
+  [plain, by_random_lines(edit rng, plain)]
 }
 
 fn random_limit(edit rng: random.Rng, low: Int, choices: Int) -> Int? {
@@ -132,4 +153,11 @@ pub fn crowded_record(edit rng: random.Rng) -> Manifest {
     index: Index { lists: :series, entries_per_page, bytes_per_page: 10 },
     documents,
   }
+}
+
+// The same with room by lines. A page holds about as many entries as before, so splits still chain.
+pub fn crowded_record_by_lines(edit rng: random.Rng) -> Manifest {
+  var plain = crowded_record(edit rng)
+  for edit listed in plain.documents { listed = titled(2 + rng.below(3), listed) }
+  by_lines(4 * plain.index.page_length() + 1, plain)
 }

@@ -1,13 +1,14 @@
 // Packs the public or the sealed documents into volumes.
 part proofs/fewest_parts, proofs/other_plans, proofs/volumes
 
+import ./indexing { IndexSize, measure }
 import ./manifest { Document, Manifest }
 import ./rules {
-  byte_count, has_fewest_parts, has_no_more_parts, parts_of, page_count, cannot_be_filed,
-  entries_needed, is_fair_refusal, is_filing, front_bytes, front_pages, index_pages, is_in_series,
+  byte_count, has_fewest_parts, has_no_more_parts, parts_of, page_count, cannot_be_filed, all_parts,
+  is_index_of, layout, is_fair_refusal, is_filing, front_bytes, front_pages, is_in_series,
   part_count, bound_pages, has_every_page, is_fileable, is_obstacle, is_true_front, is_true_part,
-  is_valid_series, is_whole_if_it_fits, listed_pages, pages_between, pages_of_parts, volume_fits,
-  Attempt, is_attempt, is_unavoidable,
+  is_valid_series, is_whole, is_whole_if_it_fits, listed_pages, pages_between, pages_of_parts,
+  volume_fits, Attempt, is_attempt, is_unavoidable,
 }
 import ./sizes { Extent }
 import ./splitting {
@@ -24,8 +25,13 @@ pub table Series | is_sealed: Bool {
 // position in the manifest.
 pub data Part { document: Size, span: Span }
 
-// A volume's cover and index: how many entries the index has, and their size together.
-pub data FrontMatter { entries: Int, size: Extent }
+// Whether this is less than its whole document.
+pub fn Part.is_split(self, manifest: Manifest) -> Bool {
+  @span.end - @span.start != manifest.documents[@document].page_bytes.size
+}
+
+// A volume's index, and the size of that and the cover together.
+pub data FrontMatter { index: IndexSize, size: Extent }
 
 // The content is the parts' total size.
 pub data Volume { front: FrontMatter, content: Extent, parts: List<Part> }
@@ -35,24 +41,36 @@ pub fn Volume.size(self) -> Extent { @front.size.plus(@content) }
 // Pages that can't be split, and don't fit even in a volume that has only this front matter.
 pub data TooLarge { part: Part, front: FrontMatter }
 
-// How many entries to leave room for in each volume's index.
-type Entries = own_parts | exactly(Size)
+// What to leave room for in each volume's index.
+type Entries = own_parts | exactly(IndexSize)
 
-fn front_matter(manifest: Manifest, entries: Entries, own_parts: Size) -> FrontMatter {
-  claim result.entries == entry_count(entries, own_parts) and is_true_front(manifest, result)
+// A volume's front matter once it has this document, or a part of it. Unless the volume is new, it
+// had an index before.
+fn front_matter(
+  manifest: Manifest,
+  entries: Entries,
+  document: Size,
+  is_split: Bool,
+  before: IndexSize = IndexSize {},
+) -> FrontMatter {
+  claim is_true_front(manifest, result)
+  claim if entries is :exactly(fixed) {
+    result.index == fixed
+  } else {
+    result.index.entries == before.entries + 1
+  }
 
-  count = match entries {
-    :own_parts => own_parts
+  index = match entries {
+    :own_parts => before.plus_entry(manifest, document, is_split)
     :exactly(fixed) => fixed
   }
 
-  index_pages = i128(count.ceil_div(manifest.index.entries_per_page))
   size = Extent {
-    pages: manifest.cover.pages + index_pages,
-    bytes: manifest.cover.bytes + index_pages * manifest.index.bytes_per_page,
+    pages: manifest.cover.pages + i128(index.pages),
+    bytes: manifest.cover.bytes + i128(index.pages) * manifest.index.bytes_per_page,
   }
 
-  FrontMatter { entries: count, size }
+  FrontMatter { index, size }
 }
 
 // Splits a document from this page on, into spans that will each begin a volume.
@@ -61,26 +79,32 @@ fn split_from(manifest: Manifest, entries: Entries, document: Size, start: Size)
   spec page_bytes = manifest.documents[document].page_bytes
   require start <= manifest.documents[document].page_bytes.size
   proved require start == 0 or may_end_at(manifest.documents[document], start)
-  proved require is_unavoidable(manifest, is_sealed(manifest, document), entry_count(entries, 1))
+  proved require is_unavoidable(
+    manifest,
+    is_sealed(manifest, document),
+    least_entries(entries),
+    least_pages(entries),
+  )
   claim if succeeds {
     runs_between(result, start, page_bytes.size) and every span in result {
       is_span_of(manifest.documents[document], span) and fits_alone(manifest, entries, span)
     }
   }
 
-  spec room = room_with(manifest, entry_count(entries, 1))
+  spec room = room_with(manifest, least_pages(entries))
   claim if succeeds {
     result.size == fewest_spans(manifest.documents[document], room, start)
   }
 
   claim if start == 0
-      and volume_fits(manifest, entry_count(entries, 1), page_bytes.size, page_bytes.sum()) {
+      and volume_fits(manifest, least_pages(entries), page_bytes.size, page_bytes.sum()) {
     succeeds and result.size == 1
   }
 
   claim if fails TooLarge { part, front } { is_fair_refusal(manifest, part, front) }
 
-  front = front_matter(manifest, entries, 1)
+  // One entry takes one index page, whether or not the document turns out to be split.
+  front = front_matter(manifest, entries, document, is_split: true)
   split(manifest.documents[document], start, front.size, manifest.max_volume()) catch e {
     part = Part { document, span: e.span }
     proof obstacle_stops_every_plan(manifest, is_sealed(manifest, document), part, front)
@@ -89,15 +113,22 @@ fn split_from(manifest: Manifest, entries: Entries, document: Size, start: Size)
 }
 
 // Returns as much of the document's beginning as this volume has room for, with its index entry.
-fn opening_span(manifest: Manifest, entries: Entries, volume: Volume, document: Size) -> Span? {
+fn opening_span(
+  manifest: Manifest,
+  entries: Entries,
+  volume: Volume,
+  document: Size,
+  is_split: Bool,
+) -> Span? {
   require document < manifest.documents.size
   claim if result is some(span) {
     span.start == 0
       and is_span_of(manifest.documents[document], span)
-      and fits_after(manifest, entries, volume, span)
+      and fits_after(manifest, entries, volume, document, is_split, span)
   }
 
-  taken = front_matter(manifest, entries, volume.parts.size + 1).size.plus(volume.content)
+  front = front_matter(manifest, entries, document, is_split, volume.front.index)
+  taken = front.size.plus(volume.content)
   longest_span(manifest.documents[document], 0, taken, manifest.max_volume())
 }
 
@@ -110,7 +141,14 @@ fn add_to_last_volume(
   require volumes.size > 0
   proved require are_sound(manifest, entries, is_sealed(manifest, part.document), volumes)
   proved require is_sound_part(manifest, entries, is_sealed(manifest, part.document), part)
-  proved require fits_after(manifest, entries, volumes[volumes.size - 1], part.span)
+  proved require fits_after(
+    manifest,
+    entries,
+    volumes[volumes.size - 1],
+    part.document,
+    not is_whole(manifest, part),
+    part.span,
+  )
   claim are_sound(manifest, entries, is_sealed(manifest, part.document), volumes)
   claim bound_pages(volumes)
     == bound_pages(old volumes) + pages_between(part.document, part.span.start, part.span.end)
@@ -118,7 +156,8 @@ fn add_to_last_volume(
 
   edit volume = volumes[volumes.size - 1]
   volume.parts.push(part)
-  volume.front = front_matter(manifest, entries, volume.parts.size)
+  volume.front =
+    front_matter(manifest, entries, part.document, part.is_split(manifest), volume.front.index)
   volume.content = volume.content.plus(part.span.size())
   proof last_volume_grows(old volumes, volumes, part)
 }
@@ -141,13 +180,14 @@ fn add_volumes(
   claim bound_pages(volumes) == bound_pages(old volumes) + covered(document, spans)
   claim gains_parts(old volumes, volumes, document, spans.size)
 
-  front = front_matter(manifest, entries, 1)
   for at, span in spans {
     invariant bound_pages(volumes) == bound_pages(old volumes) + covered(document, spans[..at])
     invariant are_sound(manifest, entries, sealed, volumes)
     invariant gains_parts(old volumes, volumes, document, at)
 
-    volumes.push(Volume { front, content: span.size(), parts: [Part { document, span }] })
+    part = Part { document, span }
+    front = front_matter(manifest, entries, document, part.is_split(manifest))
+    volumes.push(Volume { front, content: span.size(), parts: [part] })
   }
 }
 
@@ -156,7 +196,12 @@ fn add_volumes(
 fn add_document(manifest: Manifest, entries: Entries, edit volumes: List<Volume>, document: Size) {
   require document < manifest.documents.size
   proved require are_sound(manifest, entries, is_sealed(manifest, document), volumes)
-  proved require is_unavoidable(manifest, is_sealed(manifest, document), entry_count(entries, 1))
+  proved require is_unavoidable(
+    manifest,
+    is_sealed(manifest, document),
+    least_entries(entries),
+    least_pages(entries),
+  )
   claim if succeeds {
     are_sound(manifest, entries, is_sealed(manifest, document), volumes)
   }
@@ -166,24 +211,19 @@ fn add_document(manifest: Manifest, entries: Entries, edit volumes: List<Volume>
     bound_pages(volumes) == bound_pages(old volumes) + pages_between(document, 0, document_pages)
   }
 
-  spec parts =
-    fewest_parts(manifest, is_sealed(manifest, document), entry_count(entries, 1), document)
+  spec parts = fewest_parts(manifest, is_sealed(manifest, document), least_pages(entries), document)
   claim if succeeds { gains_parts(old volumes, volumes, document, parts) }
   claim if fails TooLarge { part, front } { is_fair_refusal(manifest, part, front) }
 
   alone = split_from(manifest, entries, document, 0)
   proof spans_cover(document, alone, 0, document_pages)
+  is_split = alone.size > 1
   last = volumes.size - 1
-  if last >= 0 and opening_span(manifest, entries, volumes[last], document) is some(opening) {
+  if last >= 0
+      and opening_span(manifest, entries, volumes[last], document, is_split) is some(opening) {
     rest = split_from(manifest, entries, document, opening.end)
     if 1 + rest.size <= alone.size {
-      proof opening_saves_no_part(
-        manifest,
-        entries,
-        volumes[last],
-        manifest.documents[document],
-        opening,
-      )
+      proof opening_saves_no_part(manifest, entries, volumes[last], document, is_split, opening)
       proof spans_cover(document, rest, opening.end, document_pages)
       add_to_last_volume(manifest, entries, edit volumes, Part { document, span: opening })
       add_volumes(manifest, entries, edit volumes, document, rest)
@@ -195,12 +235,12 @@ fn add_document(manifest: Manifest, entries: Entries, edit volumes: List<Volume>
 }
 
 fn fill_volumes(manifest: Manifest, entries: Entries, series: Series) -> List<Volume> {
-  spec least_entries = entry_count(entries, 1)
-  proved require is_unavoidable(manifest, series.is_sealed, least_entries)
+  spec index_pages = least_pages(entries)
+  proved require is_unavoidable(manifest, series.is_sealed, least_entries(entries), index_pages)
   claim if succeeds { has_every_page(manifest, series.is_sealed, result) }
   claim if succeeds { are_sound(manifest, entries, series.is_sealed, result) }
   claim if succeeds {
-    are_fewest(manifest, series.is_sealed, least_entries, manifest.documents.size, result)
+    are_fewest(manifest, series.is_sealed, index_pages, manifest.documents.size, result)
   }
 
   claim if succeeds { has_fewest_parts(manifest, series.is_sealed, result) }
@@ -211,55 +251,67 @@ fn fill_volumes(manifest: Manifest, entries: Entries, series: Series) -> List<Vo
     // So far, the volumes hold just the series' pages from the documents before this one.
     invariant bound_pages(volumes) == listed_pages(manifest.documents, series.is_sealed, document)
     invariant are_sound(manifest, entries, series.is_sealed, volumes)
-    invariant are_fewest(manifest, series.is_sealed, least_entries, document, volumes)
+    invariant are_fewest(manifest, series.is_sealed, index_pages, document, volumes)
 
     if manifest.documents[document].sealed == series.is_sealed {
       add_document(manifest, entries, edit volumes, document)
     }
   }
 
-  proof no_plan_has_fewer(manifest, series.is_sealed, least_entries, volumes)
+  proof no_plan_has_fewer(manifest, series.is_sealed, least_entries(entries), index_pages, volumes)
   volumes
 }
 
-fn count_parts(volumes: [Volume]) -> Size { volumes.sum(volume => Int(volume.parts.size)) }
+fn whole_documents(manifest: Manifest, series: Series) -> List<Part> {
+  var parts = List<Part>()
+  for document, listed in manifest.documents {
+    if listed.sealed == series.is_sealed {
+      bytes = listed.page_bytes.sum(page => i128(page))
+      parts.push(Part { document, span: Span { start: 0, end: listed.page_bytes.size, bytes } })
+    }
+  }
+
+  parts
+}
+
+// Splits each document as it would be if it began a volume. Packing may move the breaks, but it
+// makes the same number of parts, and so the same length of index.
+fn split_documents(manifest: Manifest, series: Series, index: IndexSize) -> List<Part> {
+  var parts = List<Part>()
+  for document, listed in manifest.documents {
+    if listed.sealed == series.is_sealed {
+      spans = split_from(manifest, :exactly(index), document, 0)
+      for span in spans { parts.push(Part { document, span }) }
+    }
+  }
+
+  parts
+}
 
 // When every volume lists the whole series, a split makes every index longer, which can force more
-// splits. So this starts with an entry for each document, and packs again until the index has one
-// for each part. Less room never means fewer parts, so the count only rises, and it stops at the
-// shortest index that any plan can have.
+// splits. So this starts with an entry for each whole document, and splits again until the index
+// has one for each part. Less room never means fewer parts of any document, and more parts never
+// mean a shorter index. So the index only grows, and stops at the shortest that any plan can have.
 fn fill_with_series_index(manifest: Manifest, series: Series) -> List<Volume> {
   proved require manifest.index.lists is :series
-  claim never panics except [Extent.plus, count_parts, prelude.Slice.sum]
+  claim never panics except [Extent.plus, prelude.Slice.sum]
   claim if succeeds { has_every_page(manifest, series.is_sealed, result) }
   claim if succeeds { has_fewest_parts(manifest, series.is_sealed, result) }
   claim if succeeds {
-    any count: Size {
-      count == part_count(result) and are_sound(manifest, :exactly(count), series.is_sealed, result)
+    any index: IndexSize {
+      is_index_of(manifest, index, all_parts(result))
+        and are_sound(manifest, :exactly(index), series.is_sealed, result)
     }
   }
 
   claim if fails TooLarge { part, front } { is_fair_refusal(manifest, part, front) }
 
-  spec documents = manifest.documents.size
-  spec pages = listed_pages(manifest.documents, series.is_sealed, documents).size
-
-  var reserved: Size = manifest.documents.count(document => document.sealed == series.is_sealed)
-  proof parts_are_bounded(manifest, series.is_sealed, reserved, documents)
-  proof an_entry_each_is_unavoidable(manifest, series.is_sealed)
+  var reserved = whole_documents(manifest, series)
   loop {
-    invariant is_unavoidable(manifest, series.is_sealed, reserved)
-    invariant reserved <= fewest_in_all(manifest, series.is_sealed, reserved, documents) <= pages
-    decreases pages - reserved
-
-    volumes = fill_volumes(manifest, :exactly(reserved), series)
-    needed = count_parts(volumes)
-    if needed == reserved { return volumes }
-    if needed < reserved { panic("a longer index can't lead to fewer parts") }
-    proof longer_index_saves_no_part(manifest, series.is_sealed, reserved, needed, documents)
-    proof parts_are_bounded(manifest, series.is_sealed, needed, documents)
-    proof volumes_are_division(manifest, series.is_sealed, reserved, volumes)
-    proof growth_is_unavoidable(manifest, series.is_sealed, reserved, all_parts(volumes))
+    index = measure(manifest, reserved)
+    needed = split_documents(manifest, series, index)
+    if needed.size == reserved.size { return fill_volumes(manifest, :exactly(index), series) }
+    if needed.size < reserved.size { panic("a longer index can't lead to fewer parts") }
     reserved = needed
   }
 }

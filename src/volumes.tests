@@ -1,5 +1,5 @@
 import ./manifest { SubmissionLimit }
-import ./samples { document, record, sealed, transcript }
+import ./samples { by_lines, document, record, sealed, titled, transcript }
 import ./sizes { Limit }
 
 // Writes each part as its document's letter and its pages, with a bar between volumes.
@@ -54,7 +54,10 @@ test "sealed documents have their own volumes" {
 test "a document that can't be split to fit is named" {
   expect pack(record([document(1), document(11, [2])]), :public) fails TooLarge {
     part: Part { document: 1, span: Span { start: 2, end: 11, bytes: 90 } },
-    front: FrontMatter { entries: 1, size: Extent { pages: 2, bytes: 150 } },
+    front: FrontMatter {
+      index: IndexSize { entries: 1, pages: 1, last_page_lines: 1 },
+      size: Extent { pages: 2, bytes: 150 },
+    },
   }
 }
 
@@ -62,7 +65,7 @@ test "a split lengthens an index of the series, which can force another split" {
   documents = [transcript(9), transcript(8)]
   expect outline(record(documents, :volume)) == "A1-8 | A9-9 | B1-8"
   expect outline(record(documents, :series)) == "A1-7 | A8-9 B1-5 | B6-8"
-  expect pack(record(documents, :series), :public).all(volume => volume.front.entries == 4)
+  expect pack(record(documents, :series), :public).all(volume => volume.front.index.entries == 4)
 }
 
 // Each entry takes a page, so 30 of them leave room for 100. The first 29 documents have 101, 100,
@@ -75,12 +78,15 @@ fn chain_ending_with(last: Document) -> Manifest {
 }
 
 test "a long chain of splits goes just as far as it has to" {
-  expect pack(chain_ending_with(transcript(71)), :public)[0].front.entries == 59
-  expect pack(chain_ending_with(document(71)), :public)[0].front.entries == 59
-  expect pack(chain_ending_with(transcript(72)), :public)[0].front.entries == 60
+  expect pack(chain_ending_with(transcript(71)), :public)[0].front.index.entries == 59
+  expect pack(chain_ending_with(document(71)), :public)[0].front.index.entries == 59
+  expect pack(chain_ending_with(transcript(72)), :public)[0].front.index.entries == 60
   expect pack(chain_ending_with(document(72)), :public) fails TooLarge {
     part: Part { document: 29, span: Span { start: 0, end: 72, bytes: 720 } },
-    front: FrontMatter { entries: 59, size: Extent { pages: 60, bytes: 3050 } },
+    front: FrontMatter {
+      index: IndexSize { entries: 59, pages: 59, last_page_lines: 1 },
+      size: Extent { pages: 60, bytes: 3050 },
+    },
   }
 }
 
@@ -90,9 +96,26 @@ test "a document isn't split to make room for the entry that its own split would
 
 test "a public index has no entries for sealed documents" {
   mixed = record([sealed(1), document(8), sealed(1)], :series)
-  expect pack(mixed, :public).map(volume => volume.front.entries) == [1]
+  expect pack(mixed, :public).map(volume => volume.front.index.entries) == [1]
 }
 
 test "an index that outgrows the volumes is a failure" {
   expect pack(record([transcript(60)], :series), :public) fails TooLarge { .. }
+}
+
+test "a long title's entry can take the page that its document needed" {
+  expect outline(by_lines(4, record([titled(2, document(4)), titled(2, document(4))])))
+    == "A1-4 B1-4"
+  expect outline(by_lines(4, record([titled(2, document(4)), titled(3, document(4))])))
+    == "A1-4 | B1-4"
+}
+
+test "only a split document's entries have the extra line" {
+  expect outline(by_lines(2, record([document(4), transcript(4)]))) == "A1-4 B1-4"
+  expect outline(by_lines(2, record([document(4), transcript(9)]))) == "A1-4 B1-3 | B4-9"
+  expect outline(by_lines(2, record([transcript(12), document(4)]))) == "A1-8 | A9-12 | B1-4"
+}
+
+test "a document isn't split to make room for the lines that its own split would need" {
+  expect outline(by_lines(2, record([transcript(8), transcript(8)], :series))) == "A1-8 | B1-8"
 }

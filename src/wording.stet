@@ -5,8 +5,7 @@ import ./paging { Beginning, numbered_before }
 import ./plan { Plan, SeriesPlan }
 import ./report { beginnings_table, contents_table }
 import ./rules {
-  byte_count, front_bytes, front_pages, index_pages, is_in_series, page_count, total_bytes,
-  total_pages,
+  byte_count, front_bytes, front_pages, is_in_series, page_count, total_bytes, total_pages,
 }
 import ./submissions { Submission }
 import ./volumes { Part, TooLarge, Volume }
@@ -67,7 +66,7 @@ pub spec fn is_part_row(
   row: [Text],
 ) -> Bool {
   part = volume.parts.get(at) else return false
-  after = before + front_pages(manifest, volume.front.entries) + page_count(volume.parts[..at])
+  after = before + front_pages(manifest, volume.front.index.pages) + page_count(volume.parts[..at])
   pages = part.span.end - part.span.start
   is_contents_row(row, after, pages, part.span.bytes, part_text(manifest, part))
 }
@@ -80,8 +79,8 @@ pub spec fn are_contents_rows(
   rows: [List<Text>],
 ) -> Bool {
   cover = manifest.cover
-  index = index_pages(manifest, volume.front.entries)
-  index_name = "Index, " + count_text(volume.front.entries, "entry", "entries")
+  index = volume.front.index.pages
+  index_name = "Index, " + count_text(volume.front.index.entries, "entry", "entries")
   rows.size == 3 + volume.parts.size
     and has_cells(rows[0], "Pages", "Bytes", "Contents")
     and is_contents_row(rows[1], before, cover.pages, cover.bytes, "Cover")
@@ -119,8 +118,8 @@ pub spec fn volume_text(manifest: Manifest, volumes: [Volume], at: Int) -> [u8] 
   cover_page = i128.of(1 + numbered_before(manifest, volumes, at)) else return []
   is_sealed = any part in volume.parts { is_in_series(manifest, true, part.document) }
   size = size_text(
-    front_pages(manifest, volume.front.entries) + page_count(volume.parts),
-    front_bytes(manifest, volume.front.entries) + byte_count(volume.parts),
+    front_pages(manifest, volume.front.index.pages) + page_count(volume.parts),
+    front_bytes(manifest, volume.front.index.pages) + byte_count(volume.parts),
   )
 
   heading = "\n" + series_word(is_sealed) + " volume " + signed_decimal(at + 1) + ": " + size + "\n"
@@ -185,11 +184,11 @@ pub spec fn limit_text(pages: Int?, bytes: Int?) -> [u8] {
 }
 
 pub spec fn refusal_text(manifest: Manifest, problem: TooLarge) -> [u8] {
-  (span, entries) = (problem.part.span, problem.front.entries)
-  index = count_text(entries, "entry", "entries")
+  (span, index_pages) = (problem.part.span, problem.front.index.pages)
+  index = count_text(problem.front.index.entries, "entry", "entries")
   needed = size_text(
-    front_pages(manifest, entries) + span.end - span.start,
-    front_bytes(manifest, entries) + span.bytes,
+    front_pages(manifest, index_pages) + span.end - span.start,
+    front_bytes(manifest, index_pages) + span.bytes,
   )
   limit = limit_text(
     stricter(manifest.volume_limit.pages, manifest.submission_limit.pages),

@@ -2,26 +2,24 @@
 // parts, which can't reach further than the longest span from that page does.
 part of volumes
 
-spec fn all_parts(volumes: [Volume]) -> [Part] { volumes.flat_map(volume => volume.parts) }
-
 spec fn has_page(part: Part, document: Int, page: Int) -> Bool {
   part.document == document and part.span.start <= page < part.span.end
 }
 
-spec fn fits_beside_index(manifest: Manifest, entries: Int, part: Part) -> Bool {
+spec fn fits_beside_index(manifest: Manifest, index_pages: Int, part: Part) -> Bool {
   part.document < manifest.documents.size
     and can_span(
       manifest.documents[part.document],
-      room_with(manifest, entries),
+      room_with(manifest, index_pages),
       part.span.start,
       part.span.end,
     )
 }
 
 // The parts have all the series' pages, and each would fit alone beside an index of this length.
-spec fn is_division(manifest: Manifest, sealed: Bool, entries: Int, parts: [Part]) -> Bool {
+spec fn is_division(manifest: Manifest, sealed: Bool, index_pages: Int, parts: [Part]) -> Bool {
   pages_of_parts(parts) == listed_pages(manifest.documents, sealed, manifest.documents.size)
-    and every part in parts { fits_beside_index(manifest, entries, part) }
+    and every part in parts { fits_beside_index(manifest, index_pages, part) }
 }
 
 proof fn parts_add_up(volumes: [Volume]) {
@@ -31,27 +29,29 @@ proof fn parts_add_up(volumes: [Volume]) {
   if volumes.size > 0 { parts_add_up(volumes[..volumes.size - 1]) }
 }
 
-proof fn part_fits_alone(manifest: Manifest, volume: Volume, short: Int, long: Int, at: Int) {
-  require is_fileable(manifest, volume, long), 0 <= short <= long, 0 <= at < volume.parts.size
+proof fn part_fits_alone(manifest: Manifest, volume: Volume, short: Int, at: Int) {
+  require is_fileable(manifest, volume),
+    0 <= short <= volume.front.index.pages,
+    0 <= at < volume.parts.size
   claim fits_beside_index(manifest, short, volume.parts[at])
 }
 
-proof fn volumes_are_division(manifest: Manifest, sealed: Bool, entries: Int, other: [Volume]) {
-  require has_every_page(manifest, sealed, other), entries >= 0
+proof fn volumes_are_division(manifest: Manifest, sealed: Bool, index_pages: Int, other: [Volume]) {
+  require has_every_page(manifest, sealed, other), index_pages >= 0
   require every volume in other {
-    is_fileable(manifest, volume, volume.front.entries) and entries <= volume.front.entries
+    is_fileable(manifest, volume) and index_pages <= volume.front.index.pages
   }
 
-  claim is_division(manifest, sealed, entries, all_parts(other))
+  claim is_division(manifest, sealed, index_pages, all_parts(other))
 
   parts_add_up(other)
   prove every volume in other {
-    every part in volume.parts { fits_beside_index(manifest, entries, part) }
+    every part in volume.parts { fits_beside_index(manifest, index_pages, part) }
   } by {
     prove every at in 0..volume.parts.size {
-      fits_beside_index(manifest, entries, volume.parts[at])
+      fits_beside_index(manifest, index_pages, volume.parts[at])
     } by {
-      part_fits_alone(manifest, volume, entries, volume.front.entries, at)
+      part_fits_alone(manifest, volume, index_pages, at)
     }
   }
 }
@@ -73,16 +73,17 @@ proof fn page_has_a_part(parts: [Part], document: Int, page: Int) {
 spec fn part_with(
   manifest: Manifest,
   sealed: Bool,
-  entries: Int,
+  index_pages: Int,
   parts: [Part],
   document: Int,
   page: Int,
 ) -> Part {
-  require is_division(manifest, sealed, entries, parts), is_in_series(manifest, sealed, document)
+  require is_division(manifest, sealed, index_pages, parts),
+    is_in_series(manifest, sealed, document)
   require 0 <= page < manifest.documents[document].page_bytes.size
   claim parts.has(result)
     and has_page(result, document, page)
-    and fits_beside_index(manifest, entries, result)
+    and fits_beside_index(manifest, index_pages, result)
 
   proof page_is_listed(manifest.documents, manifest.documents.size, document, page)
   proof page_has_a_part(parts, document, page)
@@ -98,55 +99,61 @@ spec fn parts_from(parts: [Part], document: Int, page: Int) -> Int {
 proof fn longest_spans_stay_ahead(
   manifest: Manifest,
   sealed: Bool,
-  entries: Int,
+  index_pages: Int,
   parts: [Part],
   document: Int,
   page: Int,
 ) {
-  require is_division(manifest, sealed, entries, parts),
+  require is_division(manifest, sealed, index_pages, parts),
     is_in_series(manifest, sealed, document),
     page >= 0
   decreases max(manifest.documents[document].page_bytes.size - page, 0)
 
   spec source = manifest.documents[document]
-  spec room = room_with(manifest, entries)
+  spec room = room_with(manifest, index_pages)
   claim fewest_spans(source, room, page) <= parts_from(parts, document, page)
 
   if page < source.page_bytes.size {
-    part = part_with(manifest, sealed, entries, parts, document, page)
+    part = part_with(manifest, sealed, index_pages, parts, document, page)
     next = reach(source, room, page, source.page_bytes.size)
     tail_fits(source, room, room, part.span.start, page, part.span.end)
 
     // The longest span leaves that whole part behind, so each span uses up at least one.
     prove part.span.end <= next
-    longest_spans_stay_ahead(manifest, sealed, entries, parts, document, next)
+    longest_spans_stay_ahead(manifest, sealed, index_pages, parts, document, next)
   }
 }
 
 proof fn division_has_no_fewer(
   manifest: Manifest,
   sealed: Bool,
-  entries: Int,
+  index_pages: Int,
   parts: [Part],
   count: Int,
 ) {
-  require is_division(manifest, sealed, entries, parts)
-  claim fewest_in_all(manifest, sealed, entries, count)
+  require is_division(manifest, sealed, index_pages, parts)
+  claim fewest_in_all(manifest, sealed, index_pages, count)
     <= parts.count(part => part.document < count)
 
   if count > 0 {
     last = count - 1
-    division_has_no_fewer(manifest, sealed, entries, parts, last)
+    division_has_no_fewer(manifest, sealed, index_pages, parts, last)
     if is_in_series(manifest, sealed, last) {
-      longest_spans_stay_ahead(manifest, sealed, entries, parts, last, 0)
+      longest_spans_stay_ahead(manifest, sealed, index_pages, parts, last, 0)
     }
   }
 }
 
 // A filing is an attempt in which everything fits, so it has room for any unavoidable index.
-proof fn filing_has_room(manifest: Manifest, sealed: Bool, entries: Int, other: [Volume]) {
-  require is_filing(manifest, sealed, other), is_unavoidable(manifest, sealed, entries)
-  claim is_division(manifest, sealed, entries, all_parts(other))
+proof fn filing_has_room(
+  manifest: Manifest,
+  sealed: Bool,
+  entries: Int,
+  index_pages: Int,
+  other: [Volume],
+) {
+  require is_filing(manifest, sealed, other), is_unavoidable(manifest, sealed, entries, index_pages)
+  claim is_division(manifest, sealed, index_pages, all_parts(other))
 
   parts_add_up(other)
   if manifest.index.lists is :series {
@@ -154,7 +161,7 @@ proof fn filing_has_room(manifest: Manifest, sealed: Bool, entries: Int, other: 
     prove is_attempt(manifest, sealed, all_parts(other))
   }
 
-  volumes_are_division(manifest, sealed, entries, other)
+  volumes_are_division(manifest, sealed, index_pages, other)
 }
 
 proof fn each_document_has_a_part(manifest: Manifest, sealed: Bool, parts: [Part], count: Int) {
@@ -174,7 +181,7 @@ proof fn an_entry_each_is_unavoidable(manifest: Manifest, sealed: Bool) {
   require manifest.index.lists is :series
 
   spec documents = manifest.documents.count(document => document.sealed == sealed)
-  claim is_unavoidable(manifest, sealed, documents)
+  claim is_unavoidable(manifest, sealed, documents, 0)
 
   prove every attempt: Attempt {
     if is_attempt(manifest, sealed, attempt.parts) { documents <= attempt.parts.size }
@@ -212,41 +219,47 @@ proof fn part_is_in_series(manifest: Manifest, sealed: Bool, parts: [Part], at: 
 proof fn unbreakable_part_fits(
   manifest: Manifest,
   sealed: Bool,
-  entries: Int,
+  index_pages: Int,
   division: [Part],
   part: Part,
 ) {
-  require is_division(manifest, sealed, entries, division)
+  require is_division(manifest, sealed, index_pages, division)
   require is_in_series(manifest, sealed, part.document), is_true_part(manifest, part)
   require is_unbreakable(manifest.documents[part.document], part.span)
-  claim fits_beside_index(manifest, entries, part)
+  claim fits_beside_index(manifest, index_pages, part)
 
-  room = room_with(manifest, entries)
-  outer = part_with(manifest, sealed, entries, division, part.document, part.span.start).span
+  room = room_with(manifest, index_pages)
+  outer = part_with(manifest, sealed, index_pages, division, part.document, part.span.start).span
   tail_fits(manifest.documents[part.document], room, room, outer.start, part.span.start, outer.end)
 }
 
 // If the series can be divided to fit beside an unavoidable index, so does every attempt. So the
 // index needs an entry for each of the fewest parts that fit beside it.
-proof fn growth_is_unavoidable(manifest: Manifest, sealed: Bool, entries: Int, division: [Part]) {
-  require manifest.index.lists is :series, is_unavoidable(manifest, sealed, entries)
-  require is_division(manifest, sealed, entries, division)
+proof fn growth_is_unavoidable(
+  manifest: Manifest,
+  sealed: Bool,
+  entries: Int,
+  index_pages: Int,
+  division: [Part],
+) {
+  require manifest.index.lists is :series, is_unavoidable(manifest, sealed, entries, index_pages)
+  require is_division(manifest, sealed, index_pages, division)
 
-  spec needed = fewest_in_all(manifest, sealed, entries, manifest.documents.size)
-  claim is_unavoidable(manifest, sealed, needed)
+  spec needed = fewest_in_all(manifest, sealed, index_pages, manifest.documents.size)
+  claim is_unavoidable(manifest, sealed, needed, layout(manifest, division).pages)
 
   prove every attempt: Attempt {
     if is_attempt(manifest, sealed, attempt.parts) { needed <= attempt.parts.size }
   } by {
     parts = attempt.parts
-    prove every at in 0..parts.size { fits_beside_index(manifest, entries, parts[at]) } by {
+    prove every at in 0..parts.size { fits_beside_index(manifest, index_pages, parts[at]) } by {
       part_is_in_series(manifest, sealed, parts, at)
       if is_unbreakable(manifest.documents[parts[at].document], parts[at].span) {
-        unbreakable_part_fits(manifest, sealed, entries, division, parts[at])
+        unbreakable_part_fits(manifest, sealed, index_pages, division, parts[at])
       }
     }
 
-    division_has_no_fewer(manifest, sealed, entries, parts, manifest.documents.size)
+    division_has_no_fewer(manifest, sealed, index_pages, parts, manifest.documents.size)
   }
 }
 
@@ -257,14 +270,14 @@ proof fn obstacle_stops_every_plan(
   front: FrontMatter,
 ) {
   require is_obstacle(manifest, obstacle, front), is_in_series(manifest, sealed, obstacle.document)
-  require is_unavoidable(manifest, sealed, front.entries)
+  require is_unavoidable(manifest, sealed, front.index.entries, front.index.pages)
 
   claim cannot_be_filed(manifest, sealed)
 
   prove every other: List<Volume> { not is_filing(manifest, sealed, other) } by {
     if is_filing(manifest, sealed, other) {
-      filing_has_room(manifest, sealed, front.entries, other)
-      unbreakable_part_fits(manifest, sealed, front.entries, all_parts(other), obstacle)
+      filing_has_room(manifest, sealed, front.index.entries, front.index.pages, other)
+      unbreakable_part_fits(manifest, sealed, front.index.pages, all_parts(other), obstacle)
     }
   }
 }
@@ -277,23 +290,29 @@ proof fn parts_of_document_add_up(volumes: [Volume], document: Int) {
   }
 }
 
-proof fn no_plan_has_fewer(manifest: Manifest, sealed: Bool, entries: Int, volumes: [Volume]) {
-  require is_unavoidable(manifest, sealed, entries)
-  require are_fewest(manifest, sealed, entries, manifest.documents.size, volumes)
+proof fn no_plan_has_fewer(
+  manifest: Manifest,
+  sealed: Bool,
+  entries: Int,
+  index_pages: Int,
+  volumes: [Volume],
+) {
+  require is_unavoidable(manifest, sealed, entries, index_pages)
+  require are_fewest(manifest, sealed, index_pages, manifest.documents.size, volumes)
   claim has_fewest_parts(manifest, sealed, volumes)
 
   prove every other: List<Volume> {
     if is_filing(manifest, sealed, other) { has_no_more_parts(manifest, volumes, other) }
   } by {
     parts_add_up(other)
-    filing_has_room(manifest, sealed, entries, other)
-    division_has_no_fewer(manifest, sealed, entries, all_parts(other), manifest.documents.size)
+    filing_has_room(manifest, sealed, entries, index_pages, other)
+    division_has_no_fewer(manifest, sealed, index_pages, all_parts(other), manifest.documents.size)
     prove every document in 0..manifest.documents.size {
       parts_of(volumes, document) <= parts_of(other, document)
     } by {
       parts_of_document_add_up(other, document)
       if is_in_series(manifest, sealed, document) {
-        longest_spans_stay_ahead(manifest, sealed, entries, all_parts(other), document, 0)
+        longest_spans_stay_ahead(manifest, sealed, index_pages, all_parts(other), document, 0)
       }
     }
   }

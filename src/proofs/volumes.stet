@@ -24,38 +24,55 @@ proof fn last_volume_grows(before: [Volume], after: [Volume], part: Part) {
     == bound_pages(before) + pages_between(part.document, part.span.start, part.span.end)
 }
 
-spec fn entry_count(entries: Entries, own_parts: Int) -> Int {
+// The index's entries in a volume that has one part.
+spec fn least_entries(entries: Entries) -> Int {
+  if entries is :exactly(fixed) { fixed.entries } else { 1 }
+}
+
+spec fn least_pages(entries: Entries) -> Int {
+  if entries is :exactly(fixed) { fixed.pages } else { 1 }
+}
+
+spec fn has_its_index(manifest: Manifest, entries: Entries, volume: Volume) -> Bool {
   match entries {
-    :own_parts => own_parts
-    :exactly(fixed) => fixed
+    :own_parts => is_index_of(manifest, volume.front.index, volume.parts)
+    :exactly(fixed) => volume.front.index == fixed
   }
 }
 
 spec fn is_sound_part(manifest: Manifest, entries: Entries, sealed: Bool, part: Part) -> Bool {
   is_true_part(manifest, part)
     and manifest.documents[part.document].sealed == sealed
-    and is_whole_if_it_fits(manifest, part, entry_count(entries, 1))
+    and is_whole_if_it_fits(manifest, part, least_pages(entries))
 }
 
 // What holds of the volumes at every step of the packing.
 spec fn are_sound(manifest: Manifest, entries: Entries, sealed: Bool, volumes: [Volume]) -> Bool {
   every volume in volumes {
-    is_fileable(manifest, volume, entry_count(entries, volume.parts.size))
+    is_fileable(manifest, volume)
+      and has_its_index(manifest, entries, volume)
       and every part in volume.parts { is_sound_part(manifest, entries, sealed, part) }
   }
 }
 
-spec fn fits_after(manifest: Manifest, entries: Entries, volume: Volume, span: Span) -> Bool {
+spec fn fits_after(
+  manifest: Manifest,
+  entries: Entries,
+  volume: Volume,
+  document: Size,
+  is_split: Bool,
+  span: Span,
+) -> Bool {
   volume_fits(
     manifest,
-    entry_count(entries, volume.parts.size + 1),
+    front_matter(manifest, entries, document, is_split, volume.front.index).index.pages,
     volume.content.pages + span.end - span.start,
     volume.content.bytes + span.bytes,
   )
 }
 
 spec fn fits_alone(manifest: Manifest, entries: Entries, span: Span) -> Bool {
-  volume_fits(manifest, entry_count(entries, 1), span.end - span.start, span.bytes)
+  volume_fits(manifest, least_pages(entries), span.end - span.start, span.bytes)
 }
 
 spec fn is_sealed(manifest: Manifest, document: Int) -> Bool {
