@@ -1,5 +1,6 @@
-// Measures an index. With entries_per_page, each entry counts as one line of a page.
+// Fits an index into pages. With entries_per_page, each entry counts as one line of a page.
 import ./manifest { Manifest }
+import ./paging { Entry }
 import ./rules { is_index_of }
 import ./volumes { Part }
 
@@ -31,4 +32,15 @@ pub fn measure(manifest: Manifest, parts: [Part]) -> IndexSize {
   }
 
   index
+}
+
+// Returns the entries on each page of the index.
+pub fn paginate(manifest: Manifest, entries: [Entry]) -> List<List<Entry>> {
+  var pages = List<List<Entry>>(), index = IndexSize {}
+  for entry in entries {
+    index = index.plus_entry(manifest, entry.part.document, entry.part.is_split(manifest))
+    if index.pages > pages.size { pages.push([entry]) } else { pages[pages.size - 1].push(entry) }
+  }
+
+  pages
 }

@@ -1,20 +1,23 @@
-// The command: it reads a manifest, and prints the plan or says why there's none.
+// The command: it reads a manifest, and prints the plan or its indexes, or says why there's none.
 import cli
 import io
 import json
 import system
 import ./manifest
+import ./paging
 import ./plan { is_valid_plan, make_plan }
 import ./report
 import ./rules { is_fair_refusal }
+import ./volumes { Series, Volume }
 import ./wording
 
 // Divides a court record into volumes and submissions, and prints the plan.
 data Options {
   manifest: cli.FileOrDash,  // a JSON file of documents and limits, or - for standard input
+  indexes: Series?,          // print the indexes of this series in place of the plan
 }
 
-Options is cli.Cli { manifest as "MANIFEST" }
+Options is cli.Cli { manifest as "MANIFEST", indexes as "--indexes" }
 
 const exit_no_plan: u8 = 1
 const exit_bad_input: u8 = 2
@@ -37,6 +40,14 @@ fn describe_long_title(mistake: manifest.TitleTooLong) -> Text {
   "\"documents[{mistake.document}].title\": #{mistake.document + 1} {mistake.title} "
     + "wraps to {mistake.lines.with_noun("line")}, "
     + "but must take fewer than lines_per_page, which is {mistake.lines_per_page}"
+}
+
+// This writes one volume's at a time, since an index of the series is repeated in every volume.
+fn print_indexes(record: manifest.Manifest, series: Series, volumes: [Volume]) {
+  covers = paging.cover_pages(record, volumes)
+  for at in 0..volumes.size {
+    io.write_stdout(report.describe_index(record, series, volumes, covers, at))
+  }
 }
 
 fn main() -> u8 {
@@ -84,12 +95,25 @@ fn main() -> u8 {
     return report_error(exit_bad_input, message)
   }
 
+  if options.indexes is not none and record.index.lines_per_page is none {
+    return report_error(
+      exit_bad_input,
+      "--indexes needs an index with lines_per_page and title_width in place of entries_per_page",
+    )
+  }
+
   plan = make_plan(record) catch e {
     return report_error(exit_no_plan, report.describe_too_large(record, e))
   }
 
-  io.write_stdout(report.describe_plan(record, plan)) catch e {
-    return report_error(exit_output_lost, "the plan is incomplete: {e}")
+  if options.indexes is some(series) {
+    print_indexes(record, series, plan.volumes_of(series)) catch e {
+      return report_error(exit_output_lost, "the indexes are incomplete: {e}")
+    }
+  } else {
+    io.write_stdout(report.describe_plan(record, plan)) catch e {
+      return report_error(exit_output_lost, "the plan is incomplete: {e}")
+    }
   }
 
   0

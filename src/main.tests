@@ -435,3 +435,167 @@ test "a refusal counts the index pages that a split's lines take" with scenarios
     }
   })
 }
+
+test "each volume's index is printed, a page at a time" with scenarios {
+  input = lined_record()
+  expected = """
+    Public volume 1, index page 1 of 2
+      Volume  Page  Document
+           1     4  Complaint
+           1     6  Motion for summary
+                    judgment
+    \u{c}Public volume 1, index page 2 of 2
+      Volume  Page  Document
+           1     8  Trial transcript
+                    (pages 1-5 of 14)
+    \u{c}Public volume 2, index page 1 of 1
+      Volume  Page  Document
+           2     3  Trial transcript
+                    (pages 6-14 of 14)
+           2    12  Judgment
+
+    """
+
+  with_tool(() => {
+    expect run_command("--indexes public -", input: input) == CommandResult { stdout: expected }
+  })
+}
+
+test "every volume has the whole index of the series" with scenarios {
+  input = record_with(
+    [
+      `"volume_limit": {"pages": 10}`,
+      `"page_numbers": "series"`,
+      `"index": {"lists": "series", "lines_per_page": 5, "title_width": 16, "bytes_per_page": 150}`,
+    ],
+    [listed("Transcript of the hearing", 9, breaks: true), listed("Exhibit A", 8, breaks: true)],
+  )
+  expected = """
+    Public volume 1, index page 1 of 3
+      Volume  Page  Document
+           1     5  Transcript of
+                    the hearing
+                    (pages 1-6 of 9)
+    \u{c}Public volume 1, index page 2 of 3
+      Volume  Page  Document
+           2    15  Transcript of
+                    the hearing
+                    (pages 7-9 of 9)
+           2    18  Exhibit A
+                    (pages 1-3 of 8)
+    \u{c}Public volume 1, index page 3 of 3
+      Volume  Page  Document
+           3    25  Exhibit A
+                    (pages 4-8 of 8)
+    \u{c}Public volume 2, index page 1 of 3
+      Volume  Page  Document
+           1     5  Transcript of
+                    the hearing
+                    (pages 1-6 of 9)
+    \u{c}Public volume 2, index page 2 of 3
+      Volume  Page  Document
+           2    15  Transcript of
+                    the hearing
+                    (pages 7-9 of 9)
+           2    18  Exhibit A
+                    (pages 1-3 of 8)
+    \u{c}Public volume 2, index page 3 of 3
+      Volume  Page  Document
+           3    25  Exhibit A
+                    (pages 4-8 of 8)
+    \u{c}Public volume 3, index page 1 of 3
+      Volume  Page  Document
+           1     5  Transcript of
+                    the hearing
+                    (pages 1-6 of 9)
+    \u{c}Public volume 3, index page 2 of 3
+      Volume  Page  Document
+           2    15  Transcript of
+                    the hearing
+                    (pages 7-9 of 9)
+           2    18  Exhibit A
+                    (pages 1-3 of 8)
+    \u{c}Public volume 3, index page 3 of 3
+      Volume  Page  Document
+           3    25  Exhibit A
+                    (pages 4-8 of 8)
+
+    """
+
+  with_tool(() => {
+    expect run_command("--indexes public -", input: input) == CommandResult { stdout: expected }
+  })
+}
+
+test "the sealed indexes have their own numbers, and wrapped titles" with scenarios {
+  input = record_with(
+    [
+      `"volume_limit": {"pages": 8}`,
+      `"page_numbers": "series"`,
+      `"index": {"lists": "volume", "lines_per_page": 5, "title_width": 10, "bytes_per_page": 150}`,
+    ],
+    [
+      listed("Complaint", 5),
+      listed("  Ex.   PX-000123-000456-R of 2026 ", 3, sealed: true),
+      listed("Résumé § 2", 4, sealed: true),
+    ],
+  )
+  expected = """
+    SEALED volume 1, index page 1 of 1
+      Volume  Page  Document
+           1     3  Ex.
+                    PX-000123-
+                    000456-R
+                    of 2026
+    \u{c}SEALED volume 2, index page 1 of 1
+      Volume  Page  Document
+           2     8  Résumé § 2
+
+    """
+
+  with_tool(() => {
+    expect run_command("--indexes sealed -", input: input) == CommandResult { stdout: expected }
+  })
+}
+
+test "a series with no documents has no indexes to print" with scenarios {
+  input = small_record.replace(`"entries_per_page"`, `"title_width": 9, "lines_per_page"`)
+  with_tool(() => {
+    expect run_command("--indexes sealed -", input: input) == CommandResult {}
+  })
+}
+
+test "printing indexes needs a series, and room by lines" with scenarios {
+  with_tool(() => {
+    expect run_command("--indexes all -", input: lined_record()).exit_code == 2
+    for series in Series.all {
+      expect run_command("--indexes {series.name} record.json") == refusal(
+        "--indexes needs an index with lines_per_page and title_width in place of entries_per_page"
+      )
+    }
+  })
+}
+
+test "no index is printed if the other series can't be divided" with scenarios {
+  input = record_with(
+    [
+      `"volume_limit": {"pages": 6}`,
+      `"index": {"lists": "series", "lines_per_page": 3, "title_width": 12, "bytes_per_page": 150}`,
+    ],
+    [listed("Motion to dismiss", 1), listed("Certified transcript", 4)],
+  )
+  with_tool(() => {
+    refused = run_command("--indexes sealed -", input: input)
+    expect refused.exit_code == 1 and refused.stderr.contains("#2 Certified transcript doesn't fit")
+    expect refused.stdout == "" and refused == run_command("-", input: input)
+  })
+}
+
+test "indexes that can't be delivered are a failure" with scenarios {
+  with_tool(() => {
+    scenarios.write_file("record.json", lined_record())
+    process = start_command("--indexes public record.json")
+    process.close_output()
+    expect process.wait_for_exit(1m) == 3
+  })
+}

@@ -4,12 +4,15 @@ part proofs/paging
 
 import ./manifest { Manifest }
 import ./rules {
-  bound_pages, has_every_page, is_in_series, listed_pages, page_count, pages_between,
+  bound_pages, has_every_page, is_in_series, listed_pages, listed_parts, page_count, pages_between,
   pages_of_parts, total_pages,
 }
 import ./volumes { Part, Volume }
 
 pub data Beginning { document: Size, volume: Int, page: i128 }
+
+// What an index says of a document, or of one part of it: where that begins.
+pub data Entry { part: Part, volume: Int, page: i128 }
 
 // How many page numbers come before the cover of the volume at this position.
 pub spec fn numbered_before(manifest: Manifest, volumes: [Volume], at: Int) -> Int {
@@ -24,14 +27,41 @@ pub spec fn are_cover_pages(manifest: Manifest, volumes: [Volume], pages: [i128]
     and every at, page in pages { page == 1 + numbered_before(manifest, volumes, at) }
 }
 
-// Whether a reader who opens that volume at that page finds the document's first page.
-pub spec fn is_found(manifest: Manifest, volumes: [Volume], beginning: Beginning) -> Bool {
-  if not (1 <= beginning.volume <= volumes.size) { return false }
-  volume = volumes[beginning.volume - 1]
+// Whether a reader who opens that volume at that page finds this page of this document.
+spec fn opens_at(
+  manifest: Manifest,
+  volumes: [Volume],
+  number: Int,
+  page: Int,
+  wanted: (Int, Int),
+) -> Bool {
+  if not (1 <= number <= volumes.size) { return false }
+  volume = volumes[number - 1]
   pages = pages_of_parts(volume.parts)
-  before = numbered_before(manifest, volumes, beginning.volume - 1)
-  at = beginning.page - before - 1 - volume.front.size.pages
-  0 <= at < pages.size and pages[at].0 == beginning.document and pages[at].1 == 0
+  at = page - numbered_before(manifest, volumes, number - 1) - 1 - volume.front.size.pages
+  0 <= at < pages.size and pages[at].0 == wanted.0 and pages[at].1 == wanted.1
+}
+
+// Whether the document's first page is at that volume and page.
+pub spec fn is_found(manifest: Manifest, volumes: [Volume], beginning: Beginning) -> Bool {
+  opens_at(manifest, volumes, beginning.volume, beginning.page, (beginning.document, 0))
+}
+
+pub spec fn is_true_entry(manifest: Manifest, volumes: [Volume], entry: Entry) -> Bool {
+  first = (Int(entry.part.document), Int(entry.part.span.start))
+  opens_at(manifest, volumes, entry.volume, entry.page, first)
+}
+
+// There's an entry for each part that this volume's index covers, in order, and each is true.
+pub spec fn are_entries_of(
+  manifest: Manifest,
+  volumes: [Volume],
+  at: Int,
+  entries: [Entry],
+) -> Bool {
+  volume = volumes.get(at) else return false
+  entries.map(entry => entry.part) == listed_parts(manifest, volumes, volume)
+    and every entry in entries { is_true_entry(manifest, volumes, entry) }
 }
 
 // The public or the sealed documents among the first `count`, in the manifest's order.
@@ -107,4 +137,33 @@ pub fn beginnings(manifest: Manifest, volumes: [Volume]) -> List<Beginning> {
   }
 
   found
+}
+
+fn own_entries(volume: Volume, number: Int, cover_page: i128) -> List<Entry> {
+  pages = first_pages(volume, cover_page)
+  List.filled_by(pages.size, at => Entry {
+    part: volume.parts[at],
+    volume: number,
+    page: pages[at],
+  })
+}
+
+// Returns the entries of the index of the volume at this position.
+pub fn index_entries(
+  manifest: Manifest,
+  volumes: [Volume],
+  covers: [i128],
+  at: Size,
+) -> List<Entry> {
+  match manifest.index.lists {
+    :volume => own_entries(volumes[at], at + 1, covers[at])
+    :series => {
+      var entries = List<Entry>()
+      for other, volume in volumes {
+        entries.append(own_entries(volume, other + 1, covers[other]))
+      }
+
+      entries
+    }
+  }
 }

@@ -8,6 +8,13 @@ import ./volumes { Series, TooLarge, Volume, pack }
 pub data SeriesPlan { volumes: List<Volume>, submissions: List<Submission> }
 pub data Plan { public: SeriesPlan, sealed: SeriesPlan }
 
+pub fn Plan.volumes_of(self, series: Series) -> [Volume] {
+  match series {
+    :public => @public.volumes
+    :sealed => @sealed.volumes
+  }
+}
+
 pub spec fn is_valid_plan(manifest: Manifest, sealed: Bool, plan: SeriesPlan) -> Bool {
   is_valid_series(manifest, sealed, plan.volumes)
     and are_submitted(manifest.submission_limit, plan.volumes, plan.volumes.size, plan.submissions)

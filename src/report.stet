@@ -1,13 +1,16 @@
-// Writes a plan for the clerk. She counts documents, volumes and pages from 1.
+// Writes a plan for the clerk, or its indexes. Documents, volumes and pages are counted from 1.
 import unicode
+import ./indexing
 import ./manifest { Manifest }
-import ./paging { Beginning }
+import ./paging { Beginning, Entry }
 import ./rules { all_are_fileable, holds_only, has_every_page, is_true_front }
 import ./plan { Plan, SeriesPlan, is_valid_plan }
 import ./sizes { Extent, Limit }
 import ./submissions { Submission }
 import ./volumes { FrontMatter, Part, Series, TooLarge, Volume }
 import ./wording
+
+const form_feed = "\u{c}"
 
 table title(series: Series) -> Str {
   :public => "Public"
@@ -65,13 +68,16 @@ fn document_name(manifest: Manifest, document: Size) -> Text {
   "#{document + 1} {manifest.documents[document].title}"
 }
 
+fn describe_pages(manifest: Manifest, part: Part) -> Text {
+  total = manifest.documents[part.document].page_bytes.size
+  "({named_range("page", part.span.start, part.span.end)} of {total})"
+}
+
 fn describe_part(manifest: Manifest, part: Part) -> Text {
   claim result == wording.part_text(manifest, part)
 
   name = document_name(manifest, part.document)
-  total = manifest.documents[part.document].page_bytes.size
-  if part.span.size().pages == total { return name }
-  "{name} ({named_range("page", part.span.start, part.span.end)} of {total})"
+  if part.is_split(manifest) { "{name} {describe_pages(manifest, part)}" } else { name }
 }
 
 // The empty first column indents the table.
@@ -224,6 +230,51 @@ pub fn describe_plan(manifest: Manifest, plan: Plan) -> Text {
   }
 
   sections.join("\n")
+}
+
+// A document's number isn't shown, since gaps in the public ones would reveal sealed documents.
+fn entry_rows(manifest: Manifest, entry: Entry) -> List<List<Text>> {
+  var rows = List<List<Text>>()
+  for at, line in manifest.documents[entry.part.document].title_lines {
+    rows.push(
+      if at == 0 { ["", "{entry.volume}", "{entry.page}", line] } else { ["", "", "", line] }
+    )
+  }
+
+  if entry.part.is_split(manifest) {
+    rows.push(["", "", "", describe_pages(manifest, entry.part)])
+  }
+
+  rows
+}
+
+fn index_rows(manifest: Manifest, entries: [Entry]) -> List<List<Text>> {
+  var rows: List<List<Text>> = [["", "Volume", "Page", "Document"]]
+  for entry in entries { rows.append(entry_rows(manifest, entry)) }
+  rows
+}
+
+pub fn index_table(manifest: Manifest, entries: [Entry]) -> Text {
+  in_columns(index_rows(manifest, entries))
+}
+
+// Writes every page of the index of the volume at this position.
+pub fn describe_index(
+  manifest: Manifest,
+  series: Series,
+  volumes: [Volume],
+  covers: [i128],
+  at: Size,
+) -> Text {
+  pages = indexing.paginate(manifest, paging.index_entries(manifest, volumes, covers, at))
+  var text = ""
+  for page, entries in pages {
+    if at > 0 or page > 0 { text.add(form_feed) }
+    text.add("{title(series)} volume {at + 1}, index page {page + 1} of {pages.size}\n")
+    text.add(index_table(manifest, entries))
+  }
+
+  text
 }
 
 pub fn describe_too_large(manifest: Manifest, problem: TooLarge) -> Text {

@@ -2,7 +2,10 @@
 import random
 import ./manifest { Title }
 import ./plan { make_plan }
-import ./samples { crowded_record, document, random_record, record, sealed, transcript }
+import ./samples {
+  by_lines, by_random_lines, crowded_record, crowded_record_by_lines, document, mixed_record,
+  random_record, record, sealed, titled, transcript,
+}
 
 fn printed(given: Manifest) -> Text { describe_plan(given, make_plan(given)) }
 
@@ -121,4 +124,95 @@ test "the public section doesn't depend on a sealed document's title or size" (
   given.documents[1].sealed = true
   given.documents[1].title = name
   expect printed(given).cut_text("== SEALED").0 == plain.cut_text("== SEALED").0
+}
+
+fn printed_indexes(given: Manifest, series: Series) -> List<Text> {
+  made = make_plan(given)
+  packed = made.volumes_of(series)
+  covers = paging.cover_pages(given, packed)
+  List.filled_by(packed.size, at => describe_index(given, series, packed, covers, at))
+}
+
+// What the printed plan says of a volume: its index's pages, and the lines of its parts' entries.
+data Planned { index_pages: Size, lines: List<Text> }
+
+fn read_plan(text: Str, series: Series) -> List<Planned> {
+  var planned = List<Planned>()
+  for paragraph in text.split_text("\n\n") {
+    rows = paragraph.lines().map(line => line.words().list())
+    if rows[0][0].lower_ascii() != series.name { continue }
+    var lines = List<Text>()
+    for row in rows[4..] {
+      words = row.count(word => word == "Exhibit")
+      lines.push("{number(rows[0][2])} {numbers_in(row[0])[0]} Exhibit")
+      lines.grow_by(words - 1, "Exhibit")
+      if row.size > 3 + words { lines.push(row[3 + words..].join(" ")) }
+    }
+
+    planned.push(Planned { index_pages: numbers_in(rows[3][0]).size, lines })
+  }
+
+  planned
+}
+
+test "the printed indexes take the pages that the printed plan reserves, and agree with it" (
+  seed: u32,
+) {
+  var rng = random.new(seed)
+  plain = [random_record(edit rng), mixed_record(edit rng)]
+  var records = plain.map(each => by_random_lines(edit rng, each))
+  records.push(crowded_record_by_lines(edit rng))
+  for edit given in records {
+    given.page_numbers = if rng.below(2) == 0 { :volume } else { :series }
+    text = printed(given) catch TooLarge(_) { continue }
+    for series in Series.all {
+      planned = read_plan(text, series)
+      indexes = printed_indexes(given, series)
+      expect indexes.size == planned.size
+      for at, index in indexes {
+        pages = index.trim_prefix("\u{c}").split_text("\u{c}").map(page => copy page.lines()[2..])
+        expect pages.size == planned[at].index_pages
+        expect pages.all(page => 1 <= page.size <= given.index.page_length())
+        covered = if given.index.lists is :series { planned[..] } else { planned[at..at + 1] }
+        expect pages.flat_map(page => page.map(line => line.words().list().join(" ")))
+          == covered.flat_map(volume => volume.lines)
+      }
+    }
+  }
+}
+
+test "the public indexes are the same as if there were no sealed documents" (seed: u32) {
+  var rng = random.new(seed)
+  plain = mixed_record(edit rng)
+  var given = by_random_lines(edit rng, plain)
+  given.volume_limit = Limit { pages: 60 }
+  given.index.lists = each(:volume, :series)
+  given.page_numbers = each(:volume, :series)
+  alone = printed_indexes(given, :public)
+  for _ in 0..1 + rng.below(5) {
+    secret = manifest.Document { ..given.documents[rng.below(given.documents.size)], sealed: true }
+    given.documents.insert(rng.below(given.documents.size + 1), secret)
+  }
+
+  expect printed_indexes(given, :public) == alone
+}
+
+test "no character of a title adds a line or a page to an index" {
+  odd = manifest.Document {
+    ..document(1),
+    title: "A\u{c}B\nC\r\u{1b}\u{200e}\u{85}\u{2028}\u{200e}",
+  }
+
+  expect printed_indexes(by_lines(3, record([odd])), :public) == [
+    "Public volume 1, index page 1 of 1\n  Volume  Page  Document\n"
+      + "       1     3  A\u{fffd}B\u{fffd}C\u{fffd}\u{fffd}\u{fffd}\u{fffd}\n\n",
+  ]
+}
+
+test "each index page is lined up by itself" {
+  var given = by_lines(3, record([titled(2, document(9996)), titled(2, document(1))]))
+  given.volume_limit = Limit { pages: 10_000 }
+  index = printed_indexes(given, :public)[0]
+  expect index.contains("1 of 2\n  Volume  Page  Document\n       1     4  Exhibit\n")
+  expect index.contains("2 of 2\n  Volume   Page  Document\n       1  10000  Exhibit\n")
 }
