@@ -22,6 +22,8 @@ pub fn IndexSize.plus_entry(self, manifest: Manifest, document: Size, is_split: 
 }
 
 pub fn measure(manifest: Manifest, parts: [Part]) -> IndexSize {
+  proved require every part in parts { part.document < manifest.documents.size }
+  claim never panics
   claim is_index_of(manifest, result, parts)
 
   var index = IndexSize {}

@@ -1,14 +1,14 @@
 // Packs the public or the sealed documents into volumes.
-part proofs/fewest_parts, proofs/other_plans, proofs/volumes
+part proofs/fewest_parts, proofs/index_length, proofs/other_plans, proofs/volumes
 
 import ./indexing { IndexSize, measure }
 import ./manifest { Document, Manifest }
 import ./rules {
-  byte_count, has_fewest_parts, has_no_more_parts, parts_of, page_count, cannot_be_filed, all_parts,
-  is_index_of, layout, is_fair_refusal, is_filing, front_bytes, front_pages, is_in_series,
-  part_count, bound_pages, has_every_page, is_fileable, is_obstacle, is_true_front, is_true_part,
-  is_valid_series, is_whole, is_whole_if_it_fits, listed_pages, pages_between, pages_of_parts,
-  volume_fits, Attempt, is_attempt, is_unavoidable,
+  Attempt, Layout, all_parts, bound_pages, byte_count, cannot_be_filed, entry_lines, front_bytes,
+  front_pages, has_every_page, has_fewest_parts, has_no_more_parts, is_attempt, is_fair_refusal,
+  is_fileable, is_filing, is_in_series, is_index_of, is_obstacle, is_true_front, is_true_part,
+  is_unavoidable, is_valid_series, is_whole, is_whole_if_it_fits, layout, listed_pages, page_count,
+  pages_between, pages_of_parts, part_count, parts_of, volume_fits,
 }
 import ./sizes { Extent }
 import ./splitting {
@@ -44,8 +44,8 @@ pub data TooLarge { part: Part, front: FrontMatter }
 // What to leave room for in each volume's index.
 type Entries = own_parts | exactly(IndexSize)
 
-// A volume's front matter once it has this document, or a part of it. Unless the volume is new, it
-// had an index before.
+// A volume's front matter once this document, or a part of it, is added. `before` is the volume's
+// index until then, which is empty for a new one.
 fn front_matter(
   manifest: Manifest,
   entries: Entries,
@@ -53,12 +53,13 @@ fn front_matter(
   is_split: Bool,
   before: IndexSize = IndexSize {},
 ) -> FrontMatter {
-  claim is_true_front(manifest, result)
-  claim if entries is :exactly(fixed) {
-    result.index == fixed
-  } else {
-    result.index.entries == before.entries + 1
+  proved require document < manifest.documents.size
+  proved require if entries is :own_parts {
+    before.pages <= before.entries and Size.of(before.entries + 1) is not none
   }
+
+  claim never panics
+  claim is_true_front(manifest, result)
 
   index = match entries {
     :own_parts => before.plus_entry(manifest, document, is_split)
@@ -121,10 +122,19 @@ fn opening_span(
   is_split: Bool,
 ) -> Span? {
   require document < manifest.documents.size
+  proved require is_fileable(manifest, volume), has_its_index(manifest, entries, volume)
   claim if result is some(span) {
     span.start == 0
       and is_span_of(manifest.documents[document], span)
-      and fits_after(manifest, entries, volume, document, is_split, span)
+      and fits_alone(manifest, entries, span)
+  }
+
+  claim if result is some(span) and is_split != is_whole(manifest, Part { document, span }) {
+    fits_after(manifest, entries, volume, Part { document, span })
+  }
+
+  prove every part in volume.parts {
+    part.span.bytes >= 0 and part.span.end - part.span.start >= 0
   }
 
   front = front_matter(manifest, entries, document, is_split, volume.front.index)
@@ -141,14 +151,7 @@ fn add_to_last_volume(
   require volumes.size > 0
   proved require are_sound(manifest, entries, is_sealed(manifest, part.document), volumes)
   proved require is_sound_part(manifest, entries, is_sealed(manifest, part.document), part)
-  proved require fits_after(
-    manifest,
-    entries,
-    volumes[volumes.size - 1],
-    part.document,
-    not is_whole(manifest, part),
-    part.span,
-  )
+  proved require fits_after(manifest, entries, volumes[volumes.size - 1], part)
   claim are_sound(manifest, entries, is_sealed(manifest, part.document), volumes)
   claim bound_pages(volumes)
     == bound_pages(old volumes) + pages_between(part.document, part.span.start, part.span.end)
@@ -223,7 +226,7 @@ fn add_document(manifest: Manifest, entries: Entries, edit volumes: List<Volume>
       and opening_span(manifest, entries, volumes[last], document, is_split) is some(opening) {
     rest = split_from(manifest, entries, document, opening.end)
     if 1 + rest.size <= alone.size {
-      proof opening_saves_no_part(manifest, entries, volumes[last], document, is_split, opening)
+      proof opening_saves_no_part(manifest, entries, manifest.documents[document], opening)
       proof spans_cover(document, rest, opening.end, document_pages)
       add_to_last_volume(manifest, entries, edit volumes, Part { document, span: opening })
       add_volumes(manifest, entries, edit volumes, document, rest)
@@ -240,7 +243,7 @@ fn fill_volumes(manifest: Manifest, entries: Entries, series: Series) -> List<Vo
   claim if succeeds { has_every_page(manifest, series.is_sealed, result) }
   claim if succeeds { are_sound(manifest, entries, series.is_sealed, result) }
   claim if succeeds {
-    are_fewest(manifest, series.is_sealed, index_pages, manifest.documents.size, result)
+    is_fewest_division(manifest, series.is_sealed, index_pages, all_parts(result))
   }
 
   claim if succeeds { has_fewest_parts(manifest, series.is_sealed, result) }
@@ -258,13 +261,22 @@ fn fill_volumes(manifest: Manifest, entries: Entries, series: Series) -> List<Vo
     }
   }
 
+  proof volumes_are_division(manifest, series.is_sealed, index_pages, volumes)
+  proof parts_of_document_add_up(volumes)
   proof no_plan_has_fewer(manifest, series.is_sealed, least_entries(entries), index_pages, volumes)
   volumes
 }
 
 fn whole_documents(manifest: Manifest, series: Series) -> List<Part> {
+  claim covers_series(manifest, series.is_sealed, result)
+  claim has_one_part_each(manifest, series.is_sealed, manifest.documents.size, result)
+
   var parts = List<Part>()
   for document, listed in manifest.documents {
+    invariant pages_of_parts(parts) == listed_pages(manifest.documents, series.is_sealed, document)
+    invariant every part in parts { is_true_part(manifest, part) }
+    invariant has_one_part_each(manifest, series.is_sealed, document, parts)
+
     if listed.sealed == series.is_sealed {
       bytes = listed.page_bytes.sum(page => i128(page))
       parts.push(Part { document, span: Span { start: 0, end: listed.page_bytes.size, bytes } })
@@ -274,14 +286,41 @@ fn whole_documents(manifest: Manifest, series: Series) -> List<Part> {
   parts
 }
 
+fn add_parts(edit parts: List<Part>, document: Size, spans: [Span]) {
+  claim parts == old parts + spans.map(span => Part { document, span })
+  claim pages_of_parts(parts) == pages_of_parts(old parts) + covered(document, spans)
+  claim every other: Int {
+    pieces_of(parts, other)
+      == pieces_of(old parts, other) + if other == document { spans.size } else { 0 }
+  }
+
+  for span in spans { parts.push(Part { document, span }) }
+}
+
 // Splits each document as it would be if it began a volume. Packing may move the breaks, but it
 // makes the same number of parts, and so the same length of index.
 fn split_documents(manifest: Manifest, series: Series, index: IndexSize) -> List<Part> {
+  spec sealed = series.is_sealed
+  proved require is_unavoidable(manifest, sealed, index.entries, index.pages)
+  claim if succeeds { is_fewest_division(manifest, sealed, index.pages, result) }
+  claim if fails TooLarge { part, front } { is_fair_refusal(manifest, part, front) }
+
   var parts = List<Part>()
   for document, listed in manifest.documents {
+    invariant pages_of_parts(parts) == listed_pages(manifest.documents, sealed, document)
+    invariant every part in parts {
+      is_true_part(manifest, part) and fits_beside_index(manifest, index.pages, part)
+    }
+
+    invariant every other: Int {
+      pieces_of(parts, other)
+        == if other < document { fewest_parts(manifest, sealed, index.pages, other) } else { 0 }
+    }
+
     if listed.sealed == series.is_sealed {
       spans = split_from(manifest, :exactly(index), document, 0)
-      for span in spans { parts.push(Part { document, span }) }
+      proof spans_cover(document, spans, 0, listed.page_bytes.size)
+      add_parts(edit parts, document, spans)
     }
   }
 
@@ -306,12 +345,31 @@ fn fill_with_series_index(manifest: Manifest, series: Series) -> List<Volume> {
 
   claim if fails TooLarge { part, front } { is_fair_refusal(manifest, part, front) }
 
+  spec sealed = series.is_sealed
+  spec pages = listed_pages(manifest.documents, sealed, manifest.documents.size).size
+
   var reserved = whole_documents(manifest, series)
+  proof an_entry_each_is_unavoidable(manifest, sealed, reserved)
+  proof no_more_parts_than_pages(reserved)
   loop {
+    invariant covers_series(manifest, sealed, reserved) and reserved.size <= pages
+    invariant is_unavoidable_index(manifest, sealed, reserved)
+    invariant needs_every_part(manifest, sealed, reserved)
+    decreases pages - reserved.size
+
     index = measure(manifest, reserved)
     needed = split_documents(manifest, series, index)
-    if needed.size == reserved.size { return fill_volumes(manifest, :exactly(index), series) }
+    proof fewer_parts_end_no_later(manifest, sealed, reserved, needed)
+    if needed.size == reserved.size {
+      volumes = fill_volumes(manifest, :exactly(index), series)
+      proof same_splits_make_same_index(manifest, sealed, reserved, all_parts(volumes))
+      return volumes
+    }
+
     if needed.size < reserved.size { panic("a longer index can't lead to fewer parts") }
+    proof longer_index_saves_no_part(manifest, sealed, index.pages, layout(manifest, needed).pages)
+    proof no_more_parts_than_pages(needed)
+    proof growth_is_unavoidable(manifest, sealed, index.entries, index.pages, needed)
     reserved = needed
   }
 }

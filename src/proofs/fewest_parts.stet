@@ -15,13 +15,6 @@ spec fn fewest_parts(manifest: Manifest, sealed: Bool, index_pages: Int, documen
   fewest_spans(manifest.documents[document], room_with(manifest, index_pages), 0)
 }
 
-// The total for the first `count` documents.
-spec fn fewest_in_all(manifest: Manifest, sealed: Bool, index_pages: Int, count: Int) -> Int {
-  if count <= 0 { return 0 }
-  fewest_in_all(manifest, sealed, index_pages, count - 1)
-    + fewest_parts(manifest, sealed, index_pages, count - 1)
-}
-
 // Each of the first `count` documents is in the fewest parts, and the rest have none.
 spec fn are_fewest(
   manifest: Manifest,
@@ -30,76 +23,67 @@ spec fn are_fewest(
   count: Int,
   volumes: [Volume],
 ) -> Bool {
-  part_count(volumes) == fewest_in_all(manifest, sealed, index_pages, count)
-    and every document: Int {
-      parts_of(volumes, document)
-        == if document < count { fewest_parts(manifest, sealed, index_pages, document) } else { 0 }
-    }
+  every document: Int {
+    parts_of(volumes, document)
+      == if document < count { fewest_parts(manifest, sealed, index_pages, document) } else { 0 }
+  }
 }
 
 spec fn gains_parts(before: [Volume], after: [Volume], document: Int, count: Int) -> Bool {
-  part_count(after) == part_count(before) + count and every other: Int {
+  every other: Int {
     parts_of(after, other) == parts_of(before, other) + if other == document { count } else { 0 }
   }
 }
 
-proof fn longer_index_saves_no_part(
+// The parts fit beside an index of this many pages, and no document could be in fewer that do.
+spec fn is_fewest_division(
   manifest: Manifest,
   sealed: Bool,
-  short: Int,
-  long: Int,
-  count: Int,
-) {
-  require 0 <= short <= long, 0 <= count <= manifest.documents.size
-  claim fewest_in_all(manifest, sealed, short, count)
-    <= fewest_in_all(manifest, sealed, long, count)
-
-  if count > 0 {
-    no_more_spans(
-      manifest.documents[count - 1],
-      room_with(manifest, long),
-      room_with(manifest, short),
-      0,
-      0,
-    )
-    longer_index_saves_no_part(manifest, sealed, short, long, count - 1)
+  index_pages: Int,
+  parts: [Part],
+) -> Bool {
+  is_division(manifest, sealed, index_pages, parts) and every document: Int {
+    pieces_of(parts, document) == fewest_parts(manifest, sealed, index_pages, document)
   }
 }
 
-// There's at least a part for each document, and at most one for each page.
-proof fn parts_are_bounded(manifest: Manifest, sealed: Bool, index_pages: Int, count: Int) {
-  require 0 <= count <= manifest.documents.size
-  claim manifest.documents[..count].count(document => document.sealed == sealed)
-    <= fewest_in_all(manifest, sealed, index_pages, count)
-    <= listed_pages(manifest.documents, sealed, count).size
+// Beside an index of these parts, each document needs at least as many as it has here.
+spec fn needs_every_part(manifest: Manifest, sealed: Bool, parts: [Part]) -> Bool {
+  every document: Int {
+    pieces_of(parts, document)
+      <= fewest_parts(manifest, sealed, layout(manifest, parts).pages, document)
+  }
+}
 
-  if count > 0 { parts_are_bounded(manifest, sealed, index_pages, count - 1) }
+proof fn longer_index_saves_no_part(manifest: Manifest, sealed: Bool, short: Int, long: Int) {
+  require 0 <= short <= long
+  claim every document: Int {
+    fewest_parts(manifest, sealed, short, document)
+      <= fewest_parts(manifest, sealed, long, document)
+  } by {
+    if manifest.documents.get(document) is some(source) {
+      no_more_spans(source, room_with(manifest, long), room_with(manifest, short), 0, 0)
+    }
+  }
 }
 
 // A span that fits after a volume's other parts would also fit alone, so it can't save a part.
 proof fn opening_saves_no_part(
   manifest: Manifest,
   entries: Entries,
-  volume: Volume,
-  document: Size,
-  is_split: Bool,
+  document: Document,
   opening: Span,
 ) {
-  require document < manifest.documents.size
-
-  spec source = manifest.documents[document]
-
-  require is_fileable(manifest, volume), has_its_index(manifest, entries, volume)
-  require opening.start == 0,
-    is_span_of(source, opening),
-    fits_after(manifest, entries, volume, document, is_split, opening)
+  require opening.start == 0, is_span_of(document, opening), fits_alone(manifest, entries, opening)
 
   spec room = room_with(manifest, least_pages(entries))
-  claim fewest_spans(source, room, 0) <= 1 + fewest_spans(source, room, opening.end)
+  claim fewest_spans(document, room, 0) <= 1 + fewest_spans(document, room, opening.end)
 
-  prove every part in volume.parts {
-    part.span.bytes >= 0 and part.span.end - part.span.start >= 0
-  }
-
-  no_more_spans(source, room, room, opening.end, reach(source, room, 0, source.page_bytes.size))
+  no_more_spans(
+    document,
+    room,
+    room,
+    opening.end,
+    reach(document, room, 0, document.page_bytes.size),
+  )
 }

@@ -18,7 +18,7 @@ spec fn fits_beside_index(manifest: Manifest, index_pages: Int, part: Part) -> B
 
 // The parts have all the series' pages, and each would fit alone beside an index of this length.
 spec fn is_division(manifest: Manifest, sealed: Bool, index_pages: Int, parts: [Part]) -> Bool {
-  pages_of_parts(parts) == listed_pages(manifest.documents, sealed, manifest.documents.size)
+  covers_series(manifest, sealed, parts)
     and every part in parts { fits_beside_index(manifest, index_pages, part) }
 }
 
@@ -124,22 +124,13 @@ proof fn longest_spans_stay_ahead(
   }
 }
 
-proof fn division_has_no_fewer(
-  manifest: Manifest,
-  sealed: Bool,
-  index_pages: Int,
-  parts: [Part],
-  count: Int,
-) {
+proof fn division_has_no_fewer(manifest: Manifest, sealed: Bool, index_pages: Int, parts: [Part]) {
   require is_division(manifest, sealed, index_pages, parts)
-  claim fewest_in_all(manifest, sealed, index_pages, count)
-    <= parts.count(part => part.document < count)
-
-  if count > 0 {
-    last = count - 1
-    division_has_no_fewer(manifest, sealed, index_pages, parts, last)
-    if is_in_series(manifest, sealed, last) {
-      longest_spans_stay_ahead(manifest, sealed, index_pages, parts, last, 0)
+  claim every document: Int {
+    fewest_parts(manifest, sealed, index_pages, document) <= pieces_of(parts, document)
+  } by {
+    if is_in_series(manifest, sealed, document) {
+      longest_spans_stay_ahead(manifest, sealed, index_pages, parts, document, 0)
     }
   }
 }
@@ -157,37 +148,48 @@ proof fn filing_has_room(
 
   parts_add_up(other)
   if manifest.index.lists is :series {
-    volumes_are_division(manifest, sealed, part_count(other), other)
+    volumes_are_division(manifest, sealed, layout(manifest, all_parts(other)).pages, other)
     prove is_attempt(manifest, sealed, all_parts(other))
   }
 
   volumes_are_division(manifest, sealed, index_pages, other)
 }
 
-proof fn each_document_has_a_part(manifest: Manifest, sealed: Bool, parts: [Part], count: Int) {
-  require is_attempt(manifest, sealed, parts), 0 <= count <= manifest.documents.size
-  claim manifest.documents[..count].count(document => document.sealed == sealed)
-    <= parts.count(part => part.document < count)
+spec fn is_unavoidable_index(manifest: Manifest, sealed: Bool, parts: [Part]) -> Bool {
+  is_unavoidable(manifest, sealed, parts.size, layout(manifest, parts).pages)
+}
 
-  if count > 0 {
-    each_document_has_a_part(manifest, sealed, parts, count - 1)
-    if is_in_series(manifest, sealed, count - 1) {
-      page_is_listed(manifest.documents, manifest.documents.size, count - 1, 0)
-    }
+// There's one part for each document of the series among the first `count`, and no other.
+spec fn has_one_part_each(manifest: Manifest, sealed: Bool, count: Int, parts: [Part]) -> Bool {
+  every document: Int {
+    pieces_of(parts, document)
+      == if document < count and is_in_series(manifest, sealed, document) { 1 } else { 0 }
   }
 }
 
-proof fn an_entry_each_is_unavoidable(manifest: Manifest, sealed: Bool) {
-  require manifest.index.lists is :series
+proof fn each_document_has_a_part(manifest: Manifest, sealed: Bool, parts: [Part]) {
+  require covers_series(manifest, sealed, parts)
+  claim every document: Int {
+    if is_in_series(manifest, sealed, document) { pieces_of(parts, document) >= 1 }
+  } by {
+    page_is_listed(manifest.documents, manifest.documents.size, document, 0)
+    page_has_a_part(parts, document, 0)
+  }
+}
 
-  spec documents = manifest.documents.count(document => document.sealed == sealed)
-  claim is_unavoidable(manifest, sealed, documents, 0)
+proof fn an_entry_each_is_unavoidable(manifest: Manifest, sealed: Bool, whole: [Part]) {
+  require manifest.index.lists is :series, covers_series(manifest, sealed, whole)
+  require has_one_part_each(manifest, sealed, manifest.documents.size, whole)
+  claim is_unavoidable_index(manifest, sealed, whole)
 
   prove every attempt: Attempt {
-    if is_attempt(manifest, sealed, attempt.parts) { documents <= attempt.parts.size }
+    if is_attempt(manifest, sealed, attempt.parts) {
+      whole.size <= attempt.parts.size
+        and layout(manifest, whole).pages <= layout(manifest, attempt.parts).pages
+    }
   } by {
-    parts = attempt.parts
-    each_document_has_a_part(manifest, sealed, parts, manifest.documents.size)
+    each_document_has_a_part(manifest, sealed, attempt.parts)
+    fewer_parts_end_no_later(manifest, sealed, whole, attempt.parts)
   }
 }
 
@@ -207,7 +209,7 @@ proof fn listed_page_is_in_series(
 }
 
 proof fn part_is_in_series(manifest: Manifest, sealed: Bool, parts: [Part], at: Int) {
-  require is_attempt(manifest, sealed, parts), 0 <= at < parts.size
+  require covers_series(manifest, sealed, parts), 0 <= at < parts.size
   claim is_in_series(manifest, sealed, parts[at].document)
 
   (document, start) = (Int(parts[at].document), Int(parts[at].span.start))
@@ -243,13 +245,14 @@ proof fn growth_is_unavoidable(
   division: [Part],
 ) {
   require manifest.index.lists is :series, is_unavoidable(manifest, sealed, entries, index_pages)
-  require is_division(manifest, sealed, index_pages, division)
-
-  spec needed = fewest_in_all(manifest, sealed, index_pages, manifest.documents.size)
-  claim is_unavoidable(manifest, sealed, needed, layout(manifest, division).pages)
+  require is_fewest_division(manifest, sealed, index_pages, division)
+  claim is_unavoidable_index(manifest, sealed, division)
 
   prove every attempt: Attempt {
-    if is_attempt(manifest, sealed, attempt.parts) { needed <= attempt.parts.size }
+    if is_attempt(manifest, sealed, attempt.parts) {
+      division.size <= attempt.parts.size
+        and layout(manifest, division).pages <= layout(manifest, attempt.parts).pages
+    }
   } by {
     parts = attempt.parts
     prove every at in 0..parts.size { fits_beside_index(manifest, index_pages, parts[at]) } by {
@@ -259,7 +262,8 @@ proof fn growth_is_unavoidable(
       }
     }
 
-    division_has_no_fewer(manifest, sealed, index_pages, parts, manifest.documents.size)
+    division_has_no_fewer(manifest, sealed, index_pages, parts)
+    fewer_parts_end_no_later(manifest, sealed, division, parts)
   }
 }
 
@@ -282,12 +286,12 @@ proof fn obstacle_stops_every_plan(
   }
 }
 
-proof fn parts_of_document_add_up(volumes: [Volume], document: Int) {
-  claim parts_from(all_parts(volumes), document, 0) <= parts_of(volumes, document)
-
-  if volumes.size > 0 {
-    parts_of_document_add_up(volumes[..volumes.size - 1], document)
+proof fn parts_of_document_add_up(volumes: [Volume]) {
+  claim every document: Int {
+    pieces_of(all_parts(volumes), document) == parts_of(volumes, document)
   }
+
+  if volumes.size > 0 { parts_of_document_add_up(volumes[..volumes.size - 1]) }
 }
 
 proof fn no_plan_has_fewer(
@@ -298,22 +302,18 @@ proof fn no_plan_has_fewer(
   volumes: [Volume],
 ) {
   require is_unavoidable(manifest, sealed, entries, index_pages)
-  require are_fewest(manifest, sealed, index_pages, manifest.documents.size, volumes)
+  require is_fewest_division(manifest, sealed, index_pages, all_parts(volumes))
   claim has_fewest_parts(manifest, sealed, volumes)
 
+  parts_add_up(volumes)
+  parts_of_document_add_up(volumes)
   prove every other: List<Volume> {
     if is_filing(manifest, sealed, other) { has_no_more_parts(manifest, volumes, other) }
   } by {
     parts_add_up(other)
+    parts_of_document_add_up(other)
     filing_has_room(manifest, sealed, entries, index_pages, other)
-    division_has_no_fewer(manifest, sealed, index_pages, all_parts(other), manifest.documents.size)
-    prove every document in 0..manifest.documents.size {
-      parts_of(volumes, document) <= parts_of(other, document)
-    } by {
-      parts_of_document_add_up(other, document)
-      if is_in_series(manifest, sealed, document) {
-        longest_spans_stay_ahead(manifest, sealed, index_pages, all_parts(other), document, 0)
-      }
-    }
+    division_has_no_fewer(manifest, sealed, index_pages, all_parts(other))
+    fewer_parts_end_no_later(manifest, sealed, all_parts(volumes), all_parts(other))
   }
 }

@@ -55,19 +55,17 @@ spec fn are_sound(manifest: Manifest, entries: Entries, sealed: Bool, volumes: [
   }
 }
 
-spec fn fits_after(
-  manifest: Manifest,
-  entries: Entries,
-  volume: Volume,
-  document: Size,
-  is_split: Bool,
-  span: Span,
-) -> Bool {
+spec fn fits_after(manifest: Manifest, entries: Entries, volume: Volume, part: Part) -> Bool {
+  index_pages: Int = match entries {
+    :own_parts => layout(manifest, volume.parts + [part]).pages
+    :exactly(fixed) => fixed.pages
+  }
+
   volume_fits(
     manifest,
-    front_matter(manifest, entries, document, is_split, volume.front.index).index.pages,
-    volume.content.pages + span.end - span.start,
-    volume.content.bytes + span.bytes,
+    index_pages,
+    volume.content.pages + part.span.end - part.span.start,
+    volume.content.bytes + part.span.bytes,
   )
 }
 
