@@ -1,8 +1,8 @@
 // Fits an index into pages. With entries_per_page, each entry counts as one line of a page.
-import ./manifest { Manifest }
-import ./paging { Entry }
-import ./rules { is_index_of }
-import ./volumes { Part }
+import ./manifest { Manifest, has_wrapped_titles }
+import ./paging { Entry, are_entries_of }
+import ./rules { is_index_of, layout, page_room }
+import ./volumes { Part, Volume }
 
 pub data IndexSize { entries: Size = 0, pages: Size = 0, last_page_lines: Int = 0 }
 
@@ -36,10 +36,47 @@ pub fn measure(manifest: Manifest, parts: [Part]) -> IndexSize {
   index
 }
 
+pub spec fn lines_on(manifest: Manifest, page: [Entry]) -> Int {
+  page.sum(entry => rules.entry_lines(manifest, entry.part))
+}
+
+// No page is empty or has too many lines, and each ends only when the next entry doesn't fit.
+spec fn are_filled(manifest: Manifest, pages: [List<Entry>]) -> Bool {
+  (every page in pages {
+    page.size > 0 and lines_on(manifest, page) <= page_room(manifest)
+  })
+    and every at in 1..pages.size {
+      lines_on(manifest, pages[at - 1]) + rules.entry_lines(manifest, pages[at][0].part)
+        > page_room(manifest)
+    }
+}
+
+// These pages are the index of the volume at this position, and take just the room reserved for it.
+pub spec fn are_index_pages(
+  manifest: Manifest,
+  volumes: [Volume],
+  at: Int,
+  pages: [List<Entry>],
+) -> Bool {
+  volume = volumes.get(at) else return false
+  pages.size == volume.front.index.pages
+    and are_entries_of(manifest, volumes, at, pages.flat_map(page => page))
+    and are_filled(manifest, pages)
+}
+
 // Returns the entries on each page of the index.
 pub fn paginate(manifest: Manifest, entries: [Entry]) -> List<List<Entry>> {
+  proved require has_wrapped_titles(manifest)
+  claim result.flat_map(page => page) == entries and are_filled(manifest, result)
+  claim result.size == layout(manifest, entries.map(entry => entry.part)).pages
+
   var pages = List<List<Entry>>(), index = IndexSize {}
-  for entry in entries {
+  for at, entry in entries {
+    invariant is_index_of(manifest, index, entries[..at].map(each => each.part))
+    invariant pages.flat_map(page => page) == entries[..at] and are_filled(manifest, pages)
+    invariant pages.size == index.pages
+    invariant if pages.last() is some(last) { lines_on(manifest, last) == index.last_page_lines }
+
     index = index.plus_entry(manifest, entry.part.document, entry.part.is_split(manifest))
     if index.pages > pages.size { pages.push([entry]) } else { pages[pages.size - 1].push(entry) }
   }

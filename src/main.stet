@@ -7,7 +7,7 @@ import ./manifest
 import ./paging
 import ./plan { is_valid_plan, make_plan }
 import ./report
-import ./rules { is_fair_refusal }
+import ./rules { all_are_fileable, is_fair_refusal }
 import ./volumes { Series, Volume }
 import ./wording
 
@@ -44,6 +44,14 @@ fn describe_long_title(mistake: manifest.TitleTooLong) -> Text {
 
 // This writes one volume's at a time, since an index of the series is repeated in every volume.
 fn print_indexes(record: manifest.Manifest, series: Series, volumes: [Volume]) {
+  proved require manifest.has_wrapped_titles(record), all_are_fileable(record, volumes)
+  claim before io.write_stdout(text) {
+    wording.is_index_text(record, series.is_sealed, volumes, io.write_stdout.calls.size, text)
+  }
+
+  claim fails == (io.write_stdout failed _)
+  claim if succeeds { io.write_stdout.calls.size == volumes.size }
+
   covers = paging.cover_pages(record, volumes)
   for at in 0..volumes.size {
     io.write_stdout(report.describe_index(record, series, volumes, covers, at))
@@ -51,15 +59,24 @@ fn print_indexes(record: manifest.Manifest, series: Series, volumes: [Volume]) {
 }
 
 fn main() -> u8 {
-  // Apart from the help, all that's printed is a valid plan for the manifest that was read.
+  // Apart from the help, all that's printed is a valid plan for the manifest that was read, or else
+  // the index of each volume in turn, from the series that was asked for.
   claim never uses Stdout except [io.write_stdout, cli.read, cli.report]
-  claim io.write_stdout.calls.size <= 1
   claim before io.write_stdout(text) {
-    last manifest.parse returned given
+    last cli.read<Options> returned asked
+      and last manifest.parse returned given
       and last make_plan returned made
       and is_valid_plan(given, false, made.public)
       and is_valid_plan(given, true, made.sealed)
-      and text == wording.plan_text(given, made)
+      and wording.is_output(given, made, asked.indexes, io.write_stdout.calls.size, text)
+  }
+
+  // If it exits with 0, nothing was left out.
+  claim if result == 0 {
+    cli.read failed _
+      or (last cli.read<Options> returned asked
+        and last make_plan returned made
+        and io.write_stdout.calls.size == wording.output_count(made, asked.indexes))
   }
 
   // The clerk is only told that a record can't be filed if that's so, and the figures are true.
@@ -73,10 +90,12 @@ fn main() -> u8 {
   }
 
   // Once a manifest has been named, the exit code says what became of it, and no failure is silent.
-  claim if cli.read returned _ {
-    (result == 0) == (io.write_stdout returned _)
+  claim if last cli.read<Options> returned asked {
+    (result == 0) == (make_plan returned _ and io.write_stdout never failed)
       and (result == 1) == (make_plan failed _)
-      and (result != 2) == (manifest.parse returned _)
+      and (result != 2)
+        == (last manifest.parse returned given
+          and (asked.indexes is none or given.index.entries_per_page is none))
       and (result == 3) == (io.write_stdout failed _)
       and (result != 0) == (report_error called)
   }

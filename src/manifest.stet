@@ -82,18 +82,17 @@ pub fn SubmissionLimit.size(self) -> Limit { Limit { pages: @pages, bytes: @byte
 // A volume has to fit in a submission too, or it couldn't be filed.
 pub fn Manifest.max_volume(self) -> Limit { @volume_limit.combined_with(@submission_limit.size()) }
 
-// Any entry fits on an index page by itself.
-pub spec fn titles_fit(manifest: Manifest) -> Bool {
-  if manifest.index.lines_per_page is some(most) {
-    every document in manifest.documents { document.title_lines.size < most }
-  } else {
-    true
-  }
+// The index has room by lines, and any entry fits on a page by itself, even with a split's line.
+pub spec fn has_wrapped_titles(manifest: Manifest) -> Bool {
+  most = manifest.index.lines_per_page else return false
+  every document in manifest.documents { 1 <= document.title_lines.size < most }
 }
 
 // Titles are wrapped just once, so the lines that are printed are those that were given room.
 pub fn wrap_titles(take manifest: Manifest) -> Manifest {
-  claim if succeeds { titles_fit(result) }
+  claim if succeeds {
+    result.index.lines_per_page is none or has_wrapped_titles(result)
+  }
 
   width = manifest.index.title_width else return manifest
   lines_per_page = manifest.index.page_length()
@@ -112,7 +111,9 @@ pub fn wrap_titles(take manifest: Manifest) -> Manifest {
 
 // An unknown or repeated name is refused, since a misspelled limit would otherwise be no limit.
 pub fn parse(source: [u8]) -> Manifest {
-  claim if succeeds { titles_fit(result) }
+  claim if succeeds {
+    result.index.lines_per_page is none or has_wrapped_titles(result)
+  }
 
   wrap_titles(json.decode_strict<Manifest>(source))
 }

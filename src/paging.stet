@@ -4,8 +4,8 @@ part proofs/paging
 
 import ./manifest { Manifest }
 import ./rules {
-  bound_pages, has_every_page, is_in_series, listed_pages, listed_parts, page_count, pages_between,
-  pages_of_parts, total_pages,
+  all_are_fileable, all_parts, bound_pages, has_every_page, is_in_series, listed_pages,
+  listed_parts, page_count, pages_between, pages_of_parts, total_pages,
 }
 import ./volumes { Part, Volume }
 
@@ -139,13 +139,20 @@ pub fn beginnings(manifest: Manifest, volumes: [Volume]) -> List<Beginning> {
   found
 }
 
-fn own_entries(volume: Volume, number: Int, cover_page: i128) -> List<Entry> {
-  pages = first_pages(volume, cover_page)
-  List.filled_by(pages.size, at => Entry {
-    part: volume.parts[at],
-    volume: number,
-    page: pages[at],
-  })
+// Returns an entry for each part of the volume at this position.
+fn own_entries(manifest: Manifest, volumes: [Volume], covers: [i128], at: Size) -> List<Entry> {
+  proved require all_are_fileable(manifest, volumes), are_cover_pages(manifest, volumes, covers)
+  claim result.map(entry => entry.part) == volumes[at].parts
+  claim every entry in result { is_true_entry(manifest, volumes, entry) }
+
+  pages = first_pages(volumes[at], covers[at])
+  var entries = List<Entry>()
+  for place, part in volumes[at].parts {
+    proof part_follows_earlier_ones(volumes[at].parts, place)
+    entries.push(Entry { part, volume: at + 1, page: pages[place] })
+  }
+
+  entries
 }
 
 // Returns the entries of the index of the volume at this position.
@@ -155,15 +162,17 @@ pub fn index_entries(
   covers: [i128],
   at: Size,
 ) -> List<Entry> {
-  match manifest.index.lists {
-    :volume => own_entries(volumes[at], at + 1, covers[at])
-    :series => {
-      var entries = List<Entry>()
-      for other, volume in volumes {
-        entries.append(own_entries(volume, other + 1, covers[other]))
-      }
+  proved require at < volumes.size
+  proved require all_are_fileable(manifest, volumes), are_cover_pages(manifest, volumes, covers)
+  claim are_entries_of(manifest, volumes, at, result)
 
-      entries
-    }
+  if manifest.index.lists is :volume { return own_entries(manifest, volumes, covers, at) }
+  var entries = List<Entry>()
+  for other in 0..volumes.size {
+    invariant entries.map(entry => entry.part) == all_parts(volumes[..other])
+
+    entries.append(own_entries(manifest, volumes, covers, other))
   }
+
+  entries
 }

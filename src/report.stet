@@ -1,7 +1,7 @@
 // Writes a plan for the clerk, or its indexes. Documents, volumes and pages are counted from 1.
 import unicode
 import ./indexing
-import ./manifest { Manifest }
+import ./manifest { Manifest, has_wrapped_titles }
 import ./paging { Beginning, Entry }
 import ./rules { all_are_fileable, holds_only, has_every_page, is_true_front }
 import ./plan { Plan, SeriesPlan, is_valid_plan }
@@ -69,6 +69,8 @@ fn document_name(manifest: Manifest, document: Size) -> Text {
 }
 
 fn describe_pages(manifest: Manifest, part: Part) -> Text {
+  claim result == wording.pages_text(manifest, part)
+
   total = manifest.documents[part.document].page_bytes.size
   "({named_range("page", part.span.start, part.span.end)} of {total})"
 }
@@ -234,13 +236,11 @@ pub fn describe_plan(manifest: Manifest, plan: Plan) -> Text {
 
 // A document's number isn't shown, since gaps in the public ones would reveal sealed documents.
 fn entry_rows(manifest: Manifest, entry: Entry) -> List<List<Text>> {
-  var rows = List<List<Text>>()
-  for at, line in manifest.documents[entry.part.document].title_lines {
-    rows.push(
-      if at == 0 { ["", "{entry.volume}", "{entry.page}", line] } else { ["", "", "", line] }
-    )
-  }
+  claim if has_wrapped_titles(manifest) { wording.are_entry_rows(manifest, entry, result) }
 
+  lines = manifest.documents[entry.part.document].title_lines
+  var rows: List<List<Text>> = [["", "{entry.volume}", "{entry.page}", lines[0]]]
+  for at in 1..lines.size { rows.push(["", "", "", lines[at]]) }
   if entry.part.is_split(manifest) {
     rows.push(["", "", "", describe_pages(manifest, entry.part)])
   }
@@ -249,12 +249,25 @@ fn entry_rows(manifest: Manifest, entry: Entry) -> List<List<Text>> {
 }
 
 fn index_rows(manifest: Manifest, entries: [Entry]) -> List<List<Text>> {
+  claim if has_wrapped_titles(manifest) {
+    wording.are_index_rows(manifest, entries, result)
+      and result.size == 1 + indexing.lines_on(manifest, entries)
+  }
+
   var rows: List<List<Text>> = [["", "Volume", "Page", "Document"]]
   for entry in entries { rows.append(entry_rows(manifest, entry)) }
   rows
 }
 
 pub fn index_table(manifest: Manifest, entries: [Entry]) -> Text {
+  claim if has_wrapped_titles(manifest) {
+    any rows: List<List<Text>> {
+      wording.are_index_rows(manifest, entries, rows)
+        and rows.size == 1 + indexing.lines_on(manifest, entries)
+        and result == unicode.format_table(rows, alignments)
+    }
+  }
+
   in_columns(index_rows(manifest, entries))
 }
 
@@ -266,9 +279,16 @@ pub fn describe_index(
   covers: [i128],
   at: Size,
 ) -> Text {
+  proved require has_wrapped_titles(manifest), at < volumes.size
+  proved require all_are_fileable(manifest, volumes),
+    paging.are_cover_pages(manifest, volumes, covers)
+  claim wording.is_index_text(manifest, series.is_sealed, volumes, at, result)
+
   pages = indexing.paginate(manifest, paging.index_entries(manifest, volumes, covers, at))
   var text = ""
   for page, entries in pages {
+    invariant text == wording.index_pages_text(manifest, series.is_sealed, at, pages, page)
+
     if at > 0 or page > 0 { text.add(form_feed) }
     text.add("{title(series)} volume {at + 1}, index page {page + 1} of {pages.size}\n")
     text.add(index_table(manifest, entries))

@@ -1,14 +1,16 @@
 // The exact text that the clerk is to read, for the claims in report.stet and main.stet. None of
 // this runs. Sizes and page numbers are worked out again here from the manifest and the parts.
+import ./indexing { are_index_pages }
 import ./manifest { Manifest }
-import ./paging { Beginning, numbered_before }
+import ./paging { Beginning, Entry, numbered_before }
 import ./plan { Plan, SeriesPlan }
-import ./report { beginnings_table, contents_table }
+import ./report { beginnings_table, contents_table, index_table }
 import ./rules {
-  byte_count, front_bytes, front_pages, is_in_series, page_count, total_bytes, total_pages,
+  byte_count, entry_lines, front_bytes, front_pages, is_in_series, is_whole, page_count,
+  total_bytes, total_pages,
 }
 import ./submissions { Submission }
-import ./volumes { Part, TooLarge, Volume }
+import ./volumes { Part, Series, TooLarge, Volume }
 
 pub spec fn count_text(count: Int, one: [u8], several: [u8]) -> [u8] {
   decimal_with_commas(count) + " " + if count == 1 { one } else { several }
@@ -40,13 +42,16 @@ pub spec fn name_text(manifest: Manifest, document: Int) -> [u8] {
   "#" + signed_decimal(document + 1) + " " + listed.title
 }
 
+pub spec fn pages_text(manifest: Manifest, part: Part) -> [u8] {
+  listed = manifest.documents.get(part.document) else return []
+  pages = named_range_text("page", part.span.start + 1, part.span.end)
+  "(" + pages + " of " + signed_decimal(listed.page_bytes.size) + ")"
+}
+
 // Only a part that's less than its whole document says which pages it has.
 pub spec fn part_text(manifest: Manifest, part: Part) -> [u8] {
-  listed = manifest.documents.get(part.document) else return []
   name = name_text(manifest, part.document)
-  if part.span.end - part.span.start == listed.page_bytes.size { return name }
-  pages = named_range_text("page", part.span.start + 1, part.span.end)
-  name + " (" + pages + " of " + signed_decimal(listed.page_bytes.size) + ")"
+  if is_whole(manifest, part) { name } else { name + " " + pages_text(manifest, part) }
 }
 
 spec fn has_cells(row: [Text], first: [u8], second: [u8], third: [u8]) -> Bool {
@@ -166,6 +171,93 @@ pub spec fn plan_text(manifest: Manifest, plan: Plan) -> [u8] {
     (true, false) => public
     (false, true) => sealed
     (false, false) => []
+  }
+}
+
+// The rows are the title's lines, with the volume and page on the first, and then a split's pages.
+pub spec fn are_entry_rows(manifest: Manifest, entry: Entry, rows: [List<Text>]) -> Bool {
+  listed = manifest.documents.get(entry.part.document) else return false
+  title = listed.title_lines
+  is_split = not is_whole(manifest, entry.part)
+  title.size > 0
+    and rows.size == title.size + (if is_split { 1 } else { 0 })
+    and has_cells(rows[0], signed_decimal(entry.volume), signed_decimal(entry.page), title[0])
+    and (every at in 1..title.size { has_cells(rows[at], "", "", title[at]) })
+    and (if is_split {
+      has_cells(rows[title.size], "", "", pages_text(manifest, entry.part))
+    })
+}
+
+// The rows are the headings, and then those of each entry in order.
+pub spec fn are_index_rows(manifest: Manifest, entries: [Entry], rows: [List<Text>]) -> Bool {
+  last =
+    entries.last() else return rows.size == 1 and has_cells(rows[0], "Volume", "Page", "Document")
+  start = rows.size - entry_lines(manifest, last.part)
+  0 <= start <= rows.size
+    and are_index_rows(manifest, entries[..entries.size - 1], rows[..start])
+    and are_entry_rows(manifest, last, rows[start..])
+}
+
+// A form feed comes before every page but the first volume's first.
+spec fn index_page_text(
+  manifest: Manifest,
+  sealed: Bool,
+  volume: Int,
+  pages: [List<Entry>],
+  at: Int,
+) -> [u8] {
+  entries = pages.get(at) else return []
+  form_feed: [u8] = if volume == 0 and at == 0 { "" } else { "\u{c}" }
+  form_feed
+    + (series_word(sealed) + " volume " + signed_decimal(volume + 1))
+    + (", index page " + signed_decimal(at + 1) + " of " + signed_decimal(pages.size) + "\n")
+    + index_table(manifest, entries)
+}
+
+pub spec fn index_pages_text(
+  manifest: Manifest,
+  sealed: Bool,
+  volume: Int,
+  pages: [List<Entry>],
+  count: Int,
+) -> [u8] {
+  range_list(0, count).flat_map(at => index_page_text(manifest, sealed, volume, pages, at))
+}
+
+// The text is every page of the index of the volume at this position.
+pub spec fn is_index_text(
+  manifest: Manifest,
+  sealed: Bool,
+  volumes: [Volume],
+  at: Int,
+  text: [u8],
+) -> Bool {
+  any pages: List<List<Entry>> {
+    are_index_pages(manifest, volumes, at, pages)
+      and text == index_pages_text(manifest, sealed, at, pages, pages.size)
+  }
+}
+
+// The output is written in pieces: the whole plan, or else one volume's index after another.
+pub spec fn is_output(
+  manifest: Manifest,
+  plan: Plan,
+  indexes: Series?,
+  piece: Int,
+  text: [u8],
+) -> Bool {
+  match indexes {
+    none => piece == 0 and text == plan_text(manifest, plan)
+    some(:public) => is_index_text(manifest, false, plan.public.volumes, piece, text)
+    some(:sealed) => is_index_text(manifest, true, plan.sealed.volumes, piece, text)
+  }
+}
+
+pub spec fn output_count(plan: Plan, indexes: Series?) -> Int {
+  match indexes {
+    none => 1
+    some(:public) => plan.public.volumes.size
+    some(:sealed) => plan.sealed.volumes.size
   }
 }
 
