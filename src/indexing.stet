@@ -27,9 +27,7 @@ pub fn measure(manifest: Manifest, parts: [Part]) -> IndexSize {
   claim is_index_of(manifest, result, parts)
 
   var index = IndexSize {}
-  for at, part in parts {
-    invariant is_index_of(manifest, index, parts[..at])
-
+  for part in parts {
     index = index.plus_entry(manifest, part.document, part.is_split(manifest))
   }
 

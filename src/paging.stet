@@ -4,8 +4,8 @@ part proofs/paging
 
 import ./manifest { Manifest }
 import ./rules {
-  all_are_fileable, all_parts, bound_pages, has_every_page, is_in_series, listed_pages,
-  listed_parts, page_count, pages_between, pages_of_parts, total_pages,
+  all_are_fileable, bound_pages, has_every_page, is_in_series, listed_pages, listed_parts,
+  page_count, pages_between, pages_of_parts, total_pages,
 }
 import ./volumes { Part, Volume }
 
@@ -169,8 +169,6 @@ pub fn index_entries(
   if manifest.index.lists is :volume { return own_entries(manifest, volumes, covers, at) }
   var entries = List<Entry>()
   for other in 0..volumes.size {
-    invariant entries.map(entry => entry.part) == all_parts(volumes[..other])
-
     entries.append(own_entries(manifest, volumes, covers, other))
   }
 

@@ -273,10 +273,6 @@ fn whole_documents(manifest: Manifest, series: Series) -> List<Part> {
 
   var parts = List<Part>()
   for document, listed in manifest.documents {
-    invariant pages_of_parts(parts) == listed_pages(manifest.documents, series.is_sealed, document)
-    invariant every part in parts { is_true_part(manifest, part) }
-    invariant has_one_part_each(manifest, series.is_sealed, document, parts)
-
     if listed.sealed == series.is_sealed {
       bytes = listed.page_bytes.sum(page => i128(page))
       parts.push(Part { document, span: Span { start: 0, end: listed.page_bytes.size, bytes } })
@@ -350,10 +346,10 @@ fn fill_with_series_index(manifest: Manifest, series: Series) -> List<Volume> {
 
   var reserved = whole_documents(manifest, series)
   proof an_entry_each_is_unavoidable(manifest, sealed, reserved)
-  proof no_more_parts_than_pages(reserved)
   loop {
-    invariant covers_series(manifest, sealed, reserved) and reserved.size <= pages
     invariant is_unavoidable_index(manifest, sealed, reserved)
+
+    // No part that has an entry is ever given up, so the next round has at least as many.
     invariant needs_every_part(manifest, sealed, reserved)
     decreases pages - reserved.size
 

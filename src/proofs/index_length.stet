@@ -51,15 +51,9 @@ proof fn parts_follow_their_pages(parts: [Part]) {
     (earlier, last) = (parts[..parts.size - 1], parts[parts.size - 1])
     previous = parts[parts.size - 2]
     (pages, before) = (pages_of_parts(parts), pages_of_parts(earlier))
-    prove pages == before + pages_between(last.document, last.span.start, last.span.end)
-    prove before
-      == pages_of_parts(earlier[..earlier.size - 1])
-        + pages_between(previous.document, previous.span.start, previous.span.end)
-    prove every at in 0..before.size { before[at] == pages[at] }
     parts_follow_their_pages(earlier)
     prove pages[before.size] == (Int(last.document), Int(last.span.start))
     prove pages[before.size - 1] == (Int(previous.document), previous.span.end - 1)
-    prove precedes(previous, last)
   }
 }
 
@@ -73,12 +67,10 @@ proof fn only_part_is_whole(manifest: Manifest, sealed: Bool, parts: [Part], at:
     == pieces_of(parts[..at], document) + 1 + pieces_of(parts[at + 1..], document)
   if is_whole(manifest, parts[at]) {
     prove every part in parts[..at] { part.document != document }
-    prove every part in parts[at + 1..] { part.document != document }
   } else {
     missing = if span.start > 0 { 0 } else { span.end }
     part_is_in_series(manifest, sealed, parts, at)
     page_is_listed(manifest.documents, manifest.documents.size, document, missing)
-    page_has_a_part(parts, document, missing)
   }
 }
 
@@ -108,14 +100,7 @@ proof fn fewer_entries_end_no_later(manifest: Manifest, few: [Part], many: [Part
   if few.last() is some(last) {
     prove 1 <= pieces_of(few, last.document) <= pieces_of(many, last.document)
     other = many[many.size - 1]
-    prove last.document <= other.document
     rest = if last.document == other.document { few[..few.size - 1] } else { few }
-    prove if last.document < other.document { pieces_of(few, other.document) == 0 }
-    prove every document: Int {
-      pieces_of(rest, document) <= pieces_of(many[..many.size - 1], document)
-    } by {
-      prove pieces_of(few, document) <= pieces_of(many, document)
-    }
 
     fewer_entries_end_no_later(manifest, rest, many[..many.size - 1])
   }
@@ -128,6 +113,8 @@ proof fn fewer_parts_end_no_later(manifest: Manifest, sealed: Bool, few: [Part],
   claim if few.size == many.size { splits_no_more(many, few) }
 
   listed_pages_ascend(manifest.documents, sealed, manifest.documents.size)
+
+  // Both are in the documents' order.
   parts_follow_their_pages(few)
   parts_follow_their_pages(many)
   prove every at in 0..few.size {
@@ -136,6 +123,7 @@ proof fn fewer_parts_end_no_later(manifest: Manifest, sealed: Bool, few: [Part],
     only_part_is_whole(manifest, sealed, few, at)
   }
 
+  // A document that's split in the few is split in the many, so it has the extra line there too.
   prove every at in 0..many.size {
     is_whole(manifest, many[at]) == (pieces_of(many, many[at].document) <= 1)
   } by {

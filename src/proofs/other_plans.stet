@@ -149,10 +149,7 @@ proof fn filing_has_room(
   parts_add_up(other)
   if manifest.index.lists is :series {
     volumes_are_division(manifest, sealed, layout(manifest, all_parts(other)).pages, other)
-    prove is_attempt(manifest, sealed, all_parts(other))
   }
-
-  volumes_are_division(manifest, sealed, index_pages, other)
 }
 
 spec fn is_unavoidable_index(manifest: Manifest, sealed: Bool, parts: [Part]) -> Bool {
@@ -171,9 +168,6 @@ proof fn each_document_has_a_part(manifest: Manifest, sealed: Bool, parts: [Part
   require covers_series(manifest, sealed, parts)
   claim every document: Int {
     if is_in_series(manifest, sealed, document) { pieces_of(parts, document) >= 1 }
-  } by {
-    page_is_listed(manifest.documents, manifest.documents.size, document, 0)
-    page_has_a_part(parts, document, 0)
   }
 }
 
