@@ -2,7 +2,8 @@
 
 A command that divides a long court record into volumes and submissions under page and size limits,
 with room for a cover and an index in every volume. It prints the assembly plan, and the volume and
-page where each document begins. It reads only the manifest, and never the documents themselves.
+page where each document begins, or else the indexes, ready to file. It reads only the manifest, and
+never the documents themselves.
 
     stet build -o tmp/volumes
     tmp/volumes examples/appeal.json
@@ -19,8 +20,8 @@ That prints [examples/appeal.txt](examples/appeal.txt), which has this for each 
 
 The plan's last section names the sealed documents, if there are any, so don't publish it.
 
-The exit code is 0 for a plan, 1 if the record can't be divided to fit, 2 for a mistake in the
-manifest or the command line, and 3 if the plan couldn't be written out.
+The exit code is 0 for a plan or indexes, 1 if either series can't be divided to fit, 2 for a
+mistake in the manifest or the command line, and 3 if the output couldn't be written.
 
 ## The manifest
 
@@ -43,6 +44,8 @@ manifest or the command line, and 3 if the plan couldn't be written out.
 | `submission_limit` | Optional. The most `pages`, `bytes` or `volumes` in one submission. |
 | `cover` | The size of each volume's cover. |
 | `index` | Each document, or each part of a split one, takes one entry. With `"lists": "volume"` an index lists its own volume. With `"series"` it lists the whole public or sealed series, so each split lengthens every index. |
+| `index.entries_per_page` | Every entry takes the same room, whatever its title. Such an index can't be printed. |
+| `index.lines_per_page`, `index.title_width` | Both, in place of `entries_per_page`. Each entry takes just the lines that are printed for it. |
 | `page_numbers` | Optional. With `"volume"`, the default, each volume's pages are numbered from 1. With `"series"`, they run on through the public or the sealed volumes. |
 | `documents` | In the record's order. Each needs a `title`, `sealed`, and the size of each page in `page_bytes`. |
 | `break_after` | Optional. The document's own pages, counted from 1, after which it may be split. |
@@ -51,23 +54,38 @@ manifest or the command line, and 3 if the plan couldn't be written out.
 Every number is a whole number, at least 1. A name that's unknown or repeated is refused. The plan
 adds up the sizes that you give, so leave a margin if merging files makes them larger.
 
+## The indexes
+If the manifest gives `lines_per_page` and `title_width`, `--indexes public` or `--indexes sealed`
+prints every index page of that series in place of the plan, with a form feed between pages:
+
+    Public volume 2, index page 1 of 1
+      Volume  Page  Document
+           2     3  Trial transcript
+                    (pages 6-14 of 14)
+           2    12  Judgment
+
+A title is wrapped at spaces to `title_width` code points, and a longer word is cut. It has to take
+fewer lines than `lines_per_page`, since each part of a split document has one more. An entry is
+never divided between pages, and the two headings don't count as lines. The public indexes show
+nothing of the sealed documents, so they can be published.
+
 ## How it chooses
 Each document is split into as few parts as possible. Among those plans, it takes one with the
 fewest volumes. It then fills each submission in turn.
 
-With an index of the series, it packs the record again whenever splits lengthen the index. So at
-worst, the time is the record's pages times the index's. A million pages take about 2 s if the index
+With an index of the series, it splits the documents again whenever splits lengthen the index. So at
+worst, the time is the record's pages times the index's. A million pages take about 1 s if the index
 grows by 400 pages, one at a time. A record of 20,000 documents that's contrived to do that 20,000
-times takes over 20 s.
+times takes about 7 s. Indexes are written a volume at a time, and 400 MB of them take under 2 s.
 
 ## What's proved
-The proofs start from the manifest as it was read.
+The proofs start from the manifest as it was read, with its titles wrapped.
 
 **Every plan,** in the terms of [src/rules.stet](src/rules.stet):
 - Every page appears exactly once, in order within its public or sealed series.
 - A sealed page is never in a public volume, nor a public page in a sealed one.
-- Each volume fits the limits with its cover and index included, and the index has room for every
-  entry.
+- Each volume fits the limits with its cover and index included, and the index has just the pages
+  that its entries fill.
 - A document that fits in one volume is never split. No other way to file the series has any
   document in fewer parts, or a shorter index of the series. So a document is only split if no plan
   could keep it whole.
@@ -75,34 +93,47 @@ The proofs start from the manifest as it was read.
 - Every volume is in exactly one submission, in order, and each submission fits its limits. A new
   one is only begun if the next volume doesn't fit in the last.
 - The list of beginnings has each document of the series once, in order, with the volume and page
-  that hold its first page.
+  that hold its first page, with either kind of page numbers.
 
 **A refusal.** A record is refused only if there's no way to file it. The pages that the message
 names have no permitted break between them, and don't fit beside the cover and an index of the
 stated length. That length isn't overstated: however the series is split, until each part fits or
-has no break left, the index has at least that many entries. The size that the message says the
-pages need is true, and so is the limit.
+has no break left, the index has at least that many entries and pages. The size that the message
+says the pages need is true, and so is the limit.
+
+**Each printed index:**
+- It has exactly the pages that the plan reserves for it. None is empty or has too many lines, and a
+  new one is only begun if the next entry doesn't fit on the last.
+- It lists each part that it covers once, in order, with the volume and page that hold the part's
+  first page. So a public index lists no sealed document.
 
 **The printing,** in the terms of [src/wording.stet](src/wording.stet):
-- Apart from the help, all that's sent to standard output is one whole plan. Once the command
-  line has been read, the exit code is 0 just when that was written, 1 just when the record was
-  refused, 2 just when the manifest couldn't be read, and 3 just when writing failed.
+- Apart from the help, all that's sent to standard output is one whole plan, or the index of
+  each volume of the chosen series, in order. Once the command line has been read, the exit code is
+  0 just when all that was written, 1 just when the record was refused, 2 just when the manifest
+  couldn't be read or `--indexes` was used with `entries_per_page`, and 3 just when writing failed.
 - A volume that has a sealed page is headed SEALED, and is in a SEALED submission and section.
 - Every number in a heading, and every cell of a table, is the plan's. The proof stops where a
   table's cells go to the library that lines them up, and goes on with the text that it returns.
   It assumes that making a table finishes.
 
-**Planning ends,** with either kind of index. It can't crash, unless memory runs out or a total
+**Planning ends,** with any kind of index. It can't crash, unless memory runs out or a total
 overflows. The totals are checked at run time. By a hand calculation, not a proof, none can overflow
 on a record of fewer than a billion pages.
 
 ## What's only tested
 - The plan has the fewest volumes. It's compared with a model that tries every division of records
   of up to 9 pages. A second model checks the counts of parts and volumes on records of up to about
-  200 pages, with either kind of index, including those where one split forces the next.
+  200 pages, including those where one split forces the next. Both try an index of the volume and of
+  the series, with room by entries and by lines.
+- Where a title's lines break, which is compared with a model. It's proved that the wrapping makes
+  no line too wide, and keeps every character but spaces, in order.
 - Reading the manifest, and refusing one that has a mistake.
 - Lining up a table's columns and replacing the control characters in a title. Tests assemble
   generated records from the printed plan, and a script does so for a million pages. Planning that
   takes about a tenth of a second.
 - A refusal's message reaches standard error, and printing finishes without a crash.
 - The public section doesn't depend on a sealed document's title or size.
+- The public indexes are the same, byte for byte, with the sealed documents left out.
+- The indexes' finished text agrees with the printed plan. A script types them again from the plan
+  of a million pages.
