@@ -1,7 +1,11 @@
 # Notes
 
 ## Open questions
-None.
+- What should the public index say of a public document that's attached to a sealed paper? The
+  ticket gives every attachment an "attached to" line, but that one would publish a sealed paper's
+  volume and page, against rule 10. Even a vaguer line, or room for one, would show that the paper
+  exists. So for now that entry has no such line, none is reserved, and none counts toward its
+  title's limit. The plan, which is for the clerk alone, still says `(attached to #3)`.
 
 ## Rules that must always hold
 1. Every page appears exactly once, in order within its public or sealed series.
@@ -17,6 +21,7 @@ None.
 9. An index lists each part that it covers once, in order, with the volume and page where I'll find
    it.
 10. Printed public indexes are the same as if the manifest had no sealed documents.
+11. The volume and page in an "attached to" line are where I'll find that paper's first page.
 
 ## Other rules
 - The manifest has to say whether an index lists its own volume or its series. There's no default.
@@ -44,10 +49,12 @@ None.
 - A document's number (#3) is its place in the manifest, counting sealed ones. Titles may repeat.
   In a message about the manifest's own text, `documents[2]` counts from 0, as JSON does.
 - With `entries_per_page`, every index entry takes the same room, however long its title. With
-  `lines_per_page`, it takes its wrapped title's lines, and one more for a part of a split document.
-  A partly filled index page costs as many bytes as a full one.
-- A title that wraps to `lines_per_page` lines or more is a mistake, even if its document is never
-  split, or is in the series that isn't being printed.
+  `lines_per_page`, it takes its wrapped title's lines, one more for a part of a split document, and
+  one more for an "attached to" line. A partly filled index page costs as many bytes as a full one.
+- A title that takes `lines_per_page` lines or more, counting any "attached to" line, is a mistake,
+  even if its document is never split, or is in the series that isn't being printed.
+- A paper may be in the other series from its attachment. If the paper is split, the "attached to"
+  line points to its first part.
 - A title is wrapped as it's written, before control characters are replaced. So a tab or a no-break
   space doesn't part words, and a combining or invisible mark counts as a character.
 - `entries_per_page`, `lines_per_page`, `title_width` and `page_numbers` can't be `null`.
