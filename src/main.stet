@@ -36,6 +36,11 @@ fn describe_mistake(source: [u8], mistake: json.Error) -> Text {
   "line {source.first_items(offset).count(byte => byte == '\n') + 1}: {message}"
 }
 
+fn describe_bad_attachment(mistake: manifest.NoEarlierPaper) -> Text {
+  "\"documents[{mistake.document}].attached_to\": #{mistake.document + 1} {mistake.title} "
+    + "is attached to #{mistake.attached_to}, which isn't an earlier document"
+}
+
 fn describe_long_title(mistake: manifest.TitleTooLong) -> Text {
   "\"documents[{mistake.document}].title\": #{mistake.document + 1} {mistake.title} "
     + "wraps to {mistake.lines.with_noun("line")}, "
@@ -108,6 +113,7 @@ fn main() -> u8 {
   record = manifest.parse(source) catch e {
     message = match e {
       json.Error(mistake) => describe_mistake(source, mistake)
+      manifest.NoEarlierPaper(mistake) => describe_bad_attachment(mistake)
       manifest.TitleTooLong(mistake) => describe_long_title(mistake)
     }
 

@@ -26,14 +26,24 @@ fn run_edited(from: Str, to: Str) -> CommandResult {
   run_command("-", input: small_record.replace(from, to))
 }
 
-// A document whose pages are 1,000 bytes each.
-fn listed(title: Str, pages: Size, sealed: Bool = false, breaks: Bool = false) -> Text {
-  contents = "\"page_bytes\": {List.filled(pages, 1000)}, \"break_anywhere\": {breaks}"
+// A document whose pages are all the same size.
+fn listed(
+  title: Str,
+  pages: Size,
+  sealed: Bool = false,
+  breaks: Bool = false,
+  bytes: Int = 1000,
+) -> Text {
+  contents = "\"page_bytes\": {List.filled(pages, bytes)}, \"break_anywhere\": {breaks}"
   "\{\"title\": \"{title}\", \"sealed\": {sealed}, {contents}}"
 }
 
-fn record_with(settings: [Str], documents: [Text]) -> Text {
-  cover = `"cover": {"pages": 1, "bytes": 400}`
+fn attached_to(paper: Int, document: Str) -> Text {
+  "{document.trim_suffix("}")}, \"attached_to\": {paper}}"
+}
+
+fn record_with(settings: [Str], documents: [Text], cover_bytes: Int = 400) -> Text {
+  cover = "\"cover\": \{\"pages\": 1, \"bytes\": {cover_bytes}}"
   "\{{settings.join(", ")}, {cover}, \"documents\": [{documents.join(", ")}]}"
 }
 
@@ -597,5 +607,87 @@ test "indexes that can't be delivered are a failure" with scenarios {
     process = start_command("--indexes public record.json")
     process.close_output()
     expect process.wait_for_exit(1m) == 3
+  })
+}
+
+// A volume has 10 pages, its cover has 50 bytes, and each page of its index has 20.
+fn ten_page_record(index: Str, documents: [Text], page_numbers: Str = "volume") -> Text {
+  numbering = "\"page_numbers\": \"{page_numbers}\""
+  whole_index = "\"index\": \{{index}, \"bytes_per_page\": 20}"
+  record_with([`"volume_limit": {"pages": 10}`, numbering, whole_index], documents, cover_bytes: 50)
+}
+
+fn lined_index(lines_per_page: Int, lists: Str = "volume") -> Text {
+  "\"lists\": \"{lists}\", \"lines_per_page\": {lines_per_page}, \"title_width\": 24"
+}
+
+test "a document can only be attached to an earlier one" with scenarios {
+  input = ten_page_record(lined_index(8), [
+    listed("Motion to compel", 4),
+    attached_to(1, listed("Exhibit A", 2)),
+    listed("Order", 1),
+  ])
+  with_tool(() => {
+    expect run_command("-", input: input).exit_code == 0
+    for paper in [2, 3, 4, Int.max_value()] {
+      expect run_command("-", input: input.replace(`to": 1`, "to\": {paper}")) == refusal(
+        `"documents[1].attached_to": `
+          + "#2 Exhibit A is attached to #{paper}, which isn't an earlier document"
+      )
+    }
+
+    for value in ["0", "-1", "null", "1.5", `"1"`, `"#1"`, "true", "[1]", "9223372036854775808"] {
+      refused = run_command("-", input: input.replace(`to": 1`, "to\": {value}"))
+      expect refused.exit_code == 2 and refused.stdout == ""
+      expect refused.stderr.starts_with(`volumes: line 1: "documents[1].attached_to": `)
+    }
+  })
+}
+
+test "the list of beginnings names a paper, and an entry's room by count is the same"
+    with scenarios {
+  input = ten_page_record(`"lists": "volume", "entries_per_page": 3`, [
+    listed("Financial affidavit", 1, sealed: true, bytes: 100),
+    listed("Motion to compel", 4, bytes: 100),
+    attached_to(2, listed("Exhibit A", 2, bytes: 100)),
+    attached_to(2, listed("Exhibit B", 2, bytes: 100)),
+  ])
+  expected = """
+    == Public series: 1 volume in 1 submission ==
+
+    -- Public submission 1: volume 1, 10 pages, 870 bytes --
+
+    Public volume 1: 10 pages, 870 bytes
+      Pages  Bytes  Contents
+          1     50  Cover
+          2     20  Index, 3 entries
+        3-6    400  #2 Motion to compel
+        7-8    200  #3 Exhibit A
+       9-10    200  #4 Exhibit B
+
+    Where each public document begins
+      Volume  Page  Document
+           1     3  #2 Motion to compel
+           1     7  #3 Exhibit A (attached to #2)
+           1     9  #4 Exhibit B (attached to #2)
+
+    == SEALED series: 1 volume in 1 submission ==
+
+    -- SEALED submission 1: volume 1, 3 pages, 170 bytes --
+
+    SEALED volume 1: 3 pages, 170 bytes
+      Pages  Bytes  Contents
+          1     50  Cover
+          2     20  Index, 1 entry
+          3    100  #1 Financial affidavit
+
+    Where each sealed document begins
+      Volume  Page  Document
+           1     3  #1 Financial affidavit
+
+    """
+
+  with_tool(() => {
+    expect run_command("-", input: input) == CommandResult { stdout: expected }
   })
 }

@@ -53,6 +53,8 @@ pub data Document {
   // The pages after which it may be split, counted from 1.
   break_after: Set<Int> = Set(),
   break_anywhere: Bool = false,
+  // The number of the paper that it came with, counted from 1.
+  attached_to: Positive? = none,
   // The title as wrap_titles wrapped it. It's empty if the index has no title_width.
   title_lines: List<Text> = [],
 }
@@ -62,7 +64,14 @@ pub data Document {
 
 pub Manifest is Json
 pub Index is Json { null_is_none = false }
-pub Document is Json { skip title_lines }
+
+pub Document is Json {
+  skip title_lines
+  null_is_none = false
+}
+
+// An attachment whose paper isn't an earlier document.
+pub data NoEarlierPaper { document: Size, title: Title, attached_to: Positive }
 
 // A title that leaves no room on an index page for the line that a split would add.
 pub data TitleTooLong { document: Size, title: Title, lines: Size, lines_per_page: Positive }
@@ -81,6 +90,22 @@ pub fn SubmissionLimit.size(self) -> Limit { Limit { pages: @pages, bytes: @byte
 
 // A volume has to fit in a submission too, or it couldn't be filed.
 pub fn Manifest.max_volume(self) -> Limit { @volume_limit.combined_with(@submission_limit.size()) }
+
+pub spec fn has_earlier_papers(manifest: Manifest) -> Bool {
+  every document, listed in manifest.documents {
+    if listed.attached_to is some(number) { 1 <= number < document + 1 }
+  }
+}
+
+fn check_attachments(manifest: Manifest) {
+  claim succeeds == has_earlier_papers(manifest)
+
+  for document, listed in manifest.documents {
+    if listed.attached_to is some(attached_to) and attached_to > document {
+      fail NoEarlierPaper { document, title: listed.title, attached_to }
+    }
+  }
+}
 
 // The index has room by lines, and any entry fits on a page by itself, even with a split's line.
 pub spec fn has_wrapped_titles(manifest: Manifest) -> Bool {
@@ -111,9 +136,12 @@ pub fn wrap_titles(take manifest: Manifest) -> Manifest {
 
 // An unknown or repeated name is refused, since a misspelled limit would otherwise be no limit.
 pub fn parse(source: [u8]) -> Manifest {
+  claim if succeeds { has_earlier_papers(result) }
   claim if succeeds {
     result.index.lines_per_page is none or has_wrapped_titles(result)
   }
 
-  wrap_titles(json.decode_strict<Manifest>(source))
+  manifest = json.decode_strict<Manifest>(source)
+  check_attachments(manifest)
+  wrap_titles(manifest)
 }

@@ -113,12 +113,20 @@ fn contents_rows(manifest: Manifest, volume: Volume, cover_page: i128) -> List<L
   rows
 }
 
+fn describe_beginning(manifest: Manifest, document: Size) -> Text {
+  claim result == wording.beginning_text(manifest, document)
+
+  name = document_name(manifest, document)
+  paper = manifest.documents[document].attached_to else return name
+  "{name} (attached to #{paper})"
+}
+
 fn beginning_rows(manifest: Manifest, beginnings: [Beginning]) -> List<List<Text>> {
   claim wording.are_beginning_rows(manifest, beginnings, result)
 
   var rows: List<List<Text>> = [["", "Volume", "Page", "Document"]]
   for beginning in beginnings {
-    name = document_name(manifest, beginning.document)
+    name = describe_beginning(manifest, beginning.document)
     rows.push(["", "{beginning.volume}", "{beginning.page}", name])
   }
 
@@ -196,7 +204,7 @@ fn add_submission(
   }
 }
 
-// This names nothing from the other series, so the public section has no sealed titles.
+// Of the other series, this gives only papers' numbers, so the public section has no sealed titles.
 fn series_section(manifest: Manifest, series: Series, plan: SeriesPlan) -> Text {
   proved require is_valid_plan(manifest, series.is_sealed, plan)
   claim result == wording.series_text(manifest, series.is_sealed, plan)

@@ -99,6 +99,12 @@ pub spec fn are_contents_rows(
     and every at in 0..volume.parts.size { is_part_row(manifest, volume, before, at, rows[3 + at]) }
 }
 
+pub spec fn beginning_text(manifest: Manifest, document: Int) -> [u8] {
+  listed = manifest.documents.get(document) else return []
+  paper = listed.attached_to else return name_text(manifest, document)
+  name_text(manifest, document) + " (attached to #" + signed_decimal(paper) + ")"
+}
+
 // The rows are the headings, and then each beginning in order.
 pub spec fn are_beginning_rows(
   manifest: Manifest,
@@ -112,7 +118,7 @@ pub spec fn are_beginning_rows(
         rows[1 + at],
         signed_decimal(beginning.volume),
         signed_decimal(beginning.page),
-        name_text(manifest, beginning.document),
+        beginning_text(manifest, beginning.document),
       )
     }
 }
