@@ -8,7 +8,9 @@ pub data IndexSize { entries: Size = 0, pages: Size = 0, last_page_lines: Int = 
 
 fn entry_lines(manifest: Manifest, document: Size, is_split: Bool) -> Size {
   if manifest.index.lines_per_page is none { return 1 }
-  manifest.documents[document].title_lines.size + if is_split { 1 } else { 0 }
+  manifest.documents[document].title_lines.size
+    + (if is_split { 1 } else { 0 })
+    + (if manifest.cited_paper(document) is not none { 1 } else { 0 })
 }
 
 // Adds the entry for a document, or for one part of it. An entry is never divided between pages.

@@ -42,8 +42,9 @@ fn describe_bad_attachment(mistake: manifest.NoEarlierPaper) -> Text {
 }
 
 fn describe_long_title(mistake: manifest.TitleTooLong) -> Text {
+  extra = if mistake.cites_paper { " and has one more for attached_to" } else { "" }
   "\"documents[{mistake.document}].title\": #{mistake.document + 1} {mistake.title} "
-    + "wraps to {mistake.lines.with_noun("line")}, "
+    + "wraps to {mistake.lines.with_noun("line")}{extra}, "
     + "but must take fewer than lines_per_page, which is {mistake.lines_per_page}"
 }
 

@@ -691,3 +691,54 @@ test "the list of beginnings names a paper, and an entry's room by count is the 
     expect run_command("-", input: input) == CommandResult { stdout: expected }
   })
 }
+
+test "an attachment's line takes room, and can move it to the next volume" with scenarios {
+  input = ten_page_record(lined_index(4), [
+    listed("Motion to compel", 4, bytes: 100),
+    attached_to(1, listed("Exhibit A", 2, bytes: 100)),
+    attached_to(1, listed("Exhibit B", 2, bytes: 100)),
+  ])
+  expected = """
+    == Public series: 2 volumes in 1 submission ==
+
+    -- Public submission 1: volumes 1-2, 12 pages, 940 bytes --
+
+    Public volume 1: 8 pages, 670 bytes
+      Pages  Bytes  Contents
+          1     50  Cover
+          2     20  Index, 2 entries
+        3-6    400  #1 Motion to compel
+        7-8    200  #2 Exhibit A
+
+    Public volume 2: 4 pages, 270 bytes
+      Pages  Bytes  Contents
+          1     50  Cover
+          2     20  Index, 1 entry
+        3-4    200  #3 Exhibit B
+
+    Where each public document begins
+      Volume  Page  Document
+           1     3  #1 Motion to compel
+           1     7  #2 Exhibit A (attached to #1)
+           2     3  #3 Exhibit B (attached to #1)
+
+    """
+
+  with_tool(() => {
+    expect run_command("-", input: input) == CommandResult { stdout: expected }
+  })
+}
+
+test "an attachment's line counts as one of its title's" with scenarios {
+  documents = [
+    listed("Motion to compel", 4),
+    attached_to(1, listed("Exhibit B, the construction contract", 2)),
+  ]
+  with_tool(() => {
+    expect run_command("-", input: ten_page_record(lined_index(4), documents)).exit_code == 0
+    expect run_command("-", input: ten_page_record(lined_index(3), documents)) == refusal(
+      `"documents[1].title": #2 Exhibit B, the construction contract wraps to 2 lines and has one `
+        + "more for attached_to, but must take fewer than lines_per_page, which is 3"
+    )
+  })
+}

@@ -1,6 +1,7 @@
 // The manifest: what the clerk says about her record and the court's limits.
 import json { Json }
 import unicode
+import ./rules
 import ./sizes { Limit, Positive }
 import ./wrapping { wrap }
 
@@ -74,7 +75,13 @@ pub Document is Json {
 pub data NoEarlierPaper { document: Size, title: Title, attached_to: Positive }
 
 // A title that leaves no room on an index page for the line that a split would add.
-pub data TitleTooLong { document: Size, title: Title, lines: Size, lines_per_page: Positive }
+pub data TitleTooLong {
+  document: Size,
+  title: Title,
+  lines: Size,
+  cites_paper: Bool,
+  lines_per_page: Positive,
+}
 
 // Unlike is_blank, this also looks past direction marks, soft hyphens and the like.
 fn is_visible(text: Str) -> Bool {
@@ -107,10 +114,22 @@ fn check_attachments(manifest: Manifest) {
   }
 }
 
+// The position of the paper that a document's index entries point to, in an "attached to" line.
+// Public indexes are published, so they have no such line for a sealed paper, and no room for one.
+pub fn Manifest.cited_paper(self, document: Size) -> Int? {
+  require document < @documents.size
+  claim result == rules.cited_paper(self, document)
+
+  paper = (try @documents[document].attached_to) - 1
+  if @documents[document].sealed or @documents.get(paper)?.sealed == false { paper } else { none }
+}
+
 // The index has room by lines, and any entry fits on a page by itself, even with a split's line.
 pub spec fn has_wrapped_titles(manifest: Manifest) -> Bool {
   most = manifest.index.lines_per_page else return false
-  every document in manifest.documents { 1 <= document.title_lines.size < most }
+  every document, listed in manifest.documents {
+    1 <= listed.title_lines.size < most - rules.attachment_lines(manifest, document)
+  }
 }
 
 // Titles are wrapped just once, so the lines that are printed are those that were given room.
@@ -124,8 +143,9 @@ pub fn wrap_titles(take manifest: Manifest) -> Manifest {
   for document in 0..manifest.documents.size {
     title = manifest.documents[document].title
     lines = wrap(title, width)
-    if lines.size >= lines_per_page {
-      fail TitleTooLong { document, title, lines: lines.size, lines_per_page }
+    cites_paper = manifest.cited_paper(document) is not none
+    if lines.size + (if cites_paper { 1 } else { 0 }) >= lines_per_page {
+      fail TitleTooLong { document, title, lines: lines.size, cites_paper, lines_per_page }
     }
 
     manifest.documents[document].title_lines = lines

@@ -11,13 +11,15 @@ fn amounts(fields: [(Str, Int?)]) -> Text {
 }
 
 fn write_document(document: Document) -> Text {
-  object([
+  var fields: List<(Str, Text)> = [
     ("title", "\"{document.title}\""),
     ("sealed", "{document.sealed}"),
     ("page_bytes", "{document.page_bytes}"),
     ("break_after", "{document.break_after.keys().reversed()}"),
     ("break_anywhere", "{document.break_anywhere}"),
-  ])
+  ]
+  if document.attached_to is some(paper) { fields.push(("attached_to", "{paper}")) }
+  object(fields)
 }
 
 fn write_index(index: Index) -> Text {

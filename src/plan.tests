@@ -3,7 +3,8 @@
 import random
 import ./paging { Beginning, beginnings }
 import ./samples {
-  crowded_record, crowded_record_by_lines, mixed_record, random_record, with_each_index,
+  crowded_record, crowded_record_by_lines, mixed_record, random_record, with_attachments,
+  with_each_index,
 }
 
 data Page { document: Size, number: Int, bytes: Int }
@@ -36,11 +37,19 @@ fn divide(pages: [Page], cuts: Int) -> Division {
   division
 }
 
-// The lines of each part's entry. In the samples, each word of a title takes a line.
+// The lines of a whole document's entry. In the samples, each word of a title takes a line.
+fn whole_lines(record: Manifest, at: Size) -> Int {
+  document = record.documents[at]
+  words = document.title.words().count()
+  paper = record.documents[(document.attached_to else return words) - 1]
+  if paper.sealed and not document.sealed { words } else { words + 1 }
+}
+
+// The lines of each part's entry.
 fn entries_of(record: Manifest, volume: [Page]) -> List<Int> {
   volume.chunks_by(page => page.document).map(part => {
     document = record.documents[part[0].document]
-    document.title.words().count() + if part.size < document.page_bytes.size { 1 } else { 0 }
+    whole_lines(record, part[0].document) + if part.size < document.page_bytes.size { 1 } else { 0 }
   })
 }
 
@@ -232,7 +241,7 @@ fn fewest_entries(record: Manifest, index: Int) -> List<Int>? {
   var entries = List<Int>()
   for at, document in record.documents {
     (parts, _) = try best_beside_index(record, pages_of(record, at), index)
-    entries.grow_by(parts, document.title.words().count() + if parts > 1 { 1 } else { 0 })
+    entries.grow_by(parts, whole_lines(record, at) + if parts > 1 { 1 } else { 0 })
   }
 
   entries
@@ -254,14 +263,15 @@ test "with an index of the series, a longer record gets the best plan, if there'
   set_time_limit(120s)
   var rng = random.new(seed)
   plain = List.filled_by(5, _ => crowded_record(edit rng))
-  for record in plain + List.filled_by(5, _ => crowded_record_by_lines(edit rng)) {
+  lined = List.filled_by(5, _ => crowded_record_by_lines(edit rng))
+  for record in plain + lined + lined.map(each => with_attachments(edit rng, each)) {
     expect_cost(record, best_with_series_index(record))
   }
 }
 
 // How many times the splits so far lengthen the index enough to force more.
 fn chain_length(record: Manifest) -> Int {
-  var entries: List<Int> = record.documents.map(document => Int(document.title.words().count()))
+  var entries: List<Int> = List.filled_by(record.documents.size, at => whole_lines(record, at))
   var rounds = 0
   loop {
     needed = fewest_entries(record, pages_for(record, entries)) else return rounds

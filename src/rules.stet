@@ -49,11 +49,25 @@ pub spec fn is_whole(manifest: Manifest, part: Part) -> Bool {
   part.span.end - part.span.start == document.page_bytes.size
 }
 
+// The position of the paper that the document's entries point to. That's the one it's attached to,
+// unless a public index would then show a sealed paper.
+pub spec fn cited_paper(manifest: Manifest, document: Int) -> Int? {
+  listed = manifest.documents.get(document) else return none
+  number = listed.attached_to else return none
+  if listed.sealed or is_in_series(manifest, false, number - 1) { number - 1 } else { none }
+}
+
+pub spec fn attachment_lines(manifest: Manifest, document: Int) -> Int {
+  if cited_paper(manifest, document) is none { 0 } else { 1 }
+}
+
 // The room that a part's entry takes on an index page. With entries_per_page, it's always 1.
 pub spec fn entry_lines(manifest: Manifest, part: Part) -> Int {
   if manifest.index.entries_per_page is not none { return 1 }
   document = manifest.documents.get(part.document) else return 0
-  document.title_lines.size + if is_whole(manifest, part) { 0 } else { 1 }
+  document.title_lines.size
+    + (if is_whole(manifest, part) { 0 } else { 1 })
+    + attachment_lines(manifest, part.document)
 }
 
 pub spec fn page_room(manifest: Manifest) -> Int {

@@ -44,8 +44,23 @@ pub fn by_random_lines(edit rng: random.Rng, take plain: Manifest) -> Manifest {
   by_lines(lines_per_page, plain)
 }
 
+// Attaches most documents to earlier ones of either series, if their titles leave room for that.
+pub fn with_attachments(edit rng: random.Rng, take plain: Manifest) -> Manifest {
+  for at in 1..plain.documents.size {
+    lines = plain.documents[at].title_lines.size
+    if plain.index.lines_per_page != lines + 1 and rng.below(3) > 0 {
+      plain.documents[at].attached_to = 1 + rng.below(at)
+    }
+  }
+
+  plain
+}
+
+// The record with room by entries and by lines, and then one of those with attachments.
 pub fn with_each_index(edit rng: random.Rng, plain: Manifest) -> List<Manifest> {
-  [plain, by_random_lines(edit rng, plain)]
+  lined = by_random_lines(edit rng, plain)
+  either = if rng.below(4) == 0 { plain } else { lined }
+  [plain, lined, with_attachments(edit rng, either)]
 }
 
 fn random_limit(edit rng: random.Rng, low: Int, choices: Int) -> Int? {
