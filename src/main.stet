@@ -5,10 +5,10 @@ import json
 import system
 import ./manifest
 import ./paging
-import ./plan { is_valid_plan, make_plan }
+import ./plan { Plan, all_beginnings, is_valid_plan, make_plan }
 import ./report
-import ./rules { all_are_fileable, is_fair_refusal }
-import ./volumes { Series, Volume }
+import ./rules { is_fair_refusal }
+import ./volumes { Series }
 import ./wording
 
 // Divides a court record into volumes and submissions, and prints the plan.
@@ -49,18 +49,23 @@ fn describe_long_title(mistake: manifest.TitleTooLong) -> Text {
 }
 
 // This writes one volume's at a time, since an index of the series is repeated in every volume.
-fn print_indexes(record: manifest.Manifest, series: Series, volumes: [Volume]) {
-  proved require manifest.has_wrapped_titles(record), all_are_fileable(record, volumes)
+fn print_indexes(record: manifest.Manifest, plan: Plan, series: Series) {
+  proved require manifest.has_wrapped_titles(record)
+  proved require is_valid_plan(record, false, plan.public), is_valid_plan(record, true, plan.sealed)
   claim before io.write_stdout(text) {
-    wording.is_index_text(record, series.is_sealed, volumes, io.write_stdout.calls.size, text)
+    wording.is_planned_index(record, plan, series, io.write_stdout.calls.size, text)
   }
 
   claim fails == (io.write_stdout failed _)
-  claim if succeeds { io.write_stdout.calls.size == volumes.size }
+  claim if succeeds {
+    io.write_stdout.calls.size == wording.output_count(plan, series)
+  }
 
+  beginnings = all_beginnings(record, plan)
+  volumes = plan.volumes_of(series)
   covers = paging.cover_pages(record, volumes)
   for at in 0..volumes.size {
-    io.write_stdout(report.describe_index(record, series, volumes, covers, at))
+    io.write_stdout(report.describe_index(record, beginnings, series, volumes, covers, at))
   }
 }
 
@@ -133,7 +138,7 @@ fn main() -> u8 {
   }
 
   if options.indexes is some(series) {
-    print_indexes(record, series, plan.volumes_of(series)) catch e {
+    print_indexes(record, plan, series) catch e {
       return report_error(exit_output_lost, "the indexes are incomplete: {e}")
     }
   } else {

@@ -742,3 +742,142 @@ test "an attachment's line counts as one of its title's" with scenarios {
     )
   })
 }
+
+test "each part of an attachment says where its own paper begins" with scenarios {
+  input = ten_page_record(lined_index(8), [
+    listed("Complaint", 2, bytes: 100),
+    listed("Motion to dismiss", 4, bytes: 100),
+    attached_to(2, listed("Exhibit A", 1, bytes: 100)),
+    attached_to(2, listed("Exhibit B, the construction contract", 11, breaks: true, bytes: 100)),
+    attached_to(4, listed("Schedule 1", 2, bytes: 100)),
+  ])
+  expected = """
+    Public volume 1, index page 1 of 1
+      Volume  Page  Document
+           1     3  Complaint
+           1     5  Motion to dismiss
+           1     9  Exhibit A
+                    (attached to Public volume 1, page 5)
+    \u{c}Public volume 2, index page 1 of 1
+      Volume  Page  Document
+           2     3  Exhibit B, the
+                    construction contract
+                    (pages 1-8 of 11)
+                    (attached to Public volume 1, page 5)
+    \u{c}Public volume 3, index page 1 of 1
+      Volume  Page  Document
+           3     3  Exhibit B, the
+                    construction contract
+                    (pages 9-11 of 11)
+                    (attached to Public volume 1, page 5)
+           3     6  Schedule 1
+                    (attached to Public volume 2, page 3)
+
+    """
+
+  with_tool(() => {
+    expect run_command("--indexes public -", input: input) == CommandResult { stdout: expected }
+  })
+}
+
+test "an index of the series points to a split paper's first page, by running numbers"
+    with scenarios {
+  input = ten_page_record(
+    lined_index(6, lists: "series"),
+    [
+      listed("Complaint", 6, bytes: 100),
+      listed("Declaration of counsel", 9, bytes: 100)
+        .replace(`"break_anywhere": false`, `"break_after": [5]`),
+      attached_to(2, listed("Exhibit A", 2, bytes: 100)),
+    ],
+    page_numbers: "series",
+  )
+  expected = """
+    Public volume 1, index page 1 of 2
+      Volume  Page  Document
+           1     4  Complaint
+           2    13  Declaration of counsel
+                    (pages 1-5 of 9)
+           3    21  Declaration of counsel
+                    (pages 6-9 of 9)
+    \u{c}Public volume 1, index page 2 of 2
+      Volume  Page  Document
+           3    25  Exhibit A
+                    (attached to Public volume 2, page 13)
+    \u{c}Public volume 2, index page 1 of 2
+      Volume  Page  Document
+           1     4  Complaint
+           2    13  Declaration of counsel
+                    (pages 1-5 of 9)
+           3    21  Declaration of counsel
+                    (pages 6-9 of 9)
+    \u{c}Public volume 2, index page 2 of 2
+      Volume  Page  Document
+           3    25  Exhibit A
+                    (attached to Public volume 2, page 13)
+    \u{c}Public volume 3, index page 1 of 2
+      Volume  Page  Document
+           1     4  Complaint
+           2    13  Declaration of counsel
+                    (pages 1-5 of 9)
+           3    21  Declaration of counsel
+                    (pages 6-9 of 9)
+    \u{c}Public volume 3, index page 2 of 2
+      Volume  Page  Document
+           3    25  Exhibit A
+                    (attached to Public volume 2, page 13)
+
+    """
+
+  with_tool(() => {
+    expect run_command("--indexes public -", input: input) == CommandResult { stdout: expected }
+  })
+}
+
+test "a sealed attachment points to its paper in either series" with scenarios {
+  input = ten_page_record(
+    lined_index(8),
+    [
+      listed("Complaint", 7, bytes: 100),
+      listed("Motion for damages", 3, bytes: 100),
+      attached_to(2, listed("Medical records", 3, sealed: true, bytes: 100)),
+      attached_to(3, listed("Laboratory report", 2, sealed: true, bytes: 100)),
+    ],
+    page_numbers: "series",
+  )
+  expected = """
+    SEALED volume 1, index page 1 of 1
+      Volume  Page  Document
+           1     3  Medical records
+                    (attached to Public volume 2, page 12)
+           1     6  Laboratory report
+                    (attached to SEALED volume 1, page 3)
+
+    """
+
+  with_tool(() => {
+    expect run_command("--indexes sealed -", input: input) == CommandResult { stdout: expected }
+  })
+}
+
+// An "attached to" line would make the exhibit's title too long, and the index two pages.
+test "only the plan says that a public document is attached to a sealed paper" with scenarios {
+  input = ten_page_record(lined_index(2), [
+    listed("Complaint", 1),
+    listed("Motion under seal", 2, sealed: true),
+    attached_to(2, listed("Exhibit A", 1)),
+  ])
+  expected = """
+    Public volume 1, index page 1 of 1
+      Volume  Page  Document
+           1     3  Complaint
+           1     4  Exhibit A
+
+    """
+
+  with_tool(() => {
+    expect run_command("--indexes public -", input: input) == CommandResult { stdout: expected }
+    expect run_command("-", input: input).stdout
+      .contains("1     4  #3 Exhibit A (attached to #2)\n")
+  })
+}

@@ -1,5 +1,6 @@
 // The plan for a whole record.
 import ./manifest { Manifest }
+import ./paging { Beginning, beginnings, is_found, listed_documents }
 import ./rules { are_filled, are_submitted, is_fair_refusal, is_valid_series }
 import ./sizes { Extent }
 import ./submissions { Submission, group }
@@ -36,4 +37,38 @@ pub fn make_plan(manifest: Manifest) -> Plan {
   claim if fails TooLarge { part, front } { is_fair_refusal(manifest, part, front) }
 
   Plan { public: plan_series(manifest, :public), sealed: plan_series(manifest, :sealed) }
+}
+
+// Whether the document's first page is at that volume and page of its own series.
+spec fn begins_at(manifest: Manifest, plan: Plan, document: Int, beginning: Beginning) -> Bool {
+  listed = manifest.documents.get(document) else return false
+  series = if listed.sealed { plan.sealed } else { plan.public }
+  beginning.document == document and is_found(manifest, series.volumes, beginning)
+}
+
+pub spec fn are_all_beginnings(manifest: Manifest, plan: Plan, found: [Beginning]) -> Bool {
+  found.size == manifest.documents.size
+    and every document, beginning in found { begins_at(manifest, plan, document, beginning) }
+}
+
+// Returns where each document of either series begins, in the manifest's order.
+pub fn all_beginnings(manifest: Manifest, plan: Plan) -> List<Beginning> {
+  proved require is_valid_plan(manifest, false, plan.public),
+    is_valid_plan(manifest, true, plan.sealed)
+  claim are_all_beginnings(manifest, plan, result)
+
+  public = beginnings(manifest, plan.public.volumes)
+  sealed = beginnings(manifest, plan.sealed.volumes)
+  var found = List<Beginning>(), next_public = 0, next_sealed = 0
+  for listed in manifest.documents {
+    if listed.sealed {
+      found.push(sealed[next_sealed])
+      next_sealed += 1
+    } else {
+      found.push(public[next_public])
+      next_public += 1
+    }
+  }
+
+  found
 }

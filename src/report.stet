@@ -242,9 +242,18 @@ pub fn describe_plan(manifest: Manifest, plan: Plan) -> Text {
   sections.join("\n")
 }
 
+fn describe_paper(manifest: Manifest, paper: Beginning) -> Text {
+  claim result == wording.paper_text(manifest, paper)
+
+  series: Series = if manifest.documents[paper.document].sealed { :sealed } else { :public }
+  "(attached to {title(series)} volume {paper.volume}, page {paper.page})"
+}
+
 // A document's number isn't shown, since gaps in the public ones would reveal sealed documents.
-fn entry_rows(manifest: Manifest, entry: Entry) -> List<List<Text>> {
-  claim if has_wrapped_titles(manifest) { wording.are_entry_rows(manifest, entry, result) }
+fn entry_rows(manifest: Manifest, beginnings: [Beginning], entry: Entry) -> List<List<Text>> {
+  claim if has_wrapped_titles(manifest) {
+    wording.are_entry_rows(manifest, beginnings, entry, result)
+  }
 
   lines = manifest.documents[entry.part.document].title_lines
   var rows: List<List<Text>> = [["", "{entry.volume}", "{entry.page}", lines[0]]]
@@ -253,35 +262,41 @@ fn entry_rows(manifest: Manifest, entry: Entry) -> List<List<Text>> {
     rows.push(["", "", "", describe_pages(manifest, entry.part)])
   }
 
+  if manifest.cited_paper(entry.part.document) is some(paper) {
+    rows.push(["", "", "", describe_paper(manifest, beginnings[paper])])
+  }
+
   rows
 }
 
-fn index_rows(manifest: Manifest, entries: [Entry]) -> List<List<Text>> {
+fn index_rows(manifest: Manifest, beginnings: [Beginning], entries: [Entry]) -> List<List<Text>> {
   claim if has_wrapped_titles(manifest) {
-    wording.are_index_rows(manifest, entries, result)
+    wording.are_index_rows(manifest, beginnings, entries, result)
       and result.size == 1 + indexing.lines_on(manifest, entries)
   }
 
   var rows: List<List<Text>> = [["", "Volume", "Page", "Document"]]
-  for entry in entries { rows.append(entry_rows(manifest, entry)) }
+  for entry in entries { rows.append(entry_rows(manifest, beginnings, entry)) }
   rows
 }
 
-pub fn index_table(manifest: Manifest, entries: [Entry]) -> Text {
+pub fn index_table(manifest: Manifest, beginnings: [Beginning], entries: [Entry]) -> Text {
   claim if has_wrapped_titles(manifest) {
     any rows: List<List<Text>> {
-      wording.are_index_rows(manifest, entries, rows)
+      wording.are_index_rows(manifest, beginnings, entries, rows)
         and rows.size == 1 + indexing.lines_on(manifest, entries)
         and result == unicode.format_table(rows, alignments)
     }
   }
 
-  in_columns(index_rows(manifest, entries))
+  in_columns(index_rows(manifest, beginnings, entries))
 }
 
-// Writes every page of the index of the volume at this position.
+// Writes every page of the index of the volume at this position. The beginnings are every
+// document's, since a sealed attachment's paper may be public.
 pub fn describe_index(
   manifest: Manifest,
+  beginnings: [Beginning],
   series: Series,
   volumes: [Volume],
   covers: [i128],
@@ -290,16 +305,17 @@ pub fn describe_index(
   proved require has_wrapped_titles(manifest), at < volumes.size
   proved require all_are_fileable(manifest, volumes),
     paging.are_cover_pages(manifest, volumes, covers)
-  claim wording.is_index_text(manifest, series.is_sealed, volumes, at, result)
+  claim wording.is_index_text(manifest, beginnings, series.is_sealed, volumes, at, result)
 
   pages = indexing.paginate(manifest, paging.index_entries(manifest, volumes, covers, at))
   var text = ""
   for page, entries in pages {
-    invariant text == wording.index_pages_text(manifest, series.is_sealed, at, pages, page)
+    invariant text
+      == wording.index_pages_text(manifest, beginnings, series.is_sealed, at, pages, page)
 
     if at > 0 or page > 0 { text.add(form_feed) }
     text.add("{title(series)} volume {at + 1}, index page {page + 1} of {pages.size}\n")
-    text.add(index_table(manifest, entries))
+    text.add(index_table(manifest, beginnings, entries))
   }
 
   text

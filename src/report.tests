@@ -1,10 +1,10 @@
 // The claims stop at the library's table formatter, so these tests read the finished text.
 import random
 import ./manifest { Title }
-import ./plan { make_plan }
+import ./plan { all_beginnings, make_plan }
 import ./samples {
   by_lines, by_random_lines, crowded_record, crowded_record_by_lines, document, mixed_record,
-  random_record, record, sealed, titled, transcript,
+  random_record, record, sealed, titled, transcript, with_attachments,
 }
 
 fn printed(given: Manifest) -> Text { describe_plan(given, make_plan(given)) }
@@ -130,13 +130,30 @@ fn printed_indexes(given: Manifest, series: Series) -> List<Text> {
   made = make_plan(given)
   packed = made.volumes_of(series)
   covers = paging.cover_pages(given, packed)
-  List.filled_by(packed.size, at => describe_index(given, series, packed, covers, at))
+  beginnings = all_beginnings(given, made)
+  List.filled_by(packed.size, at => describe_index(given, beginnings, series, packed, covers, at))
 }
 
 // What the printed plan says of a volume: its index's pages, and the lines of its parts' entries.
 data Planned { index_pages: Size, lines: List<Text> }
 
-fn read_plan(text: Str, series: Series) -> List<Planned> {
+// Where each document's number first appears in a volume's contents, under that volume's heading.
+fn read_places(text: Str) -> Map<Int, Text> {
+  var places = Map<Int, Text>()
+  for paragraph in text.split_text("\n\n") {
+    rows = paragraph.lines().map(line => line.words().list())
+    if rows[0][1] != "volume" { continue }
+    for row in rows[4..] {
+      if places.has(number(row[2])) { continue }
+      places[number(row[2])] = "{paragraph.cut(':').0}, page {numbers_in(row[0])[0]}"
+    }
+  }
+
+  places
+}
+
+fn read_plan(given: Manifest, text: Str, series: Series) -> List<Planned> {
+  places = read_places(text)
   var planned = List<Planned>()
   for paragraph in text.split_text("\n\n") {
     rows = paragraph.lines().map(line => line.words().list())
@@ -147,6 +164,9 @@ fn read_plan(text: Str, series: Series) -> List<Planned> {
       lines.push("{number(rows[0][2])} {numbers_in(row[0])[0]} Exhibit")
       lines.grow_by(words - 1, "Exhibit")
       if row.size > 3 + words { lines.push(row[3 + words..].join(" ")) }
+      paper = given.documents[number(row[2]) - 1].attached_to else continue
+      place = places.get(paper) else panic("#{paper} isn't in the plan")
+      if series is :sealed or place.starts_with("Public") { lines.push("(attached to {place})") }
     }
 
     planned.push(Planned { index_pages: numbers_in(rows[3][0]).size, lines })
@@ -162,11 +182,12 @@ test "the printed indexes take the pages that the printed plan reserves, and agr
   plain = [random_record(edit rng), mixed_record(edit rng)]
   var records = plain.map(each => by_random_lines(edit rng, each))
   records.push(crowded_record_by_lines(edit rng))
+  records.append(records.map(each => with_attachments(edit rng, each)))
   for edit given in records {
     given.page_numbers = if rng.below(2) == 0 { :volume } else { :series }
     text = printed(given) catch TooLarge(_) { continue }
     for series in Series.all {
-      planned = read_plan(text, series)
+      planned = read_plan(given, text, series)
       indexes = printed_indexes(given, series)
       expect indexes.size == planned.size
       for at, index in indexes {
@@ -195,6 +216,33 @@ test "the public indexes are the same as if there were no sealed documents" (see
   }
 
   expect printed_indexes(given, :public) == alone
+}
+
+// The record without its sealed documents, or any mention of them.
+fn without_sealed(given: Manifest) -> Manifest {
+  var documents = given.documents.filter(listed => not listed.sealed)
+  for edit listed in documents {
+    paper = listed.attached_to else continue
+    listed.attached_to = if given.documents[paper - 1].sealed {
+      none
+    } else {
+      given.documents[..paper].count(each => not each.sealed)
+    }
+  }
+
+  Manifest { ..given, documents }
+}
+
+test "attachments between the series leave no trace in the public indexes" (seed: u32) {
+  var rng = random.new(seed)
+  var plain = mixed_record(edit rng)
+  plain.volume_limit = Limit { pages: 60 }
+  plain.index.lists = each(:volume, :series)
+  plain.page_numbers = each(:volume, :series)
+  for at in 0..plain.documents.size - 1 { plain.documents[at].sealed = rng.below(3) == 0 }
+  lined = by_random_lines(edit rng, plain)
+  given = with_attachments(edit rng, lined)
+  expect printed_indexes(given, :public) == printed_indexes(without_sealed(given), :public)
 }
 
 test "no character of a title adds a line or a page to an index" {

@@ -3,11 +3,11 @@
 import ./indexing { are_index_pages }
 import ./manifest { Manifest }
 import ./paging { Beginning, Entry, numbered_before }
-import ./plan { Plan, SeriesPlan }
+import ./plan { Plan, SeriesPlan, are_all_beginnings }
 import ./report { beginnings_table, contents_table, index_table }
 import ./rules {
-  byte_count, entry_lines, front_bytes, front_pages, is_in_series, is_whole, page_count,
-  total_bytes, total_pages,
+  attachment_lines, byte_count, cited_paper, entry_lines, front_bytes, front_pages, is_in_series,
+  is_whole, page_count, total_bytes, total_pages,
 }
 import ./submissions { Submission }
 import ./volumes { Part, Series, TooLarge, Volume }
@@ -180,33 +180,57 @@ pub spec fn plan_text(manifest: Manifest, plan: Plan) -> [u8] {
   }
 }
 
-// The rows are the title's lines, with the volume and page on the first, and then a split's pages.
-pub spec fn are_entry_rows(manifest: Manifest, entry: Entry, rows: [List<Text>]) -> Bool {
+pub spec fn paper_text(manifest: Manifest, paper: Beginning) -> [u8] {
+  ("(attached to " + series_word(is_in_series(manifest, true, paper.document)))
+    + (" volume " + signed_decimal(paper.volume) + ", page " + signed_decimal(paper.page) + ")")
+}
+
+// The rows are the title's lines, with the volume and page on the first, then a split's pages, and
+// last where an attachment's paper begins.
+pub spec fn are_entry_rows(
+  manifest: Manifest,
+  beginnings: [Beginning],
+  entry: Entry,
+  rows: [List<Text>],
+) -> Bool {
   listed = manifest.documents.get(entry.part.document) else return false
   title = listed.title_lines
   is_split = not is_whole(manifest, entry.part)
   title.size > 0
-    and rows.size == title.size + (if is_split { 1 } else { 0 })
+    and rows.size
+      == title.size
+        + (if is_split { 1 } else { 0 })
+        + attachment_lines(manifest, entry.part.document)
     and has_cells(rows[0], signed_decimal(entry.volume), signed_decimal(entry.page), title[0])
     and (every at in 1..title.size { has_cells(rows[at], "", "", title[at]) })
     and (if is_split {
       has_cells(rows[title.size], "", "", pages_text(manifest, entry.part))
     })
+    and (if cited_paper(manifest, entry.part.document) is some(paper) {
+      beginnings.get(paper) is some(beginning)
+        and has_cells(rows[rows.size - 1], "", "", paper_text(manifest, beginning))
+    })
 }
 
 // The rows are the headings, and then those of each entry in order.
-pub spec fn are_index_rows(manifest: Manifest, entries: [Entry], rows: [List<Text>]) -> Bool {
+pub spec fn are_index_rows(
+  manifest: Manifest,
+  beginnings: [Beginning],
+  entries: [Entry],
+  rows: [List<Text>],
+) -> Bool {
   last =
     entries.last() else return rows.size == 1 and has_cells(rows[0], "Volume", "Page", "Document")
   start = rows.size - entry_lines(manifest, last.part)
   0 <= start <= rows.size
-    and are_index_rows(manifest, entries[..entries.size - 1], rows[..start])
-    and are_entry_rows(manifest, last, rows[start..])
+    and are_index_rows(manifest, beginnings, entries[..entries.size - 1], rows[..start])
+    and are_entry_rows(manifest, beginnings, last, rows[start..])
 }
 
 // A form feed comes before every page but the first volume's first.
 spec fn index_page_text(
   manifest: Manifest,
+  beginnings: [Beginning],
   sealed: Bool,
   volume: Int,
   pages: [List<Entry>],
@@ -217,22 +241,25 @@ spec fn index_page_text(
   form_feed
     + (series_word(sealed) + " volume " + signed_decimal(volume + 1))
     + (", index page " + signed_decimal(at + 1) + " of " + signed_decimal(pages.size) + "\n")
-    + index_table(manifest, entries)
+    + index_table(manifest, beginnings, entries)
 }
 
 pub spec fn index_pages_text(
   manifest: Manifest,
+  beginnings: [Beginning],
   sealed: Bool,
   volume: Int,
   pages: [List<Entry>],
   count: Int,
 ) -> [u8] {
-  range_list(0, count).flat_map(at => index_page_text(manifest, sealed, volume, pages, at))
+  range_list(0, count)
+    .flat_map(at => index_page_text(manifest, beginnings, sealed, volume, pages, at))
 }
 
 // The text is every page of the index of the volume at this position.
 pub spec fn is_index_text(
   manifest: Manifest,
+  beginnings: [Beginning],
   sealed: Bool,
   volumes: [Volume],
   at: Int,
@@ -240,7 +267,23 @@ pub spec fn is_index_text(
 ) -> Bool {
   any pages: List<List<Entry>> {
     are_index_pages(manifest, volumes, at, pages)
-      and text == index_pages_text(manifest, sealed, at, pages, pages.size)
+      and text == index_pages_text(manifest, beginnings, sealed, at, pages, pages.size)
+  }
+}
+
+// The same, and each "attached to" line gives the place where this plan has the paper's first page.
+pub spec fn is_planned_index(
+  manifest: Manifest,
+  plan: Plan,
+  series: Series,
+  at: Int,
+  text: [u8],
+) -> Bool {
+  sealed = series is :sealed
+  own = if sealed { plan.sealed } else { plan.public }
+  any beginnings: List<Beginning> {
+    are_all_beginnings(manifest, plan, beginnings)
+      and is_index_text(manifest, beginnings, sealed, own.volumes, at, text)
   }
 }
 
@@ -254,8 +297,7 @@ pub spec fn is_output(
 ) -> Bool {
   match indexes {
     none => piece == 0 and text == plan_text(manifest, plan)
-    some(:public) => is_index_text(manifest, false, plan.public.volumes, piece, text)
-    some(:sealed) => is_index_text(manifest, true, plan.sealed.volumes, piece, text)
+    some(series) => is_planned_index(manifest, plan, series, piece, text)
   }
 }
 
