@@ -21,6 +21,26 @@ def make_documents(count):
     } for at in range(count)]
 
 
+def with_attachments(documents):
+    rng = random.Random(2)
+    return [
+        {**document, "attached_to": rng.randint(1, at)} if at and rng.random() < 0.5 else document
+        for at, document in enumerate(documents)
+    ]
+
+
+def without_sealed(documents):
+    """Leaves out the sealed documents, and any mention of them."""
+    kept, new_numbers = [], {}
+    for number, document in enumerate(documents, 1):
+        if not document["sealed"]:
+            kept.append(dict(document))
+            new_numbers[number] = len(kept)
+            if (paper := kept[-1].pop("attached_to", None)) in new_numbers:
+                kept[-1]["attached_to"] = new_numbers[paper]
+    return kept
+
+
 def run(lists, documents, *options):
     manifest = json.dumps({
         "volume_limit": {"pages": MAX_PAGES},
@@ -38,8 +58,12 @@ def run(lists, documents, *options):
     return subprocess.check_output(command, input=manifest, encoding="utf-8", timeout=60)
 
 
-def read_volumes(section):
-    """Returns each volume's reserved index pages, and the rows of each of its parts' entries."""
+def read_volumes(name, section, places):
+    """Returns each volume's reserved index pages, and the rows of each of its parts' entries.
+
+    Adds where each document begins to places. An entry only points to a paper that's in there.
+    """
+    papers = dict(re.findall(r"#(\d+) .* \(attached to #(\d+)\)", section))
     volumes, next_page = [], 1
     rows = re.findall(r"(?m)^ +(\d+)-?(\d*) +[\d,]+  (.*)$", section.split("Where each")[0])
     for first, last, contents in rows:
@@ -50,8 +74,11 @@ def read_volumes(section):
         elif contents.startswith("Index"):
             volumes[-1]["reserved"] = next_page - int(first)
         else:
-            title, piece = re.fullmatch(r"#\d+ (.*?)(?: (\(.*\)))?", contents).groups()
+            number, title, piece = re.fullmatch(r"#(\d+) (.*?)(?: (\(.*\)))?", contents).groups()
+            places.setdefault(number, f"{name} volume {len(volumes)}, page {first}")
             top, *rest = textwrap.wrap(title, TITLE_WIDTH) + ([piece] if piece else [])
+            if papers.get(number) in places:
+                rest.append(f"(attached to {places[papers[number]]})")
             entry = [(len(volumes), first, top)] + [("", "", line) for line in rest]
             volumes[-1]["entries"].append(entry)
         assert next_page - volumes[-1]["cover"] <= MAX_PAGES
@@ -73,8 +100,8 @@ def type_tables(entries):
     return [type_table(rows) for rows in pages]
 
 
-def type_indexes(name, section, lists):
-    volumes = read_volumes(section)
+def type_indexes(name, section, lists, places):
+    volumes = read_volumes(name, section, places)
     whole_series = type_tables([entry for volume in volumes for entry in volume["entries"]])
     pages = []
     for number, volume in enumerate(volumes, 1):
@@ -86,13 +113,19 @@ def type_indexes(name, section, lists):
     return "\f".join(pages)
 
 
+def check_indexes(lists, documents):
+    public, sealed = run(lists, documents).split("== SEALED series")
+    places = {}  # The public indexes are typed first, before any sealed paper's place is known.
+    published = run(lists, documents, "--indexes", "public")
+    assert published == type_indexes("Public", public, lists, places)
+    withheld = run(lists, documents, "--indexes", "sealed")
+    assert withheld == type_indexes("SEALED", sealed, lists, places)
+    assert run(lists, without_sealed(documents), "--indexes", "public") == published
+
+
 # 10,000 documents have about a million pages. An index of the series is repeated in every volume,
 # so it prints far more for fewer.
 for lists, count in [("volume", 10_000), ("series", 2000)]:
     documents = make_documents(count)
-    public, sealed = run(lists, documents).split("== SEALED series")
-    published = run(lists, documents, "--indexes", "public")
-    assert published == type_indexes("Public", public, lists)
-    assert run(lists, documents, "--indexes", "sealed") == type_indexes("SEALED", sealed, lists)
-    unsealed = [document for document in documents if not document["sealed"]]
-    assert run(lists, unsealed, "--indexes", "public") == published
+    check_indexes(lists, documents)
+    check_indexes(lists, with_attachments(documents))
