@@ -5,7 +5,7 @@ import json
 import system
 import ./manifest
 import ./paging
-import ./plan { Plan, all_beginnings, is_valid_plan, make_plan }
+import ./plan { Plan, locate_papers, is_valid_plan, make_plan }
 import ./report
 import ./rules { is_fair_refusal }
 import ./volumes { Series }
@@ -50,7 +50,7 @@ fn describe_long_title(mistake: manifest.TitleTooLong) -> Text {
 
 // This writes one volume's at a time, since an index of the series is repeated in every volume.
 fn print_indexes(record: manifest.Manifest, plan: Plan, series: Series) {
-  proved require manifest.has_wrapped_titles(record)
+  proved require manifest.has_wrapped_titles(record), manifest.has_earlier_papers(record)
   proved require is_valid_plan(record, false, plan.public), is_valid_plan(record, true, plan.sealed)
   claim before io.write_stdout(text) {
     wording.is_planned_index(record, plan, series, io.write_stdout.calls.size, text)
@@ -61,7 +61,7 @@ fn print_indexes(record: manifest.Manifest, plan: Plan, series: Series) {
     io.write_stdout.calls.size == wording.output_count(plan, series)
   }
 
-  beginnings = all_beginnings(record, plan)
+  beginnings = locate_papers(record, plan)
   volumes = plan.volumes_of(series)
   covers = paging.cover_pages(record, volumes)
   for at in 0..volumes.size {

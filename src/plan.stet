@@ -1,5 +1,5 @@
 // The plan for a whole record.
-import ./manifest { Manifest }
+import ./manifest { Manifest, has_earlier_papers }
 import ./paging { Beginning, beginnings, is_found, listed_documents }
 import ./rules { are_filled, are_submitted, is_fair_refusal, is_valid_series }
 import ./sizes { Extent }
@@ -46,17 +46,24 @@ spec fn begins_at(manifest: Manifest, plan: Plan, document: Int, beginning: Begi
   beginning.document == document and is_found(manifest, series.volumes, beginning)
 }
 
-pub spec fn are_all_beginnings(manifest: Manifest, plan: Plan, found: [Beginning]) -> Bool {
-  found.size == manifest.documents.size
-    and every document, beginning in found { begins_at(manifest, plan, document, beginning) }
+// The list says where each attachment's paper begins, at that paper's position in the manifest.
+pub spec fn locates_papers(manifest: Manifest, plan: Plan, found: [Beginning]) -> Bool {
+  every listed in manifest.documents {
+    if listed.attached_to is some(number) {
+      found.get(number - 1) is some(beginning) and begins_at(manifest, plan, number - 1, beginning)
+    }
+  }
 }
 
-// Returns where each document of either series begins, in the manifest's order.
-pub fn all_beginnings(manifest: Manifest, plan: Plan) -> List<Beginning> {
+// Returns where each document of either series begins, in the manifest's order. The list is empty
+// if the record has no attachments, and so no papers to point to.
+pub fn locate_papers(manifest: Manifest, plan: Plan) -> List<Beginning> {
   proved require is_valid_plan(manifest, false, plan.public),
     is_valid_plan(manifest, true, plan.sealed)
-  claim are_all_beginnings(manifest, plan, result)
+  proved require has_earlier_papers(manifest)
+  claim locates_papers(manifest, plan, result)
 
+  if manifest.documents.all(listed => listed.attached_to is none) { return [] }
   public = beginnings(manifest, plan.public.volumes)
   sealed = beginnings(manifest, plan.sealed.volumes)
   var found = List<Beginning>(), next_public = 0, next_sealed = 0

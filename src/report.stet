@@ -292,8 +292,8 @@ pub fn index_table(manifest: Manifest, beginnings: [Beginning], entries: [Entry]
   in_columns(index_rows(manifest, beginnings, entries))
 }
 
-// Writes every page of the index of the volume at this position. The beginnings are every
-// document's, since a sealed attachment's paper may be public.
+// Writes every page of the index of the volume at this position. The beginnings are from both
+// series, since a sealed attachment's paper may be public.
 pub fn describe_index(
   manifest: Manifest,
   beginnings: [Beginning],

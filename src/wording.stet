@@ -3,7 +3,7 @@
 import ./indexing { are_index_pages }
 import ./manifest { Manifest }
 import ./paging { Beginning, Entry, numbered_before }
-import ./plan { Plan, SeriesPlan, are_all_beginnings }
+import ./plan { Plan, SeriesPlan, locates_papers }
 import ./report { beginnings_table, contents_table, index_table }
 import ./rules {
   attachment_lines, byte_count, cited_paper, entry_lines, front_bytes, front_pages, is_in_series,
@@ -282,7 +282,7 @@ pub spec fn is_planned_index(
   sealed = series is :sealed
   own = if sealed { plan.sealed } else { plan.public }
   any beginnings: List<Beginning> {
-    are_all_beginnings(manifest, plan, beginnings)
+    locates_papers(manifest, plan, beginnings)
       and is_index_text(manifest, beginnings, sealed, own.volumes, at, text)
   }
 }
