@@ -74,8 +74,14 @@ fn front_matter(
   FrontMatter { index, size }
 }
 
-// Splits a document from this page on, into spans that will each begin a volume.
-fn split_from(manifest: Manifest, entries: Entries, document: Size, start: Size) -> List<Span> {
+// Splits a document from this page on, into spans that will each begin a volume. It's inline
+// because the search for an index of the series calls it for every document in every round.
+inline fn split_from(
+  manifest: Manifest,
+  entries: Entries,
+  document: Size,
+  start: Size,
+) -> List<Span> {
   require document < manifest.documents.size
   spec page_bytes = manifest.documents[document].page_bytes
   require start <= manifest.documents[document].page_bytes.size
