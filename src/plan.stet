@@ -55,6 +55,16 @@ pub spec fn locates_papers(manifest: Manifest, plan: Plan, found: [Beginning]) -
   }
 }
 
+proof fn document_follows_earlier_ones(manifest: Manifest, document: Int, count: Int) {
+  require 0 <= document < count <= manifest.documents.size
+
+  spec sealed = manifest.documents[document].sealed
+  spec earlier = listed_documents(manifest, sealed, document).size
+  claim listed_documents(manifest, sealed, count).get(earlier) == document
+
+  if document < count - 1 { document_follows_earlier_ones(manifest, document, count - 1) }
+}
+
 // Returns where each document of either series begins, in the manifest's order. The list is empty
 // if the record has no attachments, and so no papers to point to.
 pub fn locate_papers(manifest: Manifest, plan: Plan) -> List<Beginning> {
@@ -67,7 +77,13 @@ pub fn locate_papers(manifest: Manifest, plan: Plan) -> List<Beginning> {
   public = beginnings(manifest, plan.public.volumes)
   sealed = beginnings(manifest, plan.sealed.volumes)
   var found = List<Beginning>(), next_public = 0, next_sealed = 0
-  for listed in manifest.documents {
+  for document, listed in manifest.documents {
+    invariant next_public == listed_documents(manifest, false, document).size
+    invariant next_sealed == listed_documents(manifest, true, document).size
+    invariant found.size == document
+    invariant every at, beginning in found { begins_at(manifest, plan, at, beginning) }
+
+    proof document_follows_earlier_ones(manifest, document, manifest.documents.size)
     if listed.sealed {
       found.push(sealed[next_sealed])
       next_sealed += 1

@@ -227,6 +227,36 @@ pub spec fn are_index_rows(
     and are_entry_rows(manifest, beginnings, last, rows[start..])
 }
 
+// Wherever the sealed documents begin, a page of public entries reads the same.
+pub proof fn public_rows_hide_sealed_papers(
+  manifest: Manifest,
+  one: [Beginning],
+  other: [Beginning],
+  entries: [Entry],
+  rows: [List<Text>],
+) {
+  require every entry in entries { is_in_series(manifest, false, entry.part.document) }
+  require every document, listed in manifest.documents {
+    listed.sealed or one.get(document) == other.get(document)
+  }
+
+  claim are_index_rows(manifest, one, entries, rows)
+    == are_index_rows(manifest, other, entries, rows)
+
+  if entries.last() is some(last) {
+    start = rows.size - entry_lines(manifest, last.part)
+    if start >= 0 {
+      public_rows_hide_sealed_papers(
+        manifest,
+        one,
+        other,
+        entries[..entries.size - 1],
+        rows[..start],
+      )
+    }
+  }
+}
+
 // A form feed comes before every page but the first volume's first.
 spec fn index_page_text(
   manifest: Manifest,
