@@ -353,6 +353,7 @@ fn fill_with_series_index(manifest: Manifest, series: Series) -> List<Volume> {
   var reserved = whole_documents(manifest, series)
   proof an_entry_each_is_unavoidable(manifest, sealed, reserved)
   loop {
+    // No way to divide the series has a shorter index than the one reserved so far.
     invariant is_unavoidable_index(manifest, sealed, reserved)
 
     // No part that has an entry is ever given up, so the next round has at least as many.

@@ -49,11 +49,9 @@ proof fn parts_follow_their_pages(parts: [Part]) {
 
   if parts.size > 1 {
     (earlier, last) = (parts[..parts.size - 1], parts[parts.size - 1])
-    previous = parts[parts.size - 2]
     (pages, before) = (pages_of_parts(parts), pages_of_parts(earlier))
     parts_follow_their_pages(earlier)
     prove pages[before.size] == (Int(last.document), Int(last.span.start))
-    prove pages[before.size - 1] == (Int(previous.document), previous.span.end - 1)
   }
 }
 
@@ -126,8 +124,6 @@ proof fn fewer_parts_end_no_later(manifest: Manifest, sealed: Bool, few: [Part],
   // A document that's split in the few is split in the many, so it has the extra line there too.
   prove every at in 0..many.size {
     is_whole(manifest, many[at]) == (pieces_of(many, many[at].document) <= 1)
-  } by {
-    only_part_is_whole(manifest, sealed, many, at)
   }
 
   fewer_entries_end_no_later(manifest, few, many)
