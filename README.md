@@ -50,6 +50,7 @@ mistake in the manifest or the command line, and 3 if the output couldn't be wri
 | `documents` | In the record's order. Each needs a `title`, `sealed`, and the size of each page in `page_bytes`. |
 | `break_after` | Optional. The document's own pages, counted from 1, after which it may be split. |
 | `break_anywhere` | Optional, in place of `break_after`. With neither, the document is never split. |
+| `attached_to` | Optional. The number of the earlier document that it came with, so 3 for #3. The plan's list of beginnings then has `(attached to #3)` after its title. |
 
 Every number is a whole number, at least 1. A name that's unknown or repeated is refused. The plan
 adds up the sizes that you give, so leave a margin if merging files makes them larger.
@@ -62,12 +63,18 @@ prints every index page of that series in place of the plan, with a form feed be
       Volume  Page  Document
            2     3  Trial transcript
                     (pages 6-14 of 14)
-           2    12  Judgment
+           2    12  Exhibit A
+                    (attached to Public volume 1, page 6)
 
 A title is wrapped at spaces to `title_width` code points, and a longer word is cut. It has to take
 fewer lines than `lines_per_page`, since each part of a split document has one more. An entry is
 never divided between pages, and the two headings don't count as lines. The public indexes show
 nothing of the sealed documents, so they can be published.
+
+Each entry of an attachment ends with a line that says where its paper begins. That line is never
+wrapped, and counts as one of the title's. The two documents needn't share a volume or a series. But
+**a public document that's attached to a sealed paper has no such line,** and no room for one, since
+that would publish something of the sealed paper. Only the plan shows that attachment.
 
 ## How it chooses
 Each document is split into as few parts as possible. Among those plans, it takes one with the
@@ -93,7 +100,7 @@ The proofs start from the manifest as it was read, with its titles wrapped.
 - Every volume is in exactly one submission, in order, and each submission fits its limits. A new
   one is only begun if the next volume doesn't fit in the last.
 - The list of beginnings has each document of the series once, in order, with the volume and page
-  that hold its first page, with either kind of page numbers.
+  that hold its first page, with either kind of page numbers. An attachment has its paper's number.
 
 **A refusal.** A record is refused only if there's no way to file it. The pages that the message
 names have no permitted break between them, and don't fit beside the cover and an index of the
@@ -106,6 +113,9 @@ says the pages need is true, and so is the limit.
   new one is only begun if the next entry doesn't fit on the last.
 - It lists each part that it covers once, in order, with the volume and page that hold the part's
   first page. So a public index lists no sealed document.
+- Each entry of an attachment ends with an "attached to" line, unless it's public and its paper is
+  sealed. That line gives the series, volume and page that hold the paper's first page.
+- The rows printed for public entries don't depend on where any sealed document begins.
 
 **The printing,** in the terms of [src/wording.stet](src/wording.stet):
 - Apart from the help, all that's sent to standard output is one whole plan, or the index of
@@ -125,15 +135,17 @@ on a record of fewer than a billion pages.
 - The plan has the fewest volumes. It's compared with a model that tries every division of records
   of up to 9 pages. A second model checks the counts of parts and volumes on records of up to about
   200 pages, including those where one split forces the next. Both try an index of the volume and of
-  the series, with room by entries and by lines.
+  the series, with room by entries and by lines, and with and without attachments.
 - Where a title's lines break, which is compared with a model. It's proved that the wrapping makes
   no line too wide, and keeps every character but spaces, in order.
-- Reading the manifest, and refusing one that has a mistake.
+- Reading the manifest, and refusing one that has a mistake. It's proved that in one that's
+  accepted, every `attached_to` is the number of an earlier document.
 - Lining up a table's columns and replacing the control characters in a title. Tests assemble
   generated records from the printed plan, and a script does so for a million pages. Planning that
   takes about a tenth of a second.
 - A refusal's message reaches standard error, and printing finishes without a crash.
 - The public section doesn't depend on a sealed document's title or size.
-- The public indexes are the same, byte for byte, with the sealed documents left out.
+- The public indexes are the same, byte for byte, with the sealed documents left out, along with any
+  `attached_to` that names one.
 - The indexes' finished text agrees with the printed plan. A script types them again from the plan
   of a million pages.
