@@ -86,7 +86,8 @@ grows by 400 pages, one at a time. A record of 20,000 documents that's contrived
 times takes about 7 s. Indexes are written a volume at a time, and 400 MB of them take under 2 s.
 
 ## What's proved
-The proofs start from the manifest as it was read, with its titles wrapped.
+The proofs start once the manifest has been read and its titles wrapped. They cover what goes into
+each table of the plan or an index, but not the library that lines it up, which is assumed to finish.
 
 **Every plan,** in the terms of [src/rules.stet](src/rules.stet):
 - Every page appears exactly once, in order within its public or sealed series.
@@ -102,11 +103,12 @@ The proofs start from the manifest as it was read, with its titles wrapped.
 - The list of beginnings has each document of the series once, in order, with the volume and page
   that hold its first page, with either kind of page numbers. An attachment has its paper's number.
 
-**A refusal.** A record is refused only if there's no way to file it. The pages that the message
-names have no permitted break between them, and don't fit beside the cover and an index of the
-stated length. That length isn't overstated: however the series is split, until each part fits or
-has no break left, the index has at least that many entries and pages. The size that the message
-says the pages need is true, and so is the limit.
+**A refusal,** with exit code 1:
+- There's no way to file the record.
+- The pages that the message names have no permitted break between them, and don't fit beside the
+  cover and the index. The size and the limit that it gives are true.
+- It doesn't overstate the index. Splitting the documents some other way, until each part fits or
+  has no break left, wouldn't give a shorter one.
 
 **Each printed index:**
 - It has exactly the pages that the plan reserves for it. None is empty or has too many lines, and a
@@ -115,17 +117,17 @@ says the pages need is true, and so is the limit.
   first page. So a public index lists no sealed document.
 - Each entry of an attachment ends with an "attached to" line, unless it's public and its paper is
   sealed. That line gives the series, volume and page that hold the paper's first page.
-- The rows printed for public entries don't depend on where any sealed document begins.
+- A public index never gives a sealed paper's volume or page. That sealed documents have no other
+  effect on it, such as moving a public one to the next volume, is only tested.
 
 **The printing,** in the terms of [src/wording.stet](src/wording.stet):
 - Apart from the help, all that's sent to standard output is one whole plan, or the index of
-  each volume of the chosen series, in order. Once the command line has been read, the exit code is
-  0 just when all that was written, 1 just when the record was refused, 2 just when the manifest
-  couldn't be read or `--indexes` was used with `entries_per_page`, and 3 just when writing failed.
+  each volume of the chosen series, in order.
+- Once the command line has been read, the exit code says what happened: 0 if all the output was
+  written, 1 if the record can't be filed, 2 if the manifest wasn't accepted or `--indexes` was used
+  with `entries_per_page`, and 3 if writing failed.
 - A volume that has a sealed page is headed SEALED, and is in a SEALED submission and section.
-- Every number in a heading, and every cell of a table, is the plan's. The proof stops where a
-  table's cells go to the library that lines them up, and goes on with the text that it returns.
-  It assumes that making a table finishes.
+- Every number in a heading or a table is the plan's, and the plan gives each document's own title.
 
 **Planning ends,** with any kind of index. It can't crash, unless memory runs out or a total
 overflows. The totals are checked at run time. By a hand calculation, not a proof, none can overflow
@@ -136,8 +138,9 @@ on a record of fewer than a billion pages.
   of up to 9 pages. A second model checks the counts of parts and volumes on records of up to about
   200 pages, including those where one split forces the next. Both try an index of the volume and of
   the series, with room by entries and by lines, and with and without attachments.
-- Where a title's lines break, which is compared with a model. It's proved that the wrapping makes
-  no line too wide, and keeps every character but spaces, in order.
+- An index entry shows its own document's title, wrapped to `title_width`. Where the lines break is
+  compared with a model. The wrapping itself is proved to make no line too wide, and to keep every
+  character but spaces, in order. That it's given the right title and width isn't proved.
 - Reading the manifest, and refusing one that has a mistake. It's proved that in one that's
   accepted, every `attached_to` is the number of an earlier document.
 - Lining up a table's columns and replacing the control characters in a title. Tests assemble
