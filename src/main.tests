@@ -881,3 +881,52 @@ test "only the plan says that a public document is attached to a sealed paper" w
       .contains("1     4  #3 Exhibit A (attached to #2)\n")
   })
 }
+
+test "a pasted title's tabs and line breaks are spaces in an index" with scenarios {
+  input = ten_page_record(`"lists": "volume", "lines_per_page": 8, "title_width": 20`, [
+    listed(`Motion to compel\r\nproduction`, 2, bytes: 100),
+    attached_to(1, listed(`Exhibit A\tLease`, 1, bytes: 100)),
+  ])
+  expected = """
+    Public volume 1, index page 1 of 1
+      Volume  Page  Document
+           1     3  Motion to compel
+                    production
+           1     5  Exhibit A Lease
+                    (attached to Public volume 1, page 3)
+
+    """
+
+  with_tool(() => {
+    expect run_command("--indexes public -", input: input) == CommandResult { stdout: expected }
+  })
+}
+
+test "each tab or line break is one space in the plan, and takes a space's room" with scenarios {
+  input = ten_page_record(`"lists": "volume", "lines_per_page": 2, "title_width": 18`, [
+    listed(`Order\r\n\r\n\t\tof dismissal`, 4, bytes: 100),
+    listed(`Exhibit A\tLease`, 4, bytes: 100),
+  ])
+  expected = """
+    == Public series: 1 volume in 1 submission ==
+
+    -- Public submission 1: volume 1, 10 pages, 870 bytes --
+
+    Public volume 1: 10 pages, 870 bytes
+      Pages  Bytes  Contents
+          1     50  Cover
+          2     20  Index, 2 entries
+        3-6    400  #1 Order      of dismissal
+       7-10    400  #2 Exhibit A Lease
+
+    Where each public document begins
+      Volume  Page  Document
+           1     3  #1 Order      of dismissal
+           1     7  #2 Exhibit A Lease
+
+    """
+
+  with_tool(() => {
+    expect run_command("-", input: input) == CommandResult { stdout: expected }
+  })
+}
