@@ -930,3 +930,38 @@ test "each tab or line break is one space in the plan, and takes a space's room"
     expect run_command("-", input: input) == CommandResult { stdout: expected }
   })
 }
+
+// A title with tabs and line breaks in each of JSON's spellings, and the same one with spaces.
+fn pasted_and_typed(edit rng: random.Rng) -> (Text, Text) {
+  gaps = [`\t`, `\n`, `\r`, `\u0009`, `\u000a`, `\u000D`, " "]
+  others = ["A", "Lease", "é", `\\t`, `\f`, `\u000b`, `\u0085`, `\u00a0`, `\u2028`, `\u200e`]
+  var pasted = "", typed = ""
+  for _ in 0..2 + rng.below(14) {
+    is_gap = rng.below(3) == 0
+    piece = if is_gap { gaps[rng.below(gaps.size)] } else { others[rng.below(others.size)] }
+    pasted.add(piece)
+    typed.add(if is_gap { " " } else { piece })
+  }
+
+  (pasted, typed)
+}
+
+// Some of these records are refused or have a mistake, so titles in messages are compared too.
+test "whatever the command says, a title's tabs and line breaks are the same as spaces" (seed: u32)
+    with scenarios {
+  var rng = random.new(seed)
+  (pasted, typed) = pasted_and_typed(edit rng)
+  room = "\"lines_per_page\": {3 + rng.below(6)}, \"title_width\": {3 + rng.below(10)}"
+  index = if rng.below(4) == 0 { `"entries_per_page": 2` } else { room[..] }
+  input = ten_page_record("\"lists\": \"{["volume", "series"][rng.below(2)]}\", {index}", [
+    listed("TITLE", 1 + rng.below(12), breaks: true),
+    listed("TITLE", 1 + rng.below(9), sealed: true),
+    attached_to([0, 1, 1, 1, 2, 2, 3][rng.below(7)], listed("TITLE", 1)),
+  ])
+  with_tool(() => {
+    for arguments in ["-", "--indexes public -", "--indexes sealed -"] {
+      expect run_command(arguments, input: input.replace("TITLE", pasted))
+        == run_command(arguments, input: input.replace("TITLE", typed))
+    }
+  })
+}
