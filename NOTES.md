@@ -22,6 +22,8 @@
    it.
 10. Printed public indexes are the same as if the manifest had no sealed documents.
 11. The volume and page in an "attached to" line are where I'll find that paper's first page.
+12. A title with tabs or line breaks gives the same plan and indexes as if I'd typed a space for
+    each tab, line feed and carriage return.
 
 ## Other rules
 - The manifest has to say whether an index lists its own volume or its series. There's no default.
@@ -55,7 +57,7 @@
   even if its document is never split, or is in the series that isn't being printed.
 - A paper may be in the other series from its attachment. If the paper is split, the "attached to"
   line points to its first part.
-- A title is wrapped as it's written, before control characters are replaced. So a tab or a no-break
+- A title is wrapped before its other control characters become U+FFFD. So a form feed or a no-break
   space doesn't part words, and a combining or invisible mark counts as a character.
 - `entries_per_page`, `lines_per_page`, `title_width` and `page_numbers` can't be `null`.
 - A series with no documents has no volumes, and no section in the plan. A manifest with no
@@ -64,4 +66,3 @@
 - If the record can't be divided, no plan or index is printed for either series. The message names
   the first pages that were found not to fit, looking at the public series first. It does so even if
   the cover and index alone are over the limit.
-- A control character in a title is shown in the plan and the indexes as U+FFFD.

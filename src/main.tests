@@ -175,7 +175,7 @@ test "an index of the series is printed with all its entries" with scenarios {
 test "a title can't add lines to the plan" with scenarios {
   with_tool(() => {
     printed = run_edited("Complaint", `A\nB\u001b[2J`).stdout
-    expect printed.count("#1 A\u{fffd}B\u{fffd}[2J\n") == 2
+    expect printed.count("#1 A B\u{fffd}[2J\n") == 2
   })
 }
 

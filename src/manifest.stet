@@ -88,6 +88,11 @@ fn is_visible(text: Str) -> Bool {
   text.chars.any(char => not (char.is_space() or unicode.is_default_ignorable(char)))
 }
 
+// A pasted title may have tabs, line feeds and carriage returns. Each counts as one space.
+fn with_plain_spaces(title: Title) -> Title {
+  title.replace("\t", " ").replace("\n", " ").replace("\r", " ")
+}
+
 // How many lines an index page holds, or else how many entries.
 pub fn Index.page_length(self) -> Positive {
   @lines_per_page else @entries_per_page else panic("an index gives one or the other")
@@ -161,7 +166,8 @@ pub fn parse(source: [u8]) -> Manifest {
     result.index.lines_per_page is none or has_wrapped_titles(result)
   }
 
-  manifest = json.decode_strict<Manifest>(source)
+  var manifest = json.decode_strict<Manifest>(source)
+  for edit listed in manifest.documents { listed.title = with_plain_spaces(listed.title) }
   check_attachments(manifest)
   wrap_titles(manifest)
 }
