@@ -965,3 +965,21 @@ test "whatever the command says, a title's tabs and line breaks are the same as 
     }
   })
 }
+
+test "--indexes can only be given once, however it's written" with scenarios {
+  input = ten_page_record(lined_index(8), [
+    listed("Motion", 1, bytes: 100),
+    listed("Medical records", 1, sealed: true, bytes: 100),
+  ])
+  options = ["--indexes public", "--indexes sealed", "--indexes=public", "--indexes=sealed"]
+  refused = refusal("--indexes was given twice (see --help)")
+  with_tool(() => {
+    for first in options {
+      expect run_command("{first} -", input: input).exit_code == 0
+      for second in options {
+        expect run_command("{first} {second} -", input: input) == refused
+        expect run_command("{first} - {second}", input: input) == refused
+      }
+    }
+  })
+}
