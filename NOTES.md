@@ -24,6 +24,7 @@
 11. The volume and page in an "attached to" line are where I'll find that paper's first page.
 12. A title with tabs or line breaks gives the same plan and indexes as if I'd typed a space for
     each tab, line feed and carriage return.
+13. A command line that has `--indexes public` never prints a sealed index.
 
 ## Other rules
 - The manifest has to say whether an index lists its own volume or its series. There's no default.

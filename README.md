@@ -73,7 +73,8 @@ prints every index page of that series in place of the plan, with a form feed be
 A title is wrapped at spaces to `title_width` code points, and a longer word is cut. It has to take
 fewer lines than `lines_per_page`, since each part of a split document has one more. An entry is
 never divided between pages, and the two headings don't count as lines. The public indexes show
-nothing of the sealed documents, so they can be published.
+nothing of the sealed documents, so they can be published. Giving `--indexes` more than once is a
+mistake, even with the same value.
 
 Each entry of an attachment ends with a line that says where its paper begins. That line is never
 wrapped, and counts as one of the title's. The two documents needn't share a volume or a series. But
@@ -147,6 +148,7 @@ on a record of fewer than a billion pages.
   character but spaces, in order. That it's given the right title and width isn't proved.
 - Reading the manifest, and refusing one that has a mistake. It's proved that in one that's
   accepted, every `attached_to` is the number of an earlier document.
+- Reading the command line, and refusing one that has `--indexes` twice.
 - A title's tabs and line breaks give the same plan, indexes and messages as spaces would.
 - Lining up a table's columns and replacing the control characters in a title. Tests assemble
   generated records from the printed plan, and a script does so for a million pages. Planning that

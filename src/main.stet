@@ -111,7 +111,8 @@ fn main() -> u8 {
       and (result != 0) == (report_error called)
   }
 
-  options = cli.read<Options>("volumes") catch e { return cli.report(e) }
+  // If the last --indexes won, asking for the public ones could print the sealed ones.
+  options = cli.read<Options>("volumes", reject_repeats: true) catch e { return cli.report(e) }
   source = io.reader_or_stdin(options.manifest.path()).read_all() catch e {
     return report_error(exit_bad_input, "{e}")
   }
