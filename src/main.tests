@@ -983,3 +983,55 @@ test "--indexes can only be given once, however it's written" with scenarios {
     }
   })
 }
+
+fn cannot_file(message: Str) -> CommandResult {
+  CommandResult { exit_code: 1, stderr: "volumes: {message}\n" }
+}
+
+test "no document is blamed when an index of the series outgrows a volume" with scenarios {
+  input = record_with(
+    [
+      `"volume_limit": {"pages": 8}`,
+      `"index": {"lists": "series", "entries_per_page": 2, "bytes_per_page": 20}`,
+    ],
+    [listed("Complaint", 1, bytes: 100), listed("Transcript", 30, breaks: true, bytes: 100)],
+    cover_bytes: 50,
+  )
+  with_tool(() => {
+    expect run_command("-", input: input) == cannot_file(
+      "The cover and index leave no room for documents in a public volume. With an index of 16 "
+        + "entries they need 9 pages, 210 bytes, and the limit is 8 pages."
+    )
+  })
+}
+
+test "a document is only blamed if the cover and index leave a page" with scenarios {
+  input = ten_page_record(lined_index(8), [listed("Complaint", 2, bytes: 100)])
+  with_tool(() => {
+    expect run_command("-", input: input.replace(`"pages": 10`, `"pages": 2`)) == cannot_file(
+      "The cover and index leave no room for documents in a public volume. With an index of 1 "
+        + "entry they need 2 pages, 70 bytes, and the limit is 2 pages."
+    )
+
+    expect run_command("-", input: input.replace(`"pages": 10`, `"pages": 3`)) == cannot_file(
+      "#1 Complaint doesn't fit in a volume, and has no permitted break. With the cover and an "
+        + "index of 1 entry it needs 4 pages, 270 bytes, and the limit is 3 pages."
+    )
+  })
+}
+
+test "a document is only blamed if the cover and index leave a byte" with scenarios {
+  input = ten_page_record(lined_index(8), [listed("Medical records", 1, sealed: true, bytes: 100)])
+    .replace(`"cover"`, `"submission_limit": {"bytes": 70}, "cover"`)
+  with_tool(() => {
+    expect run_command("-", input: input) == cannot_file(
+      "The cover and index leave no room for documents in a sealed volume. With an index of 1 "
+        + "entry they need 2 pages, 70 bytes, and the limit is 10 pages, 70 bytes."
+    )
+
+    expect run_command("-", input: input.replace("70", "71")) == cannot_file(
+      "#1 Medical records doesn't fit in a volume, and has no permitted break. With the cover and "
+        + "an index of 1 entry it needs 3 pages, 170 bytes, and the limit is 10 pages, 71 bytes."
+    )
+  })
+}
