@@ -260,6 +260,11 @@ pub spec fn is_obstacle(manifest: Manifest, part: Part, front: FrontMatter) -> B
     )
 }
 
+// Whether the smallest document there could be, one page of one byte, fits beside the front matter.
+pub spec fn leaves_room(manifest: Manifest, front: FrontMatter) -> Bool {
+  volume_fits(manifest, front.index.pages, 1, 1)
+}
+
 // The parts have all the series' pages, and each either fits beside an index of them all or can't
 // be split any further. Even a series that can't be filed can be divided like this.
 pub spec fn is_attempt(manifest: Manifest, sealed: Bool, parts: [Part]) -> Bool {

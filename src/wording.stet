@@ -7,7 +7,7 @@ import ./plan { Plan, SeriesPlan, locates_papers }
 import ./report { beginnings_table, contents_table, index_table }
 import ./rules {
   attachment_lines, byte_count, cited_paper, entry_lines, front_bytes, front_pages, is_in_series,
-  is_whole, page_count, total_bytes, total_pages,
+  is_whole, leaves_room, page_count, total_bytes, total_pages,
 }
 import ./submissions { Submission }
 import ./volumes { Part, Series, TooLarge, Volume }
@@ -353,6 +353,7 @@ pub spec fn limit_text(pages: Int?, bytes: Int?) -> [u8] {
   }
 }
 
+// A document is only named if a smaller one would fit.
 pub spec fn refusal_text(manifest: Manifest, problem: TooLarge) -> [u8] {
   (span, index_pages) = (problem.part.span, problem.front.index.pages)
   index = count_text(problem.front.index.entries, "entry", "entries")
@@ -364,6 +365,15 @@ pub spec fn refusal_text(manifest: Manifest, problem: TooLarge) -> [u8] {
     stricter(manifest.volume_limit.pages, manifest.submission_limit.pages),
     stricter(manifest.volume_limit.bytes, manifest.submission_limit.bytes),
   )
+
+  if not leaves_room(manifest, problem.front) {
+    sealed = is_in_series(manifest, true, problem.part.document)
+    front = size_text(front_pages(manifest, index_pages), front_bytes(manifest, index_pages))
+    return "The cover and index leave no room for documents in a "
+      + (if sealed { "sealed" } else { "public" })
+      + (" volume. With an index of " + index + " they need " + front)
+      + (", and the limit is " + limit + ".")
+  }
 
   part_text(manifest, problem.part)
     + " doesn't fit in a volume, and has no permitted break. "
