@@ -25,6 +25,8 @@
 12. A title with tabs or line breaks gives the same plan and indexes as if I'd typed a space for
     each tab, line feed and carriage return.
 13. A command line that has `--indexes public` never prints a sealed index.
+14. A refusal's figures are true, and it names a document only if the cover and index that it
+    reports leave some room.
 
 ## Other rules
 - The manifest has to say whether an index lists its own volume or its series. There's no default.
@@ -65,5 +67,5 @@
   documents, a document with no pages, and a title of only spaces or invisible marks are refused.
 - `break_after` may be in any order, and may name the last page, which changes nothing.
 - If the record can't be divided, no plan or index is printed for either series. The message names
-  the first pages that were found not to fit, looking at the public series first. It does so even if
-  the cover and index alone are over the limit.
+  the first pages that were found not to fit, looking at the public series first. But if the cover
+  and index alone reach a limit in pages or bytes, it gives their size and names just the series.

@@ -110,8 +110,10 @@ each table of the plan or an index, but not the library that lines it up, which 
 
 **A refusal,** with exit code 1:
 - There's no way to file the record.
-- The pages that the message names have no permitted break between them, and don't fit beside the
-  cover and the index. The size and the limit that it gives are true.
+- If the cover and index that it reports leave no room for even one page of one byte, the message
+  says so, and names their series and no document.
+- Otherwise it names pages that have no permitted break between them, and don't fit beside the cover
+  and the index. Either way, the size and the limit that it gives are true.
 - It doesn't overstate the index. Splitting the documents some other way, until each part fits or
   has no break left, wouldn't give a shorter one.
 

@@ -17,6 +17,10 @@ table title(series: Series) -> Str {
   :sealed => "SEALED"
 }
 
+fn series_of(manifest: Manifest, document: Size) -> Series {
+  if manifest.documents[document].sealed { :sealed } else { :public }
+}
+
 fn with_commas(number: i128) -> Text {
   claim result == decimal_with_commas(number)
 
@@ -245,7 +249,7 @@ pub fn describe_plan(manifest: Manifest, plan: Plan) -> Text {
 fn describe_paper(manifest: Manifest, paper: Beginning) -> Text {
   claim result == wording.paper_text(manifest, paper)
 
-  series: Series = if manifest.documents[paper.document].sealed { :sealed } else { :public }
+  series = series_of(manifest, paper.document)
   "(attached to {title(series)} volume {paper.volume}, page {paper.page})"
 }
 
@@ -325,8 +329,17 @@ pub fn describe_too_large(manifest: Manifest, problem: TooLarge) -> Text {
   proved require is_true_front(manifest, problem.front)
   claim result == wording.refusal_text(manifest, problem)
 
+  entries = describe_entries(problem.front)
+  limit = manifest.max_volume()
+  if limit.is_reached_by(problem.front.size) {
+    series = series_of(manifest, problem.part.document)
+    return "The cover and index leave no room for documents in a {series.name} volume. "
+      + "With an index of {entries} "
+      + "they need {describe_size(problem.front.size)}, and the limit is {describe_limit(limit)}."
+  }
+
   needed = problem.front.size.plus(problem.part.span.size())
   "{describe_part(manifest, problem.part)} doesn't fit in a volume, and has no permitted break. "
-    + "With the cover and an index of {describe_entries(problem.front)} "
-    + "it needs {describe_size(needed)}, and the limit is {describe_limit(manifest.max_volume())}."
+    + "With the cover and an index of {entries} "
+    + "it needs {describe_size(needed)}, and the limit is {describe_limit(limit)}."
 }

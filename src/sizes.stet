@@ -25,6 +25,11 @@ pub fn Limit.admits(self, size: Extent) -> Bool {
   true
 }
 
+// Whether the size is at or over the limit, in pages or in bytes.
+pub fn Limit.is_reached_by(self, size: Extent) -> Bool {
+  (@pages is some(pages) and size.pages >= pages) or (@bytes is some(bytes) and size.bytes >= bytes)
+}
+
 // Returns the limit that admits just what both of these do.
 pub fn Limit.combined_with(self, other: Limit) -> Limit {
   Limit { pages: lower(@pages, other.pages), bytes: lower(@bytes, other.bytes) }
