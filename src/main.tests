@@ -1035,3 +1035,21 @@ test "a document is only blamed if the cover and index leave a byte" with scenar
     )
   })
 }
+
+test "an attached_to that isn't a number is placed as in the plan" with scenarios {
+  title_first = ten_page_record(lined_index(8), [
+    listed("Motion", 1, bytes: 100),
+    attached_to(1, listed("Exhibit A", 1, bytes: 100)),
+    `{"title": "Exhibit B", "sealed": false, "page_bytes": [100], "attached_to": null}`,
+  ])
+  title_later = ten_page_record(lined_index(8), [
+    listed("Motion", 1, bytes: 100),
+    `{"attached_to": "#1", "title": "Lease", "sealed": false, "page_bytes": [100]}`,
+  ])
+  with_tool(() => {
+    expect run_command("-", input: title_first)
+      == refusal(`line 1: "documents[2].attached_to": is null (in #3 Exhibit B)`)
+    expect run_command("-", input: title_later)
+      == refusal(`line 1: "documents[1].attached_to": must be a whole number (in #2 Lease)`)
+  })
+}
