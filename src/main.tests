@@ -1053,3 +1053,41 @@ test "an attached_to that isn't a number is placed as in the plan" with scenario
       == refusal(`line 1: "documents[1].attached_to": must be a whole number (in #2 Lease)`)
   })
 }
+
+// Any JSON value but the number of one of the first `earlier` documents.
+fn bad_paper(edit rng: random.Rng, earlier: Int) -> Text {
+  size = 1 + rng.below(200)
+  match rng.below(8) {
+    0 => ["null", "true", "false"][rng.below(3)]
+    1 => "{-rng.below(3)}"
+    2 => "{earlier + 1 + rng.below(3)}"
+    3 => "99".repeat(size)
+    4 => ["1.5", "1.0", "1e0", "1e400"][rng.below(4)]
+    5 => [`""`, `"1"`, `"#1"`, `"\ud800"`][rng.below(4)]
+    6 => "[".repeat(size) + "1" + "]".repeat(size)
+    else => [`{}`, `{"title": "Other", "title": "Another"}`][rng.below(2)]
+  }
+}
+
+test "whatever is wrong with an attached_to, the message names its document and no other" (
+  seed: u32,
+) with scenarios {
+  var rng = random.new(seed)
+  earlier = rng.below(12)
+  var fields: List<Text> = [
+    `"title": "Airline\tticket"`,
+    "\"sealed\": {rng.below(2) == 0}",
+    `"page_bytes": [100]`,
+    "\"attached_to\": {bad_paper(edit rng, earlier)}",
+  ]
+  if rng.below(8) == 0 { fields.push(`"attached_to": 1`) }
+  rng.shuffle(edit fields)
+  var documents = List.filled(earlier + rng.below(3), listed("Other", 1))
+  documents.insert(earlier, "\{{fields.join(",\n")}}")
+  with_tool(() => {
+    refused = run_command("-", input: ten_page_record(lined_index(8), documents))
+    expect refused.exit_code == 2 and refused.stdout == ""
+    expect refused.stderr.contains(" #{earlier + 1} Airline ticket")
+    expect not refused.stderr.contains("Other")
+  })
+}
