@@ -52,7 +52,9 @@
 - Each series numbers its volumes and its submissions from 1. A volume's page numbers start with its
   cover, and then its index. They start at 1 unless `page_numbers` is `"series"`.
 - A document's number (#3) is its place in the manifest, counting sealed ones. Titles may repeat.
-  In a message about the manifest's own text, `documents[2]` counts from 0, as JSON does.
+  In a message about the manifest's own text, `documents[2]` counts from 0, as JSON does. One about
+  an `attached_to` also gives the document as the plan does: `#3 Exhibit B`. If a title can't be read
+  either, or the text isn't JSON, that mistake is reported instead.
 - With `entries_per_page`, every index entry takes the same room, however long its title. With
   `lines_per_page`, it takes its wrapped title's lines, one more for a part of a split document, and
   one more for an "attached to" line. A partly filled index page costs as many bytes as a full one.

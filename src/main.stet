@@ -36,6 +36,10 @@ fn describe_mistake(source: [u8], mistake: json.Error) -> Text {
   "line {source.first_items(offset).count(byte => byte == '\n') + 1}: {message}"
 }
 
+fn describe_unreadable_attachment(source: [u8], mistake: manifest.UnreadableAttachment) -> Text {
+  "{describe_mistake(source, mistake.cause)} (in #{mistake.document + 1} {mistake.title})"
+}
+
 fn describe_bad_attachment(mistake: manifest.NoEarlierPaper) -> Text {
   "\"documents[{mistake.document}].attached_to\": #{mistake.document + 1} {mistake.title} "
     + "is attached to #{mistake.attached_to}, which isn't an earlier document"
@@ -120,6 +124,7 @@ fn main() -> u8 {
   record = manifest.parse(source) catch e {
     message = match e {
       json.Error(mistake) => describe_mistake(source, mistake)
+      manifest.UnreadableAttachment(mistake) => describe_unreadable_attachment(source, mistake)
       manifest.NoEarlierPaper(mistake) => describe_bad_attachment(mistake)
       manifest.TitleTooLong(mistake) => describe_long_title(mistake)
     }

@@ -1051,6 +1051,8 @@ test "an attached_to that isn't a number is placed as in the plan" with scenario
       == refusal(`line 1: "documents[2].attached_to": is null (in #3 Exhibit B)`)
     expect run_command("-", input: title_later)
       == refusal(`line 1: "documents[1].attached_to": must be a whole number (in #2 Lease)`)
+    expect run_command("-", input: title_later.replace("_to", `\u005fto`)).stderr
+      .ends_with("must be a whole number (in #2 Lease)\n")
   })
 }
 
@@ -1089,5 +1091,23 @@ test "whatever is wrong with an attached_to, the message names its document and 
     expect refused.exit_code == 2 and refused.stdout == ""
     expect refused.stderr.contains(" #{earlier + 1} Airline ticket")
     expect not refused.stderr.contains("Other")
+  })
+}
+
+test "if a bad attached_to's document can't be named, the title is the mistake" with scenarios {
+  with_tool(() => {
+    expect run_edited(`"title": "Complaint"`, `"attached_to": null`)
+      == refusal(`line 6: "documents[0].title": is needed`)
+    expect run_edited(`"title": "Complaint"`, `"attached_to": null, "title": "\t"`)
+      == refusal(`line 6: "documents[0].title": can't be blank`)
+  })
+}
+
+test "an unknown name that's spelled like the path of an attached_to is refused" with scenarios {
+  with_tool(() => {
+    expect run_edited(`"cover"`, `"documents[5].attached_to": 1, "cover"`) == refusal(
+      `"documents[5].attached_to": line 3: the name at column 3 isn't allowed here. `
+        + "Did you mean documents?"
+    )
   })
 }

@@ -71,6 +71,13 @@ pub Document is Json {
   null_is_none = false
 }
 
+// Just the titles, which can still be read if the manifest has a mistake elsewhere.
+data Titles is Json { documents: List<Titled> }
+data Titled { title: Title }
+
+// A mistake in the JSON of an attached_to.
+pub data UnreadableAttachment { document: Size, title: Title, cause: json.Error }
+
 // An attachment whose paper isn't an earlier document.
 pub data NoEarlierPaper { document: Size, title: Title, attached_to: Positive }
 
@@ -159,14 +166,33 @@ pub fn wrap_titles(take manifest: Manifest) -> Manifest {
   manifest
 }
 
+// The position of the document, if this JSON path leads to its attached_to.
+fn attachment_at(path: Str) -> Size? {
+  unescaped = try json.unquote("\"{path}\"")  // A path has each name as it was written.
+  rest = try unescaped.strip_prefix("documents[")
+  digits = try rest.strip_suffix("].attached_to")
+  Size.of(try digits.to_int())
+}
+
 // An unknown or repeated name is refused, since a misspelled limit would otherwise be no limit.
+fn decode(source: [u8]) -> Manifest {
+  json.decode_strict<Manifest>(source) catch cause {
+    document = attachment_at(cause.path) else fail cause
+
+    // If the titles can't be read either, this fails with that mistake instead.
+    titles = json.decode<Titles>(source)
+    listed = titles.documents.get(document) else fail cause
+    fail UnreadableAttachment { document, title: with_plain_spaces(listed.title), cause }
+  }
+}
+
 pub fn parse(source: [u8]) -> Manifest {
   claim if succeeds { has_earlier_papers(result) }
   claim if succeeds {
     result.index.lines_per_page is none or has_wrapped_titles(result)
   }
 
-  var manifest = json.decode_strict<Manifest>(source)
+  var manifest = decode(source)
   for edit listed in manifest.documents { listed.title = with_plain_spaces(listed.title) }
   check_attachments(manifest)
   wrap_titles(manifest)
