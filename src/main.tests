@@ -1111,3 +1111,24 @@ test "an unknown name that's spelled like the path of an attached_to is refused"
     )
   })
 }
+
+test "the help is printed whole, or else it's a failure" with scenarios {
+  expected = """
+    usage: volumes [options] MANIFEST
+    Divides a court record into volumes and submissions, and prints the plan.
+      MANIFEST        a JSON file of documents and limits, or - for standard input
+      --indexes NAME  print the indexes of this series in place of the plan (one of public, sealed)
+      -h, --help
+
+    """
+
+  with_tool(() => {
+    for option in ["--help", "-h"] {
+      expect run_command(option) == CommandResult { stdout: expected }
+      process = start_command(option)
+      process.close_output()
+      expect process.wait_for_exit(1m) == 3
+      expect process.stderr().starts_with("volumes: couldn't write the help: ")
+    }
+  })
+}
