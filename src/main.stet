@@ -74,9 +74,14 @@ fn print_indexes(record: manifest.Manifest, plan: Plan, series: Series) {
 }
 
 fn main() -> u8 {
+  // All output, even the help, goes through write_stdout, and the code is 3 just if some was lost.
+  claim never uses Stdout except [io.write_stdout, cli.read, cli.report]
+  claim before cli.read<Options>(prints_help: prints) { not prints }
+  claim before cli.report(stop) { stop.reason is not :help }
+  claim (result == 3) == (io.write_stdout failed _)
+
   // Apart from the help, all that's printed is a valid plan for the manifest that was read, or else
   // the index of each volume in turn, from the series that was asked for.
-  claim never uses Stdout except [io.write_stdout, cli.read, cli.report]
   claim before io.write_stdout(text) {
     last cli.read<Options> returned asked
       and last manifest.parse returned given
@@ -111,7 +116,6 @@ fn main() -> u8 {
       and (result != 2)
         == (last manifest.parse returned given
           and (asked.indexes is none or given.index.entries_per_page is none))
-      and (result == 3) == (io.write_stdout failed _)
       and (result != 0) == (report_error called)
   }
 
