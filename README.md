@@ -131,8 +131,9 @@ each table of the plan or an index, but not the library that lines it up, which 
 - Apart from the help, all that's sent to standard output is one whole plan, or the index of
   each volume of the chosen series, in order.
 - Once the command line has been read, the exit code says what happened: 0 if all the output was
-  written, 1 if the record can't be filed, 2 if the manifest wasn't accepted or `--indexes` was used
-  with `entries_per_page`, and 3 if writing failed.
+  written, 1 if the record can't be filed, and 2 if the manifest wasn't accepted or `--indexes` was
+  used with `entries_per_page`.
+- The exit code is 3 just if writing failed, whether of the plan, the indexes or the help.
 - A volume that has a sealed page is headed SEALED, and is in a SEALED submission and section.
 - Every number in a heading or a table is the plan's, and the plan gives each document's own title.
 

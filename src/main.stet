@@ -28,6 +28,8 @@ fn report_error(exit_code: u8, message: Str) -> u8 {
   io.report(exit_code, "volumes: {system.unquoted_line(message)}")
 }
 
+fn help_text(request: cli.Error) -> Text { request.help.map(line => "{line}\n").join("") }
+
 // Adds the manifest's line number to the message. Those for bad syntax and unknown names have it.
 fn describe_mistake(source: [u8], mistake: json.Error) -> Text {
   message = mistake.public_message()
@@ -83,17 +85,18 @@ fn main() -> u8 {
   // Apart from the help, all that's printed is a valid plan for the manifest that was read, or else
   // the index of each volume in turn, from the series that was asked for.
   claim before io.write_stdout(text) {
-    last cli.read<Options> returned asked
-      and last manifest.parse returned given
-      and last make_plan returned made
-      and is_valid_plan(given, false, made.public)
-      and is_valid_plan(given, true, made.sealed)
-      and wording.is_output(given, made, asked.indexes, io.write_stdout.calls.size, text)
+    (any cli.read<Options>(_) failed stop { stop.reason is :help and text == help_text(stop) })
+      or (last cli.read<Options> returned asked
+        and last manifest.parse returned given
+        and last make_plan returned made
+        and is_valid_plan(given, false, made.public)
+        and is_valid_plan(given, true, made.sealed)
+        and wording.is_output(given, made, asked.indexes, io.write_stdout.calls.size, text))
   }
 
   // If it exits with 0, nothing was left out.
   claim if result == 0 {
-    cli.read failed _
+    (cli.read failed _ and io.write_stdout.calls.size == 1)
       or (last cli.read<Options> returned asked
         and last make_plan returned made
         and io.write_stdout.calls.size == wording.output_count(made, asked.indexes))
@@ -120,7 +123,15 @@ fn main() -> u8 {
   }
 
   // If the last --indexes won, asking for the public ones could print the sealed ones.
-  options = cli.read<Options>("volumes", reject_repeats: true) catch e { return cli.report(e) }
+  options = cli.read<Options>("volumes", reject_repeats: true, prints_help: false) catch stop {
+    if stop.reason is not :help { return cli.report(stop) }
+    io.write_stdout(help_text(stop)) catch e {
+      return report_error(exit_output_lost, "couldn't write the help: {e}")
+    }
+
+    return 0
+  }
+
   source = io.reader_or_stdin(options.manifest.path()).read_all() catch e {
     return report_error(exit_bad_input, "{e}")
   }
