@@ -1,11 +1,9 @@
 # Notes
 
 ## Open questions
-- What should the public index say of a public document that's attached to a sealed paper? The
-  ticket gives every attachment an "attached to" line, but that one would publish a sealed paper's
-  volume and page, against rule 10. Even a vaguer line, or room for one, would show that the paper
-  exists. So for now that entry has no such line, none is reserved, and none counts toward its
-  title's limit. The plan, which is for the clerk alone, still says `(attached to #3)`.
+- Should a mistake in a document's other names also give the document as the plan does? With
+  `"sealed": null` on #3, the message has only `"documents[2].sealed"` and a line number, which could
+  send the clerk to #2. For now it doesn't, since that was only asked for `attached_to`.
 
 ## Rules that must always hold
 1. Every page appears exactly once, in order within its public or sealed series.
@@ -39,7 +37,7 @@
   breaks only between exhibits.
 - A submission is limited by any of bytes, pages and a number of volumes. Public and sealed volumes
   never share one.
-- Fewer volumes come before fewer submissions, so volumes aren't made smaller to save a submission.
+- Breaks aren't moved to save a submission, even where that would cost no volume and no split.
 - The plan is for the clerk alone: gaps in its document numbers show where sealed documents fall,
   and a refusal or a mistake's message can name one, even with `--indexes public`. The public
   indexes are published.
@@ -62,6 +60,8 @@
   even if its document is never split, or is in the series that isn't being printed.
 - A paper may be in the other series from its attachment. If the paper is split, the "attached to"
   line points to its first part.
+- A public document that's attached to a sealed paper has no "attached to" line, no room for one,
+  none counted against its title, and no warning. The plan still says `(attached to #3)`.
 - A title is wrapped before its other control characters become U+FFFD. So a form feed or a no-break
   space doesn't part words, and a combining or invisible mark counts as a character.
 - `entries_per_page`, `lines_per_page`, `title_width` and `page_numbers` can't be `null`.

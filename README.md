@@ -19,6 +19,8 @@ That prints [examples/appeal.txt](examples/appeal.txt), which has this for each 
        6-11  180,000  #3 Trial transcript (pages 1-6 of 14)
 
 The plan's last section names the sealed documents, if there are any, so don't publish it.
+**Messages on standard error are for the clerk alone too.** They may name a sealed document, even
+with `--indexes public`.
 
 The exit code is 0 for a plan or indexes, 1 if either series can't be divided to fit, 2 for a
 mistake in the manifest or the command line, and 3 if the output couldn't be written.
@@ -79,11 +81,13 @@ mistake, even with the same value.
 Each entry of an attachment ends with a line that says where its paper begins. That line is never
 wrapped, and counts as one of the title's. The two documents needn't share a volume or a series. But
 **a public document that's attached to a sealed paper has no such line,** and no room for one, since
-that would publish something of the sealed paper. Only the plan shows that attachment.
+that would publish something of the sealed paper. There's no warning, and only the plan shows that
+attachment.
 
 ## How it chooses
 Each document is split into as few parts as possible. Among those plans, it takes one with the
-fewest volumes. It then fills each submission in turn.
+fewest volumes. It then fills each submission in turn. A plan may not have the fewest submissions,
+since breaks aren't moved to save one, even where that would cost no volume and no split.
 
 With an index of the series, it splits the documents again whenever splits lengthen the index. So at
 worst, the time is the record's pages times the index's. A million pages take about 1 s if the index
@@ -151,6 +155,7 @@ on a record of fewer than a billion pages.
   character but spaces, in order. That it's given the right title and width isn't proved.
 - Reading the manifest, and refusing one that has a mistake. It's proved that in one that's
   accepted, every `attached_to` is the number of an earlier document.
+- The message for a bad `attached_to` gives its document's number and title.
 - Reading the command line, and refusing one that has `--indexes` twice.
 - A title's tabs and line breaks give the same plan, indexes and messages as spaces would.
 - Lining up a table's columns and replacing the control characters in a title. Tests assemble
