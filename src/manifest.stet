@@ -97,6 +97,8 @@ fn is_visible(text: Str) -> Bool {
 
 // A pasted title may have tabs, line feeds and carriage returns. Each counts as one space.
 fn with_plain_spaces(title: Title) -> Title {
+  // Most titles have no control characters, and looking is much faster than replacing.
+  if title.bytes.all(byte => byte >= ' ') { return title }
   title.replace("\t", " ").replace("\n", " ").replace("\r", " ")
 }
 
