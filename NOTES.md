@@ -2,8 +2,8 @@
 
 ## Open questions
 - Should a mistake in a document's other names also give the document as the plan does? With
-  `"sealed": null` on #3, the message has only `"documents[2].sealed"` and a line number, which could
-  send the clerk to #2. For now it doesn't, since that was only asked for `attached_to`.
+  `"sealed": null` on #3, the message has only `"documents[2].sealed"` and a line number, which
+  could send the clerk to #2. For now it doesn't, since that was only asked for `attached_to`.
 
 ## Rules that must always hold
 1. Every page appears exactly once, in order within its public or sealed series.
@@ -51,8 +51,8 @@
   cover, and then its index. They start at 1 unless `page_numbers` is `"series"`.
 - A document's number (#3) is its place in the manifest, counting sealed ones. Titles may repeat.
   In a message about the manifest's own text, `documents[2]` counts from 0, as JSON does. One about
-  an `attached_to` also gives the document as the plan does: `#3 Exhibit B`. If a title can't be read
-  either, or the text isn't JSON, that mistake is reported instead.
+  an `attached_to` also gives the document as the plan does: `#3 Exhibit B`. If a title can't be
+  read either, or the text isn't JSON, that mistake is reported instead.
 - With `entries_per_page`, every index entry takes the same room, however long its title. With
   `lines_per_page`, it takes its wrapped title's lines, one more for a part of a split document, and
   one more for an "attached to" line. A partly filled index page costs as many bytes as a full one.

@@ -57,9 +57,9 @@ mistake in the manifest or the command line, and 3 if the output couldn't be wri
 Every number is a whole number, at least 1. A name that's unknown or repeated is refused. The plan
 adds up the sizes that you give, so leave a margin if merging files makes them larger.
 
-Each tab, line feed and carriage return in a title (`\t`, `\n` and `\r` in JSON) counts as one space.
-In the plan and the indexes, other control characters become U+FFFD. Direction marks are dropped
-(U+200E, U+200F and U+061C) or replaced by U+FFFD (embeddings, overrides and isolates).
+Each tab, line feed and carriage return in a title (`\t`, `\n` and `\r` in JSON) counts as one
+space. In the plan and the indexes, other control characters become U+FFFD. Direction marks are
+dropped (U+200E, U+200F and U+061C) or replaced by U+FFFD (embeddings, overrides and isolates).
 
 ## The indexes
 If the manifest gives `lines_per_page` and `title_width`, `--indexes public` or `--indexes sealed`
@@ -156,7 +156,7 @@ on a record of fewer than a billion pages.
 - Reading the manifest, and refusing one that has a mistake. It's proved that in one that's
   accepted, every `attached_to` is the number of an earlier document.
 - The message for a bad `attached_to` gives its document's number and title.
-- Reading the command line, and refusing one that has `--indexes` twice.
+- Reading the command line, refusing one that has `--indexes` twice, and the help's text.
 - A title's tabs and line breaks give the same plan, indexes and messages as spaces would.
 - Lining up a table's columns and replacing the control characters in a title. Tests assemble
   generated records from the printed plan, and a script does so for a million pages. Planning that
