@@ -18,7 +18,8 @@ That prints [examples/appeal.txt](examples/appeal.txt), which has this for each 
         3-5  131,000  #1 Complaint
        6-11  180,000  #3 Trial transcript (pages 1-6 of 14)
 
-The plan's last section names the sealed documents, if there are any, so don't publish it.
+Don't publish the plan. Its last section names any sealed documents, and gaps in its public
+documents' numbers show where they fall.
 **Messages on standard error are for the clerk alone too.** They may name a sealed document, even
 with `--indexes public`.
 
@@ -56,6 +57,9 @@ mistake in the manifest or the command line, and 3 if the output couldn't be wri
 
 Every number is a whole number, at least 1. A name that's unknown or repeated is refused. The plan
 adds up the sizes that you give, so leave a margin if merging files makes them larger.
+
+A document's number is its place in the manifest, counting sealed ones. A message about a mistake
+gives a JSON path, which counts from 0, so **`documents[2]` is #3.**
 
 Each tab, line feed and carriage return in a title (`\t`, `\n` and `\r` in JSON) counts as one
 space. In the plan and the indexes, other control characters become U+FFFD. Direction marks are
