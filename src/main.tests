@@ -47,7 +47,7 @@ fn record_with(settings: [Str], documents: [Text], cover_bytes: Int = 400) -> Te
   "\{{settings.join(", ")}, {cover}, \"documents\": [{documents.join(", ")}]}"
 }
 
-fn refusal(message: Str) -> CommandResult {
+fn mistake(message: Str) -> CommandResult {
   CommandResult { exit_code: 2, stderr: "volumes: {message}\n" }
 }
 
@@ -55,7 +55,7 @@ test "the manifest comes from a file or from standard input" with scenarios {
   with_tool(() => {
     expect run_command("record.json").stdout.contains("Public volume 1: 4 pages, 650 bytes\n")
     expect run_command("-", input: small_record) == run_command("record.json")
-    expect run_command("x") == refusal(`"x": no such file or folder`)
+    expect run_command("x") == mistake(`"x": no such file or folder`)
     expect run_command("").exit_code == 2
     expect run_command("--help").stdout.contains("usage")
   })
@@ -64,55 +64,55 @@ test "the manifest comes from a file or from standard input" with scenarios {
 test "a document has to say, just once, whether it's sealed" with scenarios {
   with_tool(() => {
     expect run_edited(`"sealed": false, `, "")
-      == refusal(`line 6: "documents[0].sealed": is needed`)
+      == mistake(`line 6: "documents[0].sealed": is needed`)
     expect run_edited(`"sealed": false`, `"sealed": null`)
-      == refusal(`line 6: "documents[0].sealed": is null`)
+      == mistake(`line 6: "documents[0].sealed": is null`)
     expect run_edited(`"sealed": false`, `"sealed": true, "sealed": false`)
-      == refusal(`line 6: "documents[0].sealed": appears twice`)
+      == mistake(`line 6: "documents[0].sealed": appears twice`)
   })
 }
 
 test "a mistake in the manifest is refused, with its place" with scenarios {
   with_tool(() => {
     expect run_edited(`"bytes": 5000`, `"byte": 5000`)
-      == refusal(`"volume_limit.byte": line 2: byte isn't allowed here. Did you mean bytes?`)
+      == mistake(`"volume_limit.byte": line 2: byte isn't allowed here. Did you mean bytes?`)
     expect run_edited(`"pages": 10, "bytes": 5000`, "")
-      == refusal(`line 2: "volume_limit": must give pages, bytes or both`)
+      == mistake(`line 2: "volume_limit": must give pages, bytes or both`)
     expect run_edited(`"entries_per_page": 2`, `"entries_per_page": 0`)
-      == refusal(`line 4: "index.entries_per_page": must be at least 1`)
+      == mistake(`line 4: "index.entries_per_page": must be at least 1`)
     expect run_edited("[300, 200]", "[300, -1]")
-      == refusal(`line 6: "documents[0].page_bytes[1]": must be at least 1`)
+      == mistake(`line 6: "documents[0].page_bytes[1]": must be at least 1`)
     expect run_edited("[300, 200]", "[300, 9223372036854775808]")
-      == refusal(`line 6: "documents[0].page_bytes[1]": is out of range`)
+      == mistake(`line 6: "documents[0].page_bytes[1]": is out of range`)
     expect run_edited("[300, 200]", "[]")
-      == refusal(`line 6: "documents[0].page_bytes": must have the size of at least one page`)
+      == mistake(`line 6: "documents[0].page_bytes": must have the size of at least one page`)
     expect run_edited("[1]", "[0]")
-      == refusal(`line 6: "documents[0]": has a break_after that isn't one of its pages`)
+      == mistake(`line 6: "documents[0]": has a break_after that isn't one of its pages`)
     expect run_edited("[1]", "[3]")
-      == refusal(`line 6: "documents[0]": has a break_after that isn't one of its pages`)
+      == mistake(`line 6: "documents[0]": has a break_after that isn't one of its pages`)
     expect run_edited("[1]", "[1, 1]")
-      == refusal(`line 6: "documents[0].break_after[1]": appears twice`)
+      == mistake(`line 6: "documents[0].break_after[1]": appears twice`)
     expect run_edited("[1]", `[1], "break_anywhere": true`)
-      == refusal(`line 6: "documents[0]": can't have both break_after and break_anywhere`)
-    expect run_edited("Complaint", " ") == refusal(`line 6: "documents[0].title": can't be blank`)
+      == mistake(`line 6: "documents[0]": can't have both break_after and break_anywhere`)
+    expect run_edited("Complaint", " ") == mistake(`line 6: "documents[0].title": can't be blank`)
     expect run_edited("[1]}", "[1]},")
-      == refusal(`must be JSON, but has a syntax error at line 7, column 3`)
+      == mistake(`must be JSON, but has a syntax error at line 7, column 3`)
   })
 }
 
 test "a misspelled name is placed on its own line, and not on its value's" with scenarios {
   with_tool(() => {
     expect run_edited(`"cover": `, "\"covers\":\n")
-      == refusal(`"covers": line 3: covers isn't allowed here. Did you mean cover?`)
+      == mistake(`"covers": line 3: covers isn't allowed here. Did you mean cover?`)
   })
 }
 
 test "a mistake's message gives the name that the clerk wrote" with scenarios {
   with_tool(() => {
     expect run_edited(`"break_after"`, `"docket"`)
-      == refusal(`"documents[0].docket": line 6: the name at column 71 isn't allowed here`)
+      == mistake(`"documents[0].docket": line 6: the name at column 71 isn't allowed here`)
     expect run_edited("Complaint", `\ud800`)
-      == refusal(`line 6: "documents[0].title": has half of a surrogate pair`)
+      == mistake(`line 6: "documents[0].title": has half of a surrogate pair`)
   })
 }
 
@@ -138,12 +138,12 @@ fn lines_named(message: Str) -> List<Int> {
 test "however a manifest is laid out, a mistake's message names just its line" (seed: u32) {
   var rng = random.new(seed)
   tokens = small_record_tokens()
-  for mistake in 0..tokens.size {
+  for spoiled_at in 0..tokens.size {
     var source = "", line = 0
     for at, token in tokens {
       source.add([" ", " ", "\n", "\r\n", "\n\n  "][rng.below(5)])
-      if at == mistake { line = 1 + source.count("\n") }
-      source.add(if at == mistake { spoiled(tokens, at) } else { token })
+      if at == spoiled_at { line = 1 + source.count("\n") }
+      source.add(if at == spoiled_at { spoiled(tokens, at) } else { token })
     }
 
     var message = ""
@@ -182,7 +182,7 @@ test "a title can't add lines to the plan" with scenarios {
 test "a title of invisible marks is blank" with scenarios {
   with_tool(() => {
     expect run_edited("Complaint", `\u200e \u00ad`)
-      == refusal(`line 6: "documents[0].title": can't be blank`)
+      == mistake(`line 6: "documents[0].title": can't be blank`)
     expect run_edited("Complaint", `\u200eA`).stdout.count("#1 A\n") == 2
   })
 }
@@ -307,9 +307,9 @@ test "pages are numbered by volume unless the manifest says otherwise" with scen
   with_tool(() => {
     expect run_edited(`"cover"`, `"page_numbers": "volume", "cover"`) == run_command("record.json")
     expect run_edited(`"cover"`, `"page_numbers": "record", "cover"`)
-      == refusal(`line 3: "page_numbers": must be volume or series`)
+      == mistake(`line 3: "page_numbers": must be volume or series`)
     expect run_edited(`"cover"`, `"page_numbers": null, "cover"`)
-      == refusal(`line 3: "page_numbers": is null`)
+      == mistake(`line 3: "page_numbers": is null`)
   })
 }
 
@@ -392,17 +392,17 @@ test "an index's room is given by entries or by lines, and in no other way" with
       entries + lines + width,
     ]
     for mix in mixes {
-      expect run_edited(entries, mix) == refusal(
+      expect run_edited(entries, mix) == mistake(
         `line 4: "index": must give either entries_per_page, or both lines_per_page and title_width`
       )
     }
 
     expect run_edited(entries, lines + `"title_width": 0, `)
-      == refusal(`line 4: "index.title_width": must be at least 1`)
+      == mistake(`line 4: "index.title_width": must be at least 1`)
     expect run_edited(entries, width + `"lines_per_page": 0, `)
-      == refusal(`line 4: "index.lines_per_page": must be at least 1`)
+      == mistake(`line 4: "index.lines_per_page": must be at least 1`)
     expect run_edited(entries, lines + width + `"entries_per_page": null, `)
-      == refusal(`line 4: "index.entries_per_page": is null`)
+      == mistake(`line 4: "index.entries_per_page": is null`)
   })
 }
 
@@ -421,7 +421,7 @@ test "a title that fills an index page is a mistake" with scenarios {
     [listed("Complaint", 1), listed("Motion for summary judgment", 1)],
   )
   with_tool(() => {
-    expect run_command("-", input: input) == refusal(
+    expect run_command("-", input: input) == mistake(
       `"documents[1].title": #2 Motion for summary judgment wraps to 2 lines, `
         + "but must take fewer than lines_per_page, which is 2"
     )
@@ -579,7 +579,7 @@ test "printing indexes needs a series, and room by lines" with scenarios {
   with_tool(() => {
     expect run_command("--indexes all -", input: lined_record()).exit_code == 2
     for series in Series.all {
-      expect run_command("--indexes {series.name} record.json") == refusal(
+      expect run_command("--indexes {series.name} record.json") == mistake(
         "--indexes needs an index with lines_per_page and title_width in place of entries_per_page"
       )
     }
@@ -630,7 +630,7 @@ test "a document can only be attached to an earlier one" with scenarios {
   with_tool(() => {
     expect run_command("-", input: input).exit_code == 0
     for paper in [2, 3, 4, Int.max_value()] {
-      expect run_command("-", input: input.replace(`to": 1`, "to\": {paper}")) == refusal(
+      expect run_command("-", input: input.replace(`to": 1`, "to\": {paper}")) == mistake(
         `"documents[1].attached_to": `
           + "#2 Exhibit A is attached to #{paper}, which isn't an earlier document"
       )
@@ -736,7 +736,7 @@ test "an attachment's line counts as one of its title's" with scenarios {
   ]
   with_tool(() => {
     expect run_command("-", input: ten_page_record(lined_index(4), documents)).exit_code == 0
-    expect run_command("-", input: ten_page_record(lined_index(3), documents)) == refusal(
+    expect run_command("-", input: ten_page_record(lined_index(3), documents)) == mistake(
       `"documents[1].title": #2 Exhibit B, the construction contract wraps to 2 lines and has one `
         + "more for attached_to, but must take fewer than lines_per_page, which is 3"
     )
@@ -972,7 +972,7 @@ test "--indexes can only be given once, however it's written" with scenarios {
     listed("Medical records", 1, sealed: true, bytes: 100),
   ])
   options = ["--indexes public", "--indexes sealed", "--indexes=public", "--indexes=sealed"]
-  refused = refusal("--indexes was given twice (see --help)")
+  refused = mistake("--indexes was given twice (see --help)")
   with_tool(() => {
     for first in options {
       expect run_command("{first} -", input: input).exit_code == 0
@@ -984,7 +984,7 @@ test "--indexes can only be given once, however it's written" with scenarios {
   })
 }
 
-fn cannot_file(message: Str) -> CommandResult {
+fn refusal(message: Str) -> CommandResult {
   CommandResult { exit_code: 1, stderr: "volumes: {message}\n" }
 }
 
@@ -998,7 +998,7 @@ test "no document is blamed when an index of the series outgrows a volume" with 
     cover_bytes: 50,
   )
   with_tool(() => {
-    expect run_command("-", input: input) == cannot_file(
+    expect run_command("-", input: input) == refusal(
       "The cover and index leave no room for documents in a public volume. With an index of 16 "
         + "entries they need 9 pages, 210 bytes, and the limit is 8 pages."
     )
@@ -1008,12 +1008,12 @@ test "no document is blamed when an index of the series outgrows a volume" with 
 test "a document is only blamed if the cover and index leave a page" with scenarios {
   input = ten_page_record(lined_index(8), [listed("Complaint", 2, bytes: 100)])
   with_tool(() => {
-    expect run_command("-", input: input.replace(`"pages": 10`, `"pages": 2`)) == cannot_file(
+    expect run_command("-", input: input.replace(`"pages": 10`, `"pages": 2`)) == refusal(
       "The cover and index leave no room for documents in a public volume. With an index of 1 "
         + "entry they need 2 pages, 70 bytes, and the limit is 2 pages."
     )
 
-    expect run_command("-", input: input.replace(`"pages": 10`, `"pages": 3`)) == cannot_file(
+    expect run_command("-", input: input.replace(`"pages": 10`, `"pages": 3`)) == refusal(
       "#1 Complaint doesn't fit in a volume, and has no permitted break. With the cover and an "
         + "index of 1 entry it needs 4 pages, 270 bytes, and the limit is 3 pages."
     )
@@ -1024,12 +1024,12 @@ test "a document is only blamed if the cover and index leave a byte" with scenar
   input = ten_page_record(lined_index(8), [listed("Medical records", 1, sealed: true, bytes: 100)])
     .replace(`"cover"`, `"submission_limit": {"bytes": 70}, "cover"`)
   with_tool(() => {
-    expect run_command("-", input: input) == cannot_file(
+    expect run_command("-", input: input) == refusal(
       "The cover and index leave no room for documents in a sealed volume. With an index of 1 "
         + "entry they need 2 pages, 70 bytes, and the limit is 10 pages, 70 bytes."
     )
 
-    expect run_command("-", input: input.replace("70", "71")) == cannot_file(
+    expect run_command("-", input: input.replace("70", "71")) == refusal(
       "#1 Medical records doesn't fit in a volume, and has no permitted break. With the cover and "
         + "an index of 1 entry it needs 3 pages, 170 bytes, and the limit is 10 pages, 71 bytes."
     )
@@ -1048,9 +1048,9 @@ test "an attached_to that isn't a number is placed as in the plan" with scenario
   ])
   with_tool(() => {
     expect run_command("-", input: title_first)
-      == refusal(`line 1: "documents[2].attached_to": is null (in #3 Exhibit B)`)
+      == mistake(`line 1: "documents[2].attached_to": is null (in #3 Exhibit B)`)
     expect run_command("-", input: title_later)
-      == refusal(`line 1: "documents[1].attached_to": must be a whole number (in #2 Lease)`)
+      == mistake(`line 1: "documents[1].attached_to": must be a whole number (in #2 Lease)`)
     expect run_command("-", input: title_later.replace("_to", `\u005fto`)).stderr
       .ends_with("must be a whole number (in #2 Lease)\n")
   })
@@ -1097,15 +1097,15 @@ test "whatever is wrong with an attached_to, the message names its document and 
 test "if a bad attached_to's document can't be named, the title is the mistake" with scenarios {
   with_tool(() => {
     expect run_edited(`"title": "Complaint"`, `"attached_to": null`)
-      == refusal(`line 6: "documents[0].title": is needed`)
+      == mistake(`line 6: "documents[0].title": is needed`)
     expect run_edited(`"title": "Complaint"`, `"attached_to": null, "title": "\t"`)
-      == refusal(`line 6: "documents[0].title": can't be blank`)
+      == mistake(`line 6: "documents[0].title": can't be blank`)
   })
 }
 
 test "an unknown name that's spelled like the path of an attached_to is refused" with scenarios {
   with_tool(() => {
-    expect run_edited(`"cover"`, `"documents[5].attached_to": 1, "cover"`) == refusal(
+    expect run_edited(`"cover"`, `"documents[5].attached_to": 1, "cover"`) == mistake(
       `"documents[5].attached_to": line 3: the name at column 3 isn't allowed here. `
         + "Did you mean documents?"
     )
