@@ -1,6 +1,7 @@
 // These tests run the real main on a simulated machine.
 import random
 import server/scenarios { CommandResult, run_command, start_command }
+import ./command_tests/records { Object }
 
 const small_record = """
   \{
@@ -16,8 +17,18 @@ const small_record = """
 const appeal: [u8] = embed "../examples/appeal.json"
 const appeal_plan: Str = embed "../examples/appeal.txt"
 
-fn with_tool(scene: fn()) {
+pub fn with_tool(scene: fn()) {
   scenarios.run(main, autostart: false, files: [("record.json", small_record)], scene)
+}
+
+pub fn plan_of(given: Object) -> CommandResult { run_command("-", input: given.in_lines()) }
+
+pub fn indexes_of(given: Object, series: Series) -> CommandResult {
+  run_command("--indexes {series.name} -", input: given.in_lines())
+}
+
+pub fn refusal(message: Str) -> CommandResult {
+  CommandResult { exit_code: 1, stderr: "volumes: {message}\n" }
 }
 
 // Runs the command on the small record, with one piece of its text replaced.
@@ -187,27 +198,6 @@ test "a title of invisible marks is blank" with scenarios {
   })
 }
 
-test "a record that can't be filed gets a reason and no plan" with scenarios {
-  with_tool(() => {
-    expect run_edited("[300, 200]", "[300, 4851]") == CommandResult {
-      exit_code: 1,
-      stderr: "volumes: #1 Complaint (page 2 of 2) doesn't fit in a volume, and has no permitted "
-        + "break. With the cover and an index of 1 entry it needs 3 pages, 5,001 bytes, and the "
-        + "limit is 10 pages, 5,000 bytes.\n",
-    }
-  })
-}
-
-test "the largest numbers don't overflow" with scenarios {
-  with_tool(() => {
-    most = "{Int.max_value()}"
-    refused = run_edited("[300, 200]", "[1, {most}, {most}]")
-    expect refused.exit_code == 1 and refused.stderr.contains("18,446,744,073,709,551,764 bytes")
-    expect run_edited(`"pages": 1, "bytes": 100`, `"pages": ` + most + `, "bytes": 1`).exit_code
-      == 1
-  })
-}
-
 test "a plan is printed even if its numbers are too large for an Int" with scenarios {
   with_tool(() => {
     input = small_record
@@ -215,15 +205,6 @@ test "a plan is printed even if its numbers are too large for an Int" with scena
       .replace(`"pages": 1,`, "\"pages\": {Int.max_value()},")
     expect run_command("-", input: input).stdout
       .contains("9223372036854775809-9223372036854775810    500  #1 Complaint\n")
-  })
-}
-
-test "a refusal arrives whole, on one line, however long the title" with scenarios {
-  with_tool(() => {
-    input = small_record.replace("[300, 200]", "[300, 4851]")
-    title = "Exhibit ".repeat(1000)
-    expect run_command("-", input: input.replace("Complaint", title)).stderr
-      == run_command("-", input: input).stderr.replace("Complaint", title)
   })
 }
 
@@ -428,24 +409,6 @@ test "a title that fills an index page is a mistake" with scenarios {
   })
 }
 
-test "a refusal counts the index pages that a split's lines take" with scenarios {
-  input = record_with(
-    [
-      `"volume_limit": {"pages": 6}`,
-      `"index": {"lists": "series", "lines_per_page": 3, "title_width": 12, "bytes_per_page": 150}`,
-    ],
-    [listed("Motion to dismiss", 5, breaks: true), listed("Order", 3)],
-  )
-  with_tool(() => {
-    expect run_command("-", input: input) == CommandResult {
-      exit_code: 1,
-      stderr: "volumes: #2 Order doesn't fit in a volume, and has no permitted break. With the "
-        + "cover and an index of 3 entries it needs 7 pages, 3,850 bytes, and the limit is 6 "
-        + "pages.\n",
-    }
-  })
-}
-
 test "each volume's index is printed, a page at a time" with scenarios {
   input = lined_record()
   expected = """
@@ -583,21 +546,6 @@ test "printing indexes needs a series, and room by lines" with scenarios {
         "--indexes needs an index with lines_per_page and title_width in place of entries_per_page"
       )
     }
-  })
-}
-
-test "no index is printed if the other series can't be divided" with scenarios {
-  input = record_with(
-    [
-      `"volume_limit": {"pages": 6}`,
-      `"index": {"lists": "series", "lines_per_page": 3, "title_width": 12, "bytes_per_page": 150}`,
-    ],
-    [listed("Motion to dismiss", 1), listed("Certified transcript", 4)],
-  )
-  with_tool(() => {
-    refused = run_command("--indexes sealed -", input: input)
-    expect refused.exit_code == 1 and refused.stderr.contains("#2 Certified transcript doesn't fit")
-    expect refused.stdout == "" and refused == run_command("-", input: input)
   })
 }
 
@@ -981,58 +929,6 @@ test "--indexes can only be given once, however it's written" with scenarios {
         expect run_command("{first} - {second}", input: input) == refused
       }
     }
-  })
-}
-
-fn refusal(message: Str) -> CommandResult {
-  CommandResult { exit_code: 1, stderr: "volumes: {message}\n" }
-}
-
-test "no document is blamed when an index of the series outgrows a volume" with scenarios {
-  input = record_with(
-    [
-      `"volume_limit": {"pages": 8}`,
-      `"index": {"lists": "series", "entries_per_page": 2, "bytes_per_page": 20}`,
-    ],
-    [listed("Complaint", 1, bytes: 100), listed("Transcript", 30, breaks: true, bytes: 100)],
-    cover_bytes: 50,
-  )
-  with_tool(() => {
-    expect run_command("-", input: input) == refusal(
-      "The cover and index leave no room for documents in a public volume. With an index of 16 "
-        + "entries they need 9 pages, 210 bytes, and the limit is 8 pages."
-    )
-  })
-}
-
-test "a document is only blamed if the cover and index leave a page" with scenarios {
-  input = ten_page_record(lined_index(8), [listed("Complaint", 2, bytes: 100)])
-  with_tool(() => {
-    expect run_command("-", input: input.replace(`"pages": 10`, `"pages": 2`)) == refusal(
-      "The cover and index leave no room for documents in a public volume. With an index of 1 "
-        + "entry they need 2 pages, 70 bytes, and the limit is 2 pages."
-    )
-
-    expect run_command("-", input: input.replace(`"pages": 10`, `"pages": 3`)) == refusal(
-      "#1 Complaint doesn't fit in a volume, and has no permitted break. With the cover and an "
-        + "index of 1 entry it needs 4 pages, 270 bytes, and the limit is 3 pages."
-    )
-  })
-}
-
-test "a document is only blamed if the cover and index leave a byte" with scenarios {
-  input = ten_page_record(lined_index(8), [listed("Medical records", 1, sealed: true, bytes: 100)])
-    .replace(`"cover"`, `"submission_limit": {"bytes": 70}, "cover"`)
-  with_tool(() => {
-    expect run_command("-", input: input) == refusal(
-      "The cover and index leave no room for documents in a sealed volume. With an index of 1 "
-        + "entry they need 2 pages, 70 bytes, and the limit is 10 pages, 70 bytes."
-    )
-
-    expect run_command("-", input: input.replace("70", "71")) == refusal(
-      "#1 Medical records doesn't fit in a volume, and has no permitted break. With the cover and "
-        + "an index of 1 entry it needs 3 pages, 170 bytes, and the limit is 10 pages, 71 bytes."
-    )
   })
 }
 
