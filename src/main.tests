@@ -58,7 +58,7 @@ fn record_with(settings: [Str], documents: [Text], cover_bytes: Int = 400) -> Te
   "\{{settings.join(", ")}, {cover}, \"documents\": [{documents.join(", ")}]}"
 }
 
-fn mistake(message: Str) -> CommandResult {
+pub fn mistake(message: Str) -> CommandResult {
   CommandResult { exit_code: 2, stderr: "volumes: {message}\n" }
 }
 
@@ -569,267 +569,6 @@ fn lined_index(lines_per_page: Int, lists: Str = "volume") -> Text {
   "\"lists\": \"{lists}\", \"lines_per_page\": {lines_per_page}, \"title_width\": 24"
 }
 
-test "a document can only be attached to an earlier one" with scenarios {
-  input = ten_page_record(lined_index(8), [
-    listed("Motion to compel", 4),
-    attached_to(1, listed("Exhibit A", 2)),
-    listed("Order", 1),
-  ])
-  with_tool(() => {
-    expect run_command("-", input: input).exit_code == 0
-    for paper in [2, 3, 4, Int.max_value()] {
-      expect run_command("-", input: input.replace(`to": 1`, "to\": {paper}")) == mistake(
-        `"documents[1].attached_to": `
-          + "#2 Exhibit A is attached to #{paper}, which isn't an earlier document"
-      )
-    }
-
-    for value in ["0", "-1", "null", "1.5", `"1"`, `"#1"`, "true", "[1]", "9223372036854775808"] {
-      refused = run_command("-", input: input.replace(`to": 1`, "to\": {value}"))
-      expect refused.exit_code == 2 and refused.stdout == ""
-      expect refused.stderr.starts_with(`volumes: line 1: "documents[1].attached_to": `)
-    }
-  })
-}
-
-test "the list of beginnings names a paper, and an entry's room by count is the same"
-    with scenarios {
-  input = ten_page_record(`"lists": "volume", "entries_per_page": 3`, [
-    listed("Financial affidavit", 1, sealed: true, bytes: 100),
-    listed("Motion to compel", 4, bytes: 100),
-    attached_to(2, listed("Exhibit A", 2, bytes: 100)),
-    attached_to(2, listed("Exhibit B", 2, bytes: 100)),
-  ])
-  expected = """
-    == Public series: 1 volume in 1 submission ==
-
-    -- Public submission 1: volume 1, 10 pages, 870 bytes --
-
-    Public volume 1: 10 pages, 870 bytes
-      Pages  Bytes  Contents
-          1     50  Cover
-          2     20  Index, 3 entries
-        3-6    400  #2 Motion to compel
-        7-8    200  #3 Exhibit A
-       9-10    200  #4 Exhibit B
-
-    Where each public document begins
-      Volume  Page  Document
-           1     3  #2 Motion to compel
-           1     7  #3 Exhibit A (attached to #2)
-           1     9  #4 Exhibit B (attached to #2)
-
-    == SEALED series: 1 volume in 1 submission ==
-
-    -- SEALED submission 1: volume 1, 3 pages, 170 bytes --
-
-    SEALED volume 1: 3 pages, 170 bytes
-      Pages  Bytes  Contents
-          1     50  Cover
-          2     20  Index, 1 entry
-          3    100  #1 Financial affidavit
-
-    Where each sealed document begins
-      Volume  Page  Document
-           1     3  #1 Financial affidavit
-
-    """
-
-  with_tool(() => {
-    expect run_command("-", input: input) == CommandResult { stdout: expected }
-  })
-}
-
-test "an attachment's line takes room, and can move it to the next volume" with scenarios {
-  input = ten_page_record(lined_index(4), [
-    listed("Motion to compel", 4, bytes: 100),
-    attached_to(1, listed("Exhibit A", 2, bytes: 100)),
-    attached_to(1, listed("Exhibit B", 2, bytes: 100)),
-  ])
-  expected = """
-    == Public series: 2 volumes in 1 submission ==
-
-    -- Public submission 1: volumes 1-2, 12 pages, 940 bytes --
-
-    Public volume 1: 8 pages, 670 bytes
-      Pages  Bytes  Contents
-          1     50  Cover
-          2     20  Index, 2 entries
-        3-6    400  #1 Motion to compel
-        7-8    200  #2 Exhibit A
-
-    Public volume 2: 4 pages, 270 bytes
-      Pages  Bytes  Contents
-          1     50  Cover
-          2     20  Index, 1 entry
-        3-4    200  #3 Exhibit B
-
-    Where each public document begins
-      Volume  Page  Document
-           1     3  #1 Motion to compel
-           1     7  #2 Exhibit A (attached to #1)
-           2     3  #3 Exhibit B (attached to #1)
-
-    """
-
-  with_tool(() => {
-    expect run_command("-", input: input) == CommandResult { stdout: expected }
-  })
-}
-
-test "an attachment's line counts as one of its title's" with scenarios {
-  documents = [
-    listed("Motion to compel", 4),
-    attached_to(1, listed("Exhibit B, the construction contract", 2)),
-  ]
-  with_tool(() => {
-    expect run_command("-", input: ten_page_record(lined_index(4), documents)).exit_code == 0
-    expect run_command("-", input: ten_page_record(lined_index(3), documents)) == mistake(
-      `"documents[1].title": #2 Exhibit B, the construction contract wraps to 2 lines and has one `
-        + "more for attached_to, but must take fewer than lines_per_page, which is 3"
-    )
-  })
-}
-
-test "each part of an attachment says where its own paper begins" with scenarios {
-  input = ten_page_record(lined_index(8), [
-    listed("Complaint", 2, bytes: 100),
-    listed("Motion to dismiss", 4, bytes: 100),
-    attached_to(2, listed("Exhibit A", 1, bytes: 100)),
-    attached_to(2, listed("Exhibit B, the construction contract", 11, breaks: true, bytes: 100)),
-    attached_to(4, listed("Schedule 1", 2, bytes: 100)),
-  ])
-  expected = """
-    Public volume 1, index page 1 of 1
-      Volume  Page  Document
-           1     3  Complaint
-           1     5  Motion to dismiss
-           1     9  Exhibit A
-                    (attached to Public volume 1, page 5)
-    \u{c}Public volume 2, index page 1 of 1
-      Volume  Page  Document
-           2     3  Exhibit B, the
-                    construction contract
-                    (pages 1-8 of 11)
-                    (attached to Public volume 1, page 5)
-    \u{c}Public volume 3, index page 1 of 1
-      Volume  Page  Document
-           3     3  Exhibit B, the
-                    construction contract
-                    (pages 9-11 of 11)
-                    (attached to Public volume 1, page 5)
-           3     6  Schedule 1
-                    (attached to Public volume 2, page 3)
-
-    """
-
-  with_tool(() => {
-    expect run_command("--indexes public -", input: input) == CommandResult { stdout: expected }
-  })
-}
-
-test "an index of the series points to a split paper's first page, by running numbers"
-    with scenarios {
-  input = ten_page_record(
-    lined_index(6, lists: "series"),
-    [
-      listed("Complaint", 6, bytes: 100),
-      listed("Declaration of counsel", 9, bytes: 100)
-        .replace(`"break_anywhere": false`, `"break_after": [5]`),
-      attached_to(2, listed("Exhibit A", 2, bytes: 100)),
-    ],
-    page_numbers: "series",
-  )
-  expected = """
-    Public volume 1, index page 1 of 2
-      Volume  Page  Document
-           1     4  Complaint
-           2    13  Declaration of counsel
-                    (pages 1-5 of 9)
-           3    21  Declaration of counsel
-                    (pages 6-9 of 9)
-    \u{c}Public volume 1, index page 2 of 2
-      Volume  Page  Document
-           3    25  Exhibit A
-                    (attached to Public volume 2, page 13)
-    \u{c}Public volume 2, index page 1 of 2
-      Volume  Page  Document
-           1     4  Complaint
-           2    13  Declaration of counsel
-                    (pages 1-5 of 9)
-           3    21  Declaration of counsel
-                    (pages 6-9 of 9)
-    \u{c}Public volume 2, index page 2 of 2
-      Volume  Page  Document
-           3    25  Exhibit A
-                    (attached to Public volume 2, page 13)
-    \u{c}Public volume 3, index page 1 of 2
-      Volume  Page  Document
-           1     4  Complaint
-           2    13  Declaration of counsel
-                    (pages 1-5 of 9)
-           3    21  Declaration of counsel
-                    (pages 6-9 of 9)
-    \u{c}Public volume 3, index page 2 of 2
-      Volume  Page  Document
-           3    25  Exhibit A
-                    (attached to Public volume 2, page 13)
-
-    """
-
-  with_tool(() => {
-    expect run_command("--indexes public -", input: input) == CommandResult { stdout: expected }
-  })
-}
-
-test "a sealed attachment points to its paper in either series" with scenarios {
-  input = ten_page_record(
-    lined_index(8),
-    [
-      listed("Complaint", 7, bytes: 100),
-      listed("Motion for damages", 3, bytes: 100),
-      attached_to(2, listed("Medical records", 3, sealed: true, bytes: 100)),
-      attached_to(3, listed("Laboratory report", 2, sealed: true, bytes: 100)),
-    ],
-    page_numbers: "series",
-  )
-  expected = """
-    SEALED volume 1, index page 1 of 1
-      Volume  Page  Document
-           1     3  Medical records
-                    (attached to Public volume 2, page 12)
-           1     6  Laboratory report
-                    (attached to SEALED volume 1, page 3)
-
-    """
-
-  with_tool(() => {
-    expect run_command("--indexes sealed -", input: input) == CommandResult { stdout: expected }
-  })
-}
-
-// An "attached to" line would make the exhibit's title too long, and the index two pages.
-test "only the plan says that a public document is attached to a sealed paper" with scenarios {
-  input = ten_page_record(lined_index(2), [
-    listed("Complaint", 1),
-    listed("Motion under seal", 2, sealed: true),
-    attached_to(2, listed("Exhibit A", 1)),
-  ])
-  expected = """
-    Public volume 1, index page 1 of 1
-      Volume  Page  Document
-           1     3  Complaint
-           1     4  Exhibit A
-
-    """
-
-  with_tool(() => {
-    expect run_command("--indexes public -", input: input) == CommandResult { stdout: expected }
-    expect run_command("-", input: input).stdout
-      .contains("1     4  #3 Exhibit A (attached to #2)\n")
-  })
-}
-
 test "a pasted title's tabs and line breaks are spaces in an index" with scenarios {
   input = ten_page_record(`"lists": "volume", "lines_per_page": 8, "title_width": 20`, [
     listed(`Motion to compel\r\nproduction`, 2, bytes: 100),
@@ -929,82 +668,6 @@ test "--indexes can only be given once, however it's written" with scenarios {
         expect run_command("{first} - {second}", input: input) == refused
       }
     }
-  })
-}
-
-test "an attached_to that isn't a number is placed as in the plan" with scenarios {
-  title_first = ten_page_record(lined_index(8), [
-    listed("Motion", 1, bytes: 100),
-    attached_to(1, listed("Exhibit A", 1, bytes: 100)),
-    `{"title": "Exhibit B", "sealed": false, "page_bytes": [100], "attached_to": null}`,
-  ])
-  title_later = ten_page_record(lined_index(8), [
-    listed("Motion", 1, bytes: 100),
-    `{"attached_to": "#1", "title": "Lease", "sealed": false, "page_bytes": [100]}`,
-  ])
-  with_tool(() => {
-    expect run_command("-", input: title_first)
-      == mistake(`line 1: "documents[2].attached_to": is null (in #3 Exhibit B)`)
-    expect run_command("-", input: title_later)
-      == mistake(`line 1: "documents[1].attached_to": must be a whole number (in #2 Lease)`)
-    expect run_command("-", input: title_later.replace("_to", `\u005fto`)).stderr
-      .ends_with("must be a whole number (in #2 Lease)\n")
-  })
-}
-
-// Any JSON value but the number of one of the first `earlier` documents.
-fn bad_paper(edit rng: random.Rng, earlier: Int) -> Text {
-  size = 1 + rng.below(200)
-  match rng.below(8) {
-    0 => ["null", "true", "false"][rng.below(3)]
-    1 => "{-rng.below(3)}"
-    2 => "{earlier + 1 + rng.below(3)}"
-    3 => "99".repeat(size)
-    4 => ["1.5", "1.0", "1e0", "1e400"][rng.below(4)]
-    5 => [`""`, `"1"`, `"#1"`, `"\ud800"`][rng.below(4)]
-    6 => "[".repeat(size) + "1" + "]".repeat(size)
-    else => [`{}`, `{"title": "Other", "title": "Another"}`][rng.below(2)]
-  }
-}
-
-test "whatever is wrong with an attached_to, the message names its document and no other" (
-  seed: u32,
-) with scenarios {
-  var rng = random.new(seed)
-  earlier = rng.below(12)
-  var fields: List<Text> = [
-    `"title": "Airline\tticket"`,
-    "\"sealed\": {rng.below(2) == 0}",
-    `"page_bytes": [100]`,
-    "\"attached_to\": {bad_paper(edit rng, earlier)}",
-  ]
-  if rng.below(8) == 0 { fields.push(`"attached_to": 1`) }
-  rng.shuffle(edit fields)
-  var documents = List.filled(earlier + rng.below(3), listed("Other", 1))
-  documents.insert(earlier, "\{{fields.join(",\n")}}")
-  with_tool(() => {
-    refused = run_command("-", input: ten_page_record(lined_index(8), documents))
-    expect refused.exit_code == 2 and refused.stdout == ""
-    expect refused.stderr.contains(" #{earlier + 1} Airline ticket")
-    expect not refused.stderr.contains("Other")
-  })
-}
-
-test "if a bad attached_to's document can't be named, the title is the mistake" with scenarios {
-  with_tool(() => {
-    expect run_edited(`"title": "Complaint"`, `"attached_to": null`)
-      == mistake(`line 6: "documents[0].title": is needed`)
-    expect run_edited(`"title": "Complaint"`, `"attached_to": null, "title": "\t"`)
-      == mistake(`line 6: "documents[0].title": can't be blank`)
-  })
-}
-
-test "an unknown name that's spelled like the path of an attached_to is refused" with scenarios {
-  with_tool(() => {
-    expect run_edited(`"cover"`, `"documents[5].attached_to": 1, "cover"`) == mistake(
-      `"documents[5].attached_to": line 3: the name at column 3 isn't allowed here. `
-        + "Did you mean documents?"
-    )
   })
 }
 

@@ -2,7 +2,7 @@
 // make mistakes too. It's written by hand, so that the reader isn't checked against its own writer.
 
 // A JSON object. Each member is a name and the JSON of its value.
-pub type Object { members: List<(Text, Text)> }
+pub data Object { members: List<(Text, Text)> }
 
 pub Object is Shown {
   fn text(self) -> Text { "\{{@joined(", ")}}" }
