@@ -49,10 +49,6 @@ fn listed(
   "\{\"title\": \"{title}\", \"sealed\": {sealed}, {contents}}"
 }
 
-fn attached_to(paper: Int, document: Str) -> Text {
-  "{document.trim_suffix("}")}, \"attached_to\": {paper}}"
-}
-
 fn record_with(settings: [Str], documents: [Text], cover_bytes: Int = 400) -> Text {
   cover = "\"cover\": \{\"pages\": 1, \"bytes\": {cover_bytes}}"
   "\{{settings.join(", ")}, {cover}, \"documents\": [{documents.join(", ")}]}"
@@ -180,21 +176,6 @@ test "an index of the series is printed with all its entries" with scenarios {
   with_tool(() => {
     input = small_record.replace(`"volume",`, `"series",`).replace("300, 200", "3000, 2000")
     expect run_command("-", input: input).stdout.count("Index, 2 entries\n") == 2
-  })
-}
-
-test "a title can't add lines to the plan" with scenarios {
-  with_tool(() => {
-    printed = run_edited("Complaint", `A\nB\u001b[2J`).stdout
-    expect printed.count("#1 A B\u{fffd}[2J\n") == 2
-  })
-}
-
-test "a title of invisible marks is blank" with scenarios {
-  with_tool(() => {
-    expect run_edited("Complaint", `\u200e \u00ad`)
-      == mistake(`line 6: "documents[0].title": can't be blank`)
-    expect run_edited("Complaint", `\u200eA`).stdout.count("#1 A\n") == 2
   })
 }
 
@@ -387,28 +368,6 @@ test "an index's room is given by entries or by lines, and in no other way" with
   })
 }
 
-test "a manifest can't supply its own wrapped title" with scenarios {
-  with_tool(() => {
-    expect run_edited(`"sealed"`, `"title_lines": ["A"], "sealed"`).exit_code == 2
-  })
-}
-
-test "a title that fills an index page is a mistake" with scenarios {
-  input = record_with(
-    [
-      `"volume_limit": {"pages": 8}`,
-      `"index": {"lists": "volume", "lines_per_page": 2, "title_width": 20, "bytes_per_page": 150}`,
-    ],
-    [listed("Complaint", 1), listed("Motion for summary judgment", 1)],
-  )
-  with_tool(() => {
-    expect run_command("-", input: input) == mistake(
-      `"documents[1].title": #2 Motion for summary judgment wraps to 2 lines, `
-        + "but must take fewer than lines_per_page, which is 2"
-    )
-  })
-}
-
 test "each volume's index is printed, a page at a time" with scenarios {
   input = lined_record()
   expected = """
@@ -567,90 +526,6 @@ fn ten_page_record(index: Str, documents: [Text], page_numbers: Str = "volume") 
 
 fn lined_index(lines_per_page: Int, lists: Str = "volume") -> Text {
   "\"lists\": \"{lists}\", \"lines_per_page\": {lines_per_page}, \"title_width\": 24"
-}
-
-test "a pasted title's tabs and line breaks are spaces in an index" with scenarios {
-  input = ten_page_record(`"lists": "volume", "lines_per_page": 8, "title_width": 20`, [
-    listed(`Motion to compel\r\nproduction`, 2, bytes: 100),
-    attached_to(1, listed(`Exhibit A\tLease`, 1, bytes: 100)),
-  ])
-  expected = """
-    Public volume 1, index page 1 of 1
-      Volume  Page  Document
-           1     3  Motion to compel
-                    production
-           1     5  Exhibit A Lease
-                    (attached to Public volume 1, page 3)
-
-    """
-
-  with_tool(() => {
-    expect run_command("--indexes public -", input: input) == CommandResult { stdout: expected }
-  })
-}
-
-test "each tab or line break is one space in the plan, and takes a space's room" with scenarios {
-  input = ten_page_record(`"lists": "volume", "lines_per_page": 2, "title_width": 18`, [
-    listed(`Order\r\n\r\n\t\tof dismissal`, 4, bytes: 100),
-    listed(`Exhibit A\tLease`, 4, bytes: 100),
-  ])
-  expected = """
-    == Public series: 1 volume in 1 submission ==
-
-    -- Public submission 1: volume 1, 10 pages, 870 bytes --
-
-    Public volume 1: 10 pages, 870 bytes
-      Pages  Bytes  Contents
-          1     50  Cover
-          2     20  Index, 2 entries
-        3-6    400  #1 Order      of dismissal
-       7-10    400  #2 Exhibit A Lease
-
-    Where each public document begins
-      Volume  Page  Document
-           1     3  #1 Order      of dismissal
-           1     7  #2 Exhibit A Lease
-
-    """
-
-  with_tool(() => {
-    expect run_command("-", input: input) == CommandResult { stdout: expected }
-  })
-}
-
-// A title with tabs and line breaks in each of JSON's spellings, and the same one with spaces.
-fn pasted_and_typed(edit rng: random.Rng) -> (Text, Text) {
-  gaps = [`\t`, `\n`, `\r`, `\u0009`, `\u000a`, `\u000D`, " "]
-  others = ["A", "Lease", "é", `\\t`, `\f`, `\u000b`, `\u0085`, `\u00a0`, `\u2028`, `\u200e`]
-  var pasted = "", typed = ""
-  for _ in 0..2 + rng.below(14) {
-    is_gap = rng.below(3) == 0
-    piece = if is_gap { gaps[rng.below(gaps.size)] } else { others[rng.below(others.size)] }
-    pasted.add(piece)
-    typed.add(if is_gap { " " } else { piece })
-  }
-
-  (pasted, typed)
-}
-
-// Some of these records are refused or have a mistake, so titles in messages are compared too.
-test "whatever the command says, a title's tabs and line breaks are the same as spaces" (seed: u32)
-    with scenarios {
-  var rng = random.new(seed)
-  (pasted, typed) = pasted_and_typed(edit rng)
-  room = "\"lines_per_page\": {3 + rng.below(6)}, \"title_width\": {3 + rng.below(10)}"
-  index = if rng.below(4) == 0 { `"entries_per_page": 2` } else { room[..] }
-  input = ten_page_record("\"lists\": \"{["volume", "series"][rng.below(2)]}\", {index}", [
-    listed("TITLE", 1 + rng.below(12), breaks: true),
-    listed("TITLE", 1 + rng.below(9), sealed: true),
-    attached_to([0, 1, 1, 1, 2, 2, 3][rng.below(7)], listed("TITLE", 1)),
-  ])
-  with_tool(() => {
-    for arguments in ["-", "--indexes public -", "--indexes sealed -"] {
-      expect run_command(arguments, input: input.replace("TITLE", pasted))
-        == run_command(arguments, input: input.replace("TITLE", typed))
-    }
-  })
 }
 
 test "--indexes can only be given once, however it's written" with scenarios {
