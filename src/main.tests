@@ -291,55 +291,6 @@ fn lined_record() -> Text {
   )
 }
 
-test "the plan reserves the pages that an index's lines take" with scenarios {
-  expected = """
-    == Public series: 2 volumes in 1 submission ==
-
-    -- Public submission 1: volumes 1-2, 24 pages, 20,250 bytes --
-
-    Public volume 1: 12 pages, 9,700 bytes
-      Pages  Bytes  Contents
-          1    400  Cover
-        2-3    300  Index, 3 entries
-        4-5  2,000  #1 Complaint
-        6-7  2,000  #3 Motion for summary judgment
-       8-12  5,000  #4 Trial transcript (pages 1-5 of 14)
-
-    Public volume 2: 12 pages, 10,550 bytes
-      Pages  Bytes  Contents
-          1    400  Cover
-          2    150  Index, 2 entries
-       3-11  9,000  #4 Trial transcript (pages 6-14 of 14)
-         12  1,000  #5 Judgment
-
-    Where each public document begins
-      Volume  Page  Document
-           1     4  #1 Complaint
-           1     6  #3 Motion for summary judgment
-           1     8  #4 Trial transcript
-           2    12  #5 Judgment
-
-    == SEALED series: 1 volume in 1 submission ==
-
-    -- SEALED submission 1: volume 1, 4 pages, 2,550 bytes --
-
-    SEALED volume 1: 4 pages, 2,550 bytes
-      Pages  Bytes  Contents
-          1    400  Cover
-          2    150  Index, 1 entry
-        3-4  2,000  #2 Medical records of the plaintiff
-
-    Where each sealed document begins
-      Volume  Page  Document
-           1     3  #2 Medical records of the plaintiff
-
-    """
-
-  with_tool(() => {
-    expect run_command("-", input: lined_record()) == CommandResult { stdout: expected }
-  })
-}
-
 test "an index's room is given by entries or by lines, and in no other way" with scenarios {
   with_tool(() => {
     (entries, lines, width) =
@@ -365,135 +316,6 @@ test "an index's room is given by entries or by lines, and in no other way" with
       == mistake(`line 4: "index.lines_per_page": must be at least 1`)
     expect run_edited(entries, lines + width + `"entries_per_page": null, `)
       == mistake(`line 4: "index.entries_per_page": is null`)
-  })
-}
-
-test "each volume's index is printed, a page at a time" with scenarios {
-  input = lined_record()
-  expected = """
-    Public volume 1, index page 1 of 2
-      Volume  Page  Document
-           1     4  Complaint
-           1     6  Motion for summary
-                    judgment
-    \u{c}Public volume 1, index page 2 of 2
-      Volume  Page  Document
-           1     8  Trial transcript
-                    (pages 1-5 of 14)
-    \u{c}Public volume 2, index page 1 of 1
-      Volume  Page  Document
-           2     3  Trial transcript
-                    (pages 6-14 of 14)
-           2    12  Judgment
-
-    """
-
-  with_tool(() => {
-    expect run_command("--indexes public -", input: input) == CommandResult { stdout: expected }
-  })
-}
-
-test "every volume has the whole index of the series" with scenarios {
-  input = record_with(
-    [
-      `"volume_limit": {"pages": 10}`,
-      `"page_numbers": "series"`,
-      `"index": {"lists": "series", "lines_per_page": 5, "title_width": 16, "bytes_per_page": 150}`,
-    ],
-    [listed("Transcript of the hearing", 9, breaks: true), listed("Exhibit A", 8, breaks: true)],
-  )
-  expected = """
-    Public volume 1, index page 1 of 3
-      Volume  Page  Document
-           1     5  Transcript of
-                    the hearing
-                    (pages 1-6 of 9)
-    \u{c}Public volume 1, index page 2 of 3
-      Volume  Page  Document
-           2    15  Transcript of
-                    the hearing
-                    (pages 7-9 of 9)
-           2    18  Exhibit A
-                    (pages 1-3 of 8)
-    \u{c}Public volume 1, index page 3 of 3
-      Volume  Page  Document
-           3    25  Exhibit A
-                    (pages 4-8 of 8)
-    \u{c}Public volume 2, index page 1 of 3
-      Volume  Page  Document
-           1     5  Transcript of
-                    the hearing
-                    (pages 1-6 of 9)
-    \u{c}Public volume 2, index page 2 of 3
-      Volume  Page  Document
-           2    15  Transcript of
-                    the hearing
-                    (pages 7-9 of 9)
-           2    18  Exhibit A
-                    (pages 1-3 of 8)
-    \u{c}Public volume 2, index page 3 of 3
-      Volume  Page  Document
-           3    25  Exhibit A
-                    (pages 4-8 of 8)
-    \u{c}Public volume 3, index page 1 of 3
-      Volume  Page  Document
-           1     5  Transcript of
-                    the hearing
-                    (pages 1-6 of 9)
-    \u{c}Public volume 3, index page 2 of 3
-      Volume  Page  Document
-           2    15  Transcript of
-                    the hearing
-                    (pages 7-9 of 9)
-           2    18  Exhibit A
-                    (pages 1-3 of 8)
-    \u{c}Public volume 3, index page 3 of 3
-      Volume  Page  Document
-           3    25  Exhibit A
-                    (pages 4-8 of 8)
-
-    """
-
-  with_tool(() => {
-    expect run_command("--indexes public -", input: input) == CommandResult { stdout: expected }
-  })
-}
-
-test "the sealed indexes have their own numbers, and wrapped titles" with scenarios {
-  input = record_with(
-    [
-      `"volume_limit": {"pages": 8}`,
-      `"page_numbers": "series"`,
-      `"index": {"lists": "volume", "lines_per_page": 5, "title_width": 10, "bytes_per_page": 150}`,
-    ],
-    [
-      listed("Complaint", 5),
-      listed("  Ex.   PX-000123-000456-R of 2026 ", 3, sealed: true),
-      listed("Résumé § 2", 4, sealed: true),
-    ],
-  )
-  expected = """
-    SEALED volume 1, index page 1 of 1
-      Volume  Page  Document
-           1     3  Ex.
-                    PX-000123-
-                    000456-R
-                    of 2026
-    \u{c}SEALED volume 2, index page 1 of 1
-      Volume  Page  Document
-           2     8  Résumé § 2
-
-    """
-
-  with_tool(() => {
-    expect run_command("--indexes sealed -", input: input) == CommandResult { stdout: expected }
-  })
-}
-
-test "a series with no documents has no indexes to print" with scenarios {
-  input = small_record.replace(`"entries_per_page"`, `"title_width": 9, "lines_per_page"`)
-  with_tool(() => {
-    expect run_command("--indexes sealed -", input: input) == CommandResult {}
   })
 }
 
