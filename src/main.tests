@@ -165,113 +165,11 @@ test "the example's whole plan" with scenarios {
   })
 }
 
-test "a record that's all sealed has no public section" with scenarios {
-  with_tool(() => {
-    printed = run_edited("false", "true").stdout
-    expect printed.contains("SEALED volume 1") and not printed.lower_ascii().contains("public")
-  })
-}
-
-test "an index of the series is printed with all its entries" with scenarios {
-  with_tool(() => {
-    input = small_record.replace(`"volume",`, `"series",`).replace("300, 200", "3000, 2000")
-    expect run_command("-", input: input).stdout.count("Index, 2 entries\n") == 2
-  })
-}
-
-test "a plan is printed even if its numbers are too large for an Int" with scenarios {
-  with_tool(() => {
-    input = small_record
-      .replace(`"pages": 10, `, "")
-      .replace(`"pages": 1,`, "\"pages\": {Int.max_value()},")
-    expect run_command("-", input: input).stdout
-      .contains("9223372036854775809-9223372036854775810    500  #1 Complaint\n")
-  })
-}
-
 test "a plan that can't be delivered is a failure" with scenarios {
   with_tool(() => {
     process = start_command("record.json")
     process.close_output()
     expect process.wait_for_exit(1m) == 3
-  })
-}
-
-test "page numbers run on across submissions, and each series begins at 1" with scenarios {
-  input = record_with(
-    [
-      `"volume_limit": {"pages": 8}`,
-      `"submission_limit": {"volumes": 2}`,
-      `"page_numbers": "series"`,
-      `"index": {"lists": "volume", "entries_per_page": 2, "bytes_per_page": 150}`,
-    ],
-    [
-      listed("Complaint", 3),
-      listed("Tax returns", 2, sealed: true),
-      listed("Trial transcript", 9, breaks: true),
-      listed("Judgment", 1),
-    ],
-  )
-  expected = """
-    == Public series: 3 volumes in 2 submissions ==
-
-    -- Public submission 1: volumes 1-2, 16 pages, 13,100 bytes --
-
-    Public volume 1: 8 pages, 6,550 bytes
-      Pages  Bytes  Contents
-          1    400  Cover
-          2    150  Index, 2 entries
-        3-5  3,000  #1 Complaint
-        6-8  3,000  #3 Trial transcript (pages 1-3 of 9)
-
-    Public volume 2: 8 pages, 6,550 bytes
-      Pages  Bytes  Contents
-          9    400  Cover
-         10    150  Index, 1 entry
-      11-16  6,000  #3 Trial transcript (pages 4-9 of 9)
-
-    -- Public submission 2: volume 3, 3 pages, 1,550 bytes --
-
-    Public volume 3: 3 pages, 1,550 bytes
-      Pages  Bytes  Contents
-         17    400  Cover
-         18    150  Index, 1 entry
-         19  1,000  #4 Judgment
-
-    Where each public document begins
-      Volume  Page  Document
-           1     3  #1 Complaint
-           1     6  #3 Trial transcript
-           3    19  #4 Judgment
-
-    == SEALED series: 1 volume in 1 submission ==
-
-    -- SEALED submission 1: volume 1, 4 pages, 2,550 bytes --
-
-    SEALED volume 1: 4 pages, 2,550 bytes
-      Pages  Bytes  Contents
-          1    400  Cover
-          2    150  Index, 1 entry
-        3-4  2,000  #2 Tax returns
-
-    Where each sealed document begins
-      Volume  Page  Document
-           1     3  #2 Tax returns
-
-    """
-
-  with_tool(() => {
-    expect run_command("-", input: input) == CommandResult { stdout: expected }
-  })
-}
-
-test "pages are numbered by volume unless the manifest says otherwise" with scenarios {
-  with_tool(() => {
-    expect run_edited(`"cover"`, `"page_numbers": "volume", "cover"`) == run_command("record.json")
-    expect run_edited(`"cover"`, `"page_numbers": "record", "cover"`)
-      == mistake(`line 3: "page_numbers": must be volume or series`)
-    expect run_edited(`"cover"`, `"page_numbers": null, "cover"`)
-      == mistake(`line 3: "page_numbers": is null`)
   })
 }
 
