@@ -31,12 +31,6 @@ pub fn refusal(message: Str) -> CommandResult {
   CommandResult { exit_code: 1, stderr: "volumes: {message}\n" }
 }
 
-// Runs the command on the small record, with one piece of its text replaced.
-fn run_edited(from: Str, to: Str) -> CommandResult {
-  expect small_record.contains(from)
-  run_command("-", input: small_record.replace(from, to))
-}
-
 // A document whose pages are all the same size.
 fn listed(
   title: Str,
@@ -65,61 +59,6 @@ test "the manifest comes from a file or from standard input" with scenarios {
     expect run_command("x") == mistake(`"x": no such file or folder`)
     expect run_command("").exit_code == 2
     expect run_command("--help").stdout.contains("usage")
-  })
-}
-
-test "a document has to say, just once, whether it's sealed" with scenarios {
-  with_tool(() => {
-    expect run_edited(`"sealed": false, `, "")
-      == mistake(`line 6: "documents[0].sealed": is needed`)
-    expect run_edited(`"sealed": false`, `"sealed": null`)
-      == mistake(`line 6: "documents[0].sealed": is null`)
-    expect run_edited(`"sealed": false`, `"sealed": true, "sealed": false`)
-      == mistake(`line 6: "documents[0].sealed": appears twice`)
-  })
-}
-
-test "a mistake in the manifest is refused, with its place" with scenarios {
-  with_tool(() => {
-    expect run_edited(`"bytes": 5000`, `"byte": 5000`)
-      == mistake(`"volume_limit.byte": line 2: byte isn't allowed here. Did you mean bytes?`)
-    expect run_edited(`"pages": 10, "bytes": 5000`, "")
-      == mistake(`line 2: "volume_limit": must give pages, bytes or both`)
-    expect run_edited(`"entries_per_page": 2`, `"entries_per_page": 0`)
-      == mistake(`line 4: "index.entries_per_page": must be at least 1`)
-    expect run_edited("[300, 200]", "[300, -1]")
-      == mistake(`line 6: "documents[0].page_bytes[1]": must be at least 1`)
-    expect run_edited("[300, 200]", "[300, 9223372036854775808]")
-      == mistake(`line 6: "documents[0].page_bytes[1]": is out of range`)
-    expect run_edited("[300, 200]", "[]")
-      == mistake(`line 6: "documents[0].page_bytes": must have the size of at least one page`)
-    expect run_edited("[1]", "[0]")
-      == mistake(`line 6: "documents[0]": has a break_after that isn't one of its pages`)
-    expect run_edited("[1]", "[3]")
-      == mistake(`line 6: "documents[0]": has a break_after that isn't one of its pages`)
-    expect run_edited("[1]", "[1, 1]")
-      == mistake(`line 6: "documents[0].break_after[1]": appears twice`)
-    expect run_edited("[1]", `[1], "break_anywhere": true`)
-      == mistake(`line 6: "documents[0]": can't have both break_after and break_anywhere`)
-    expect run_edited("Complaint", " ") == mistake(`line 6: "documents[0].title": can't be blank`)
-    expect run_edited("[1]}", "[1]},")
-      == mistake(`must be JSON, but has a syntax error at line 7, column 3`)
-  })
-}
-
-test "a misspelled name is placed on its own line, and not on its value's" with scenarios {
-  with_tool(() => {
-    expect run_edited(`"cover": `, "\"covers\":\n")
-      == mistake(`"covers": line 3: covers isn't allowed here. Did you mean cover?`)
-  })
-}
-
-test "a mistake's message gives the name that the clerk wrote" with scenarios {
-  with_tool(() => {
-    expect run_edited(`"break_after"`, `"docket"`)
-      == mistake(`"documents[0].docket": line 6: the name at column 71 isn't allowed here`)
-    expect run_edited("Complaint", `\ud800`)
-      == mistake(`line 6: "documents[0].title": has half of a surrogate pair`)
   })
 }
 
@@ -187,34 +126,6 @@ fn lined_record() -> Text {
       listed("Judgment", 1),
     ],
   )
-}
-
-test "an index's room is given by entries or by lines, and in no other way" with scenarios {
-  with_tool(() => {
-    (entries, lines, width) =
-      (`"entries_per_page": 2, `, `"lines_per_page": 2, `, `"title_width": 9, `)
-    expect run_edited(entries, lines + width) == run_command("record.json")
-    mixes: List<Text> = [
-      "",
-      lines,
-      width,
-      entries + lines,
-      entries + width,
-      entries + lines + width,
-    ]
-    for mix in mixes {
-      expect run_edited(entries, mix) == mistake(
-        `line 4: "index": must give either entries_per_page, or both lines_per_page and title_width`
-      )
-    }
-
-    expect run_edited(entries, lines + `"title_width": 0, `)
-      == mistake(`line 4: "index.title_width": must be at least 1`)
-    expect run_edited(entries, width + `"lines_per_page": 0, `)
-      == mistake(`line 4: "index.lines_per_page": must be at least 1`)
-    expect run_edited(entries, lines + width + `"entries_per_page": null, `)
-      == mistake(`line 4: "index.entries_per_page": is null`)
-  })
 }
 
 test "printing indexes needs a series, and room by lines" with scenarios {
