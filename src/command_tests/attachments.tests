@@ -239,6 +239,28 @@ test "only the plan says that a public document is attached to a sealed paper" w
   })
 }
 
+test "a sealed paper doesn't push its public attachment out of a full volume" with scenarios {
+  given = record(
+    [
+      document("Complaint", 4),
+      document("Motion under seal", 2, sealed: true),
+      document("Exhibit A", 4).attached_to(2),
+    ],
+    by_lines(2),
+  )
+  expected = """
+    Public volume 1, index page 1 of 1
+      Volume  Page  Document
+           1     3  Complaint
+           1     7  Exhibit A
+
+    """
+
+  with_tool(() => {
+    expect indexes_of(given, :public) == CommandResult { stdout: expected }
+  })
+}
+
 // Three documents, of which the second has this attached_to.
 fn with_exhibit_attached_to(paper: Str) -> Object {
   record([

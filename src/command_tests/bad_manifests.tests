@@ -1,8 +1,8 @@
 // Mistakes in a manifest's names and values, which exit with 2. titles.tests and attachments.tests
 // have more for those two.
-import server/scenarios { CommandResult }
+import server/scenarios { CommandResult, run_command }
 import ../main { mistake, plan_of, with_tool }
-import ./records { Object, by_entries, by_lines, complaint, small_record }
+import ./records { Object, by_entries, by_lines, complaint, document, record, small_record }
 
 fn with_document(only: Object) -> CommandResult { plan_of(small_record(only)) }
 
@@ -44,6 +44,19 @@ test "a mistake in the manifest is refused, with its place" with scenarios {
     expect with_document(complaint(" ")) == mistake(`line 6: "documents[0].title": can't be blank`)
     expect plan_of(small_record().set("documents", "[\n    {complaint()},\n  ]"))
       == mistake(`must be JSON, but has a syntax error at line 7, column 3`)
+  })
+}
+
+test "a mistake in #3 is placed by its line and as documents[2], with no title" with scenarios {
+  given = record([
+    document("Motion", 1),
+    document("Exhibit A", 1),
+    document("Exhibit B", 1).set("sealed", "null"),
+  ])
+  with_tool(() => {
+    expect plan_of(given) == mistake(`line 8: "documents[2].sealed": is null`)
+    expect run_command("-", input: given.in_lines().replace("\n", ""))
+      == mistake(`line 1: "documents[2].sealed": is null`)
   })
 }
 

@@ -182,5 +182,9 @@ test "the sealed indexes have their own numbers, and wrapped titles" with scenar
 
 test "a series with no documents has no indexes to print" with scenarios {
   all_public = small_record().set("index", by_lines(2, width: 9))
-  with_tool(() => { expect indexes_of(all_public, :sealed) == CommandResult {} })
+  all_sealed = record([document("Medical records", 3, sealed: true)])
+  with_tool(() => {
+    expect indexes_of(all_public, :sealed) == CommandResult {}
+    expect indexes_of(all_sealed, :public) == CommandResult {}
+  })
 }

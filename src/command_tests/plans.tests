@@ -99,3 +99,163 @@ test "page numbers run on across submissions, and each series begins at 1" with 
 
   with_tool(() => { expect plan_of(given) == CommandResult { stdout: expected } })
 }
+
+test "a null sets no limit, and a volume or a submission may just reach one in bytes"
+    with scenarios {
+  documents = [
+    document("Complaint", 2).set("page_bytes", [200, 130]),
+    document("Photographs", 5)
+      .set("page_bytes", [300, 300, 400, 500, 30])
+      .set("break_after", [5, 2, 4, 1]),
+    document("Judgment", 1, bytes: 1),
+  ]
+  given = record(documents)
+    .set("volume_limit", `{"pages": null, "bytes": 1000}`)
+    .set("submission_limit", `{"bytes": 2000, "volumes": null}`)
+    .set("cover", `{"pages": 2, "bytes": 50}`)
+  expected = """
+    == Public series: 3 volumes in 2 submissions ==
+
+    -- Public submission 1: volumes 1-2, 13 pages, 2,000 bytes --
+
+    Public volume 1: 7 pages, 1,000 bytes
+      Pages  Bytes  Contents
+        1-2     50  Cover
+          3     20  Index, 2 entries
+        4-5    330  #1 Complaint
+        6-7    600  #2 Photographs (pages 1-2 of 5)
+
+    Public volume 2: 6 pages, 1,000 bytes
+      Pages  Bytes  Contents
+        1-2     50  Cover
+          3     20  Index, 1 entry
+        4-6    930  #2 Photographs (pages 3-5 of 5)
+
+    -- Public submission 2: volume 3, 4 pages, 71 bytes --
+
+    Public volume 3: 4 pages, 71 bytes
+      Pages  Bytes  Contents
+        1-2     50  Cover
+          3     20  Index, 1 entry
+          4      1  #3 Judgment
+
+    Where each public document begins
+      Volume  Page  Document
+           1     4  #1 Complaint
+           1     6  #2 Photographs
+           3     4  #3 Judgment
+
+    """
+
+  with_tool(() => { expect plan_of(given) == CommandResult { stdout: expected } })
+}
+
+test "a submission's limit applies to a volume if it's the lower one" with scenarios {
+  documents = [
+    document("Complaint", 4),
+    document("Transcript", 13).break_anywhere(),
+    document("Exhibit A", 4).break_anywhere(),
+  ]
+  given = record(documents, volume_pages: 300).set("submission_limit", `{"pages": 10}`)
+  expected = """
+    == Public series: 4 volumes in 4 submissions ==
+
+    -- Public submission 1: volume 1, 6 pages, 470 bytes --
+
+    Public volume 1: 6 pages, 470 bytes
+      Pages  Bytes  Contents
+          1     50  Cover
+          2     20  Index, 1 entry
+        3-6    400  #1 Complaint
+
+    -- Public submission 2: volume 2, 10 pages, 870 bytes --
+
+    Public volume 2: 10 pages, 870 bytes
+      Pages  Bytes  Contents
+          1     50  Cover
+          2     20  Index, 1 entry
+       3-10    800  #2 Transcript (pages 1-8 of 13)
+
+    -- Public submission 3: volume 3, 7 pages, 570 bytes --
+
+    Public volume 3: 7 pages, 570 bytes
+      Pages  Bytes  Contents
+          1     50  Cover
+          2     20  Index, 1 entry
+        3-7    500  #2 Transcript (pages 9-13 of 13)
+
+    -- Public submission 4: volume 4, 6 pages, 470 bytes --
+
+    Public volume 4: 6 pages, 470 bytes
+      Pages  Bytes  Contents
+          1     50  Cover
+          2     20  Index, 1 entry
+        3-6    400  #3 Exhibit A
+
+    Where each public document begins
+      Volume  Page  Document
+           1     3  #1 Complaint
+           2     3  #2 Transcript
+           4     3  #3 Exhibit A
+
+    """
+
+  with_tool(() => { expect plan_of(given) == CommandResult { stdout: expected } })
+}
+
+// With #3 in volume 3, two submissions would do.
+test "breaks aren't moved to save a submission" with scenarios {
+  documents = [
+    document("Complaint", 8),
+    document("Answer", 4),
+    document("Order", 2),
+    document("Motion", 6),
+    document("Order", 4),
+  ]
+  given = record(documents).set("submission_limit", `{"pages": 16}`)
+  expected = """
+    == Public series: 4 volumes in 3 submissions ==
+
+    -- Public submission 1: volume 1, 10 pages, 870 bytes --
+
+    Public volume 1: 10 pages, 870 bytes
+      Pages  Bytes  Contents
+          1     50  Cover
+          2     20  Index, 1 entry
+       3-10    800  #1 Complaint
+
+    -- Public submission 2: volumes 2-3, 16 pages, 1,340 bytes --
+
+    Public volume 2: 8 pages, 670 bytes
+      Pages  Bytes  Contents
+          1     50  Cover
+          2     20  Index, 2 entries
+        3-6    400  #2 Answer
+        7-8    200  #3 Order
+
+    Public volume 3: 8 pages, 670 bytes
+      Pages  Bytes  Contents
+          1     50  Cover
+          2     20  Index, 1 entry
+        3-8    600  #4 Motion
+
+    -- Public submission 3: volume 4, 6 pages, 470 bytes --
+
+    Public volume 4: 6 pages, 470 bytes
+      Pages  Bytes  Contents
+          1     50  Cover
+          2     20  Index, 1 entry
+        3-6    400  #5 Order
+
+    Where each public document begins
+      Volume  Page  Document
+           1     3  #1 Complaint
+           2     3  #2 Answer
+           2     7  #3 Order
+           3     3  #4 Motion
+           4     3  #5 Order
+
+    """
+
+  with_tool(() => { expect plan_of(given) == CommandResult { stdout: expected } })
+}

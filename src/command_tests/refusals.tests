@@ -13,6 +13,17 @@ test "a record that can't be filed gets a reason and no plan" with scenarios {
   })
 }
 
+test "a refusal names the pages between two permitted breaks" with scenarios {
+  given = record([document("Complaint", 1), document("Transcript", 14).set("break_after", [2, 11])])
+  with_tool(() => {
+    expect plan_of(given) == refusal(
+      "#2 Transcript (pages 3-11 of 14) doesn't fit in a volume, and has no permitted break. With "
+        + "the cover and an index of 1 entry it needs 11 pages, 970 bytes, and the limit is 10 "
+        + "pages."
+    )
+  })
+}
+
 test "the largest numbers don't overflow" with scenarios {
   most = Int.max_value()
   thick_cover = Object().set("pages", most).set("bytes", 1)

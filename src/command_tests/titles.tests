@@ -39,6 +39,21 @@ test "a title can't add lines to the plan" with scenarios {
   })
 }
 
+test "a form feed or a no-break space doesn't part a title's words" with scenarios {
+  given = record([document(`Lease\fRider to Exhibit\u00a0A`, 1)], by_lines(8, width: 22))
+  expected = """
+    Public volume 1, index page 1 of 1
+      Volume  Page  Document
+           1     3  Lease\u{fffd}Rider to
+                    Exhibit\u{a0}A
+
+    """
+
+  with_tool(() => {
+    expect indexes_of(given, :public) == CommandResult { stdout: expected }
+  })
+}
+
 test "a pasted title's tabs and line breaks are spaces in an index" with scenarios {
   given = record(
     [document(`Motion to compel\r\nproduction`, 2), document(`Exhibit A\tLease`, 1).attached_to(1)],
