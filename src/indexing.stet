@@ -1,4 +1,4 @@
-// Fits an index into pages. With entries_per_page, each entry counts as one line of a page.
+// Fits an index into pages. If room goes by entries, each entry counts as one line of a page.
 import ./manifest { Manifest, has_wrapped_titles }
 import ./paging { Entry, are_entries_of }
 import ./rules { is_index_of, layout, page_room }
@@ -7,8 +7,8 @@ import ./volumes { Part, Volume }
 pub data IndexSize { entries: Size = 0, pages: Size = 0, last_page_lines: Int = 0 }
 
 fn entry_lines(manifest: Manifest, document: Size, is_split: Bool) -> Size {
-  if manifest.index.lines_per_page is none { return 1 }
-  manifest.documents[document].title_lines.size
+  if manifest.index.room is :by_entries(_) { return 1 }
+  manifest.documents[document].title_line_count()
     + (if is_split { 1 } else { 0 })
     + (if manifest.cited_paper(document) is not none { 1 } else { 0 })
 }

@@ -118,7 +118,7 @@ fn main() -> u8 {
       and (result == 1) == (make_plan failed _)
       and (result != 2)
         == (last manifest.parse returned given
-          and (asked.indexes is none or given.index.entries_per_page is none))
+          and (asked.indexes is none or given.index.room is :by_lines(_, _)))
       and (result != 0) == (report_error called)
   }
 
@@ -147,7 +147,7 @@ fn main() -> u8 {
     return report_error(exit_bad_input, message)
   }
 
-  if options.indexes is not none and record.index.lines_per_page is none {
+  if options.indexes is not none and record.index.room is :by_entries(_) {
     return report_error(
       exit_bad_input,
       "--indexes needs an index with lines_per_page and title_width in place of entries_per_page",

@@ -35,16 +35,13 @@ pub type PageNumbers = volume | series
 // Whether each volume's index lists that volume's own parts, or those of its whole series.
 pub type IndexScope = volume | series
 
-pub data Index {
-  lists: IndexScope,
-  entries_per_page: Positive? = none,
-  lines_per_page: Positive? = none,
-  title_width: Positive? = none,
-  bytes_per_page: Positive,
-}
-  where (entries_per_page, lines_per_page, title_width) is (some(_), none, none)
-      | (none, some(_), some(_)),
-    "must give either entries_per_page, or both lines_per_page and title_width"
+// How an index page is filled. Either every entry takes the same room, whatever its title, or each
+// takes the lines that are printed for it. Only an index of the second kind can be printed.
+pub type IndexRoom =
+  | by_entries(per_page: Positive)
+  | by_lines(per_page: Positive, title_width: Positive)
+
+pub data Index { lists: IndexScope, room: IndexRoom, bytes_per_page: Positive }
 
 pub data Document {
   title: Title,
@@ -56,19 +53,59 @@ pub data Document {
   break_anywhere: Bool = false,
   // The number of the paper that it came with, counted from 1.
   attached_to: Positive? = none,
-  // The title as wrap_titles wrapped it. It's empty if the index has no title_width.
-  title_lines: List<Text> = [],
+  // The title as wrap_titles wrapped it. It's none if room goes by entries.
+  title_lines: List<Text>? = none,
 }
   where break_after.all(page => 1 <= page <= page_bytes.size),
     "has a break_after that isn't one of its pages",
     break_after.is_empty() or not break_anywhere, "can't have both break_after and break_anywhere"
 
 pub Manifest is Json
-pub Index is Json { null_is_none = false }
 
 pub Document is Json {
   skip title_lines
   null_is_none = false
+}
+
+// An index as the clerk writes it, where her choice of room shows in which names she gives.
+pub data WrittenIndex {
+  lists: IndexScope,
+  entries_per_page: Positive? = none,
+  lines_per_page: Positive? = none,
+  title_width: Positive? = none,
+  bytes_per_page: Positive,
+}
+
+pub WrittenIndex is Json { null_is_none = false }
+
+pub Index is StandIn {
+  rejection = "must give either entries_per_page, or both lines_per_page and title_width"
+
+  fn from_stand_in(take written: WrittenIndex) -> Index? {
+    room: IndexRoom = match (
+      written.entries_per_page,
+      written.lines_per_page,
+      written.title_width,
+    ) {
+      (some(entries), none, none) => :by_entries(entries)
+      (none, some(lines), some(width)) => :by_lines(lines, width)
+      else => return none
+    }
+
+    Index { lists: written.lists, room, bytes_per_page: written.bytes_per_page }
+  }
+
+  fn stand_in(self) -> WrittenIndex {
+    common = WrittenIndex { lists: @lists, bytes_per_page: @bytes_per_page }
+    match @room {
+      :by_entries(entries_per_page) => WrittenIndex { ..common, entries_per_page }
+      :by_lines(lines_per_page, title_width) => WrittenIndex {
+        ..common,
+        lines_per_page,
+        title_width,
+      }
+    }
+  }
 }
 
 // Just the titles, which can still be read if the manifest has a mistake elsewhere.
@@ -104,8 +141,14 @@ fn with_plain_spaces(title: Title) -> Title {
 
 // How many lines an index page holds, or else how many entries.
 pub fn Index.page_length(self) -> Positive {
-  @lines_per_page else @entries_per_page else panic("an index gives one or the other")
+  match @room {
+    :by_entries(entries) => entries
+    :by_lines(lines, _) => lines
+  }
 }
+
+// A title that isn't wrapped is on one line.
+pub fn Document.title_line_count(self) -> Size { @title_lines?.size else 1 }
 
 pub fn SubmissionLimit.size(self) -> Limit { Limit { pages: @pages, bytes: @bytes } }
 
@@ -140,20 +183,20 @@ pub fn Manifest.cited_paper(self, document: Size) -> Int? {
 
 // The index has room by lines, and any entry fits on a page by itself, even with a split's line.
 pub spec fn has_wrapped_titles(manifest: Manifest) -> Bool {
-  most = manifest.index.lines_per_page else return false
+  :by_lines(most, _) = manifest.index.room else return false
   every document, listed in manifest.documents {
-    1 <= listed.title_lines.size < most - rules.attachment_lines(manifest, document)
+    listed.title_lines is some(lines)
+      and 1 <= lines.size < most - rules.attachment_lines(manifest, document)
   }
 }
 
 // Titles are wrapped just once, so the lines that are printed are those that were given room.
 pub fn wrap_titles(take manifest: Manifest) -> Manifest {
   claim if succeeds {
-    result.index.lines_per_page is none or has_wrapped_titles(result)
+    result.index.room is :by_entries(_) or has_wrapped_titles(result)
   }
 
-  width = manifest.index.title_width else return manifest
-  lines_per_page = manifest.index.page_length()
+  :by_lines(lines_per_page, width) = manifest.index.room else return manifest
   for document in 0..manifest.documents.size {
     title = manifest.documents[document].title
     lines = wrap(title, width)
@@ -191,7 +234,7 @@ fn decode(source: [u8]) -> Manifest {
 pub fn parse(source: [u8]) -> Manifest {
   claim if succeeds { has_earlier_papers(result) }
   claim if succeeds {
-    result.index.lines_per_page is none or has_wrapped_titles(result)
+    result.index.room is :by_entries(_) or has_wrapped_titles(result)
   }
 
   var manifest = decode(source)

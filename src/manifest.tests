@@ -17,14 +17,11 @@ fn write_document(document: Document) -> Object {
 }
 
 fn write_index(index: Index) -> Object {
-  sizes = amounts([
-    ("entries_per_page", index.entries_per_page),
-    ("lines_per_page", index.lines_per_page),
-    ("title_width", index.title_width),
-    ("bytes_per_page", index.bytes_per_page),
-  ])
-
-  sizes.set("lists", quoted(index.lists.name))
+  (lists, bytes) = (index.lists.name, index.bytes_per_page)
+  match index.room {
+    :by_entries(per_page) => records.by_entries(per_page, lists, bytes)
+    :by_lines(per_page, width) => records.by_lines(per_page, width, lists, bytes)
+  }
 }
 
 fn write(record: Manifest) -> Object {

@@ -53,17 +53,23 @@ fn entries_of(record: Manifest, volume: [Page]) -> List<Int> {
   })
 }
 
-fn pages_for(record: Manifest, entries: [Int]) -> Int {
-  if record.index.entries_per_page is some(most) { return entries.size.ceil_div(most) }
+fn pages_of_lines(entries: [Int], lines_per_page: Int) -> Int {
   var pages = 1, first = 0
   for at in 0..entries.size {
-    if not is_under(entries[first..at + 1].sum(), record.index.lines_per_page) {
+    if entries[first..at + 1].sum() > lines_per_page {
       pages += 1
       first = at
     }
   }
 
   pages
+}
+
+fn pages_for(record: Manifest, entries: [Int]) -> Int {
+  match record.index.room {
+    :by_entries(per_page) => entries.size.ceil_div(per_page)
+    :by_lines(per_page, _) => pages_of_lines(entries, per_page)
+  }
 }
 
 fn index_pages(record: Manifest, division: Division, volume: [Page]) -> Int {

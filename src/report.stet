@@ -259,7 +259,7 @@ fn entry_rows(manifest: Manifest, beginnings: [Beginning], entry: Entry) -> List
     wording.are_entry_rows(manifest, beginnings, entry, result)
   }
 
-  lines = manifest.documents[entry.part.document].title_lines
+  lines = manifest.documents[entry.part.document].title_lines else panic("the title wasn't wrapped")
   var rows: List<List<Text>> = [["", "{entry.volume}", "{entry.page}", lines[0]]]
   for at in 1..lines.size { rows.push(["", "", "", lines[at]]) }
   if entry.part.is_split(manifest) {

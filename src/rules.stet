@@ -63,15 +63,17 @@ pub spec fn attachment_lines(manifest: Manifest, document: Int) -> Int {
 
 // The room that a part's entry takes on an index page. With entries_per_page, it's always 1.
 pub spec fn entry_lines(manifest: Manifest, part: Part) -> Int {
-  if manifest.index.entries_per_page is not none { return 1 }
+  if manifest.index.room is :by_entries(_) { return 1 }
   document = manifest.documents.get(part.document) else return 0
-  document.title_lines.size
+  (document.title_lines?.size else 1)
     + (if is_whole(manifest, part) { 0 } else { 1 })
     + attachment_lines(manifest, part.document)
 }
 
 pub spec fn page_room(manifest: Manifest) -> Int {
-  manifest.index.entries_per_page else manifest.index.lines_per_page else 0
+  match manifest.index.room {
+    :by_entries(per_page) | :by_lines(per_page, _) => per_page
+  }
 }
 
 pub spec data Layout { pages: Int, last_page_lines: Int }
@@ -92,7 +94,7 @@ pub spec fn layout(manifest: Manifest, parts: [Part]) -> Layout {
 
 // With entries_per_page, that comes to the fewest pages that hold the entries.
 pub proof fn entries_fill_each_page(manifest: Manifest, parts: [Part]) {
-  require manifest.index.entries_per_page is not none
+  require manifest.index.room is :by_entries(_)
 
   spec filled = layout(manifest, parts)
   claim if parts.size > 0 {

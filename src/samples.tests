@@ -22,7 +22,7 @@ pub fn record(documents: [Document], lists: IndexScope = :volume) -> Manifest {
   Manifest {
     volume_limit: Limit { pages: 10 },
     cover: Cover { pages: 1, bytes: 100 },
-    index: Index { lists, entries_per_page: 2, bytes_per_page: 50 },
+    index: Index { lists, room: :by_entries(2), bytes_per_page: 50 },
     documents,
   }
 }
@@ -33,7 +33,7 @@ pub fn titled(lines: Size, plain: Document) -> Document {
 }
 
 pub fn by_lines(lines_per_page: Positive, plain: Manifest) -> Manifest {
-  index = Index { ..plain.index, entries_per_page: none, lines_per_page, title_width: 10 }
+  index = Index { ..plain.index, room: :by_lines(lines_per_page, title_width: 10) }
   wrap_titles(Manifest { ..plain, index })
 }
 
@@ -47,10 +47,9 @@ pub fn by_random_lines(edit rng: random.Rng, take plain: Manifest) -> Manifest {
 // Attaches most documents to earlier ones of either series, if their titles leave room for that.
 pub fn with_attachments(edit rng: random.Rng, take plain: Manifest) -> Manifest {
   for at in 1..plain.documents.size {
-    lines = plain.documents[at].title_lines.size
-    if plain.index.lines_per_page != lines + 1 and rng.below(3) > 0 {
-      plain.documents[at].attached_to = 1 + rng.below(at)
-    }
+    lines = plain.documents[at].title_line_count()
+    is_longest = plain.index.room is :by_lines(per_page, _) and lines == per_page - 1
+    if not is_longest and rng.below(3) > 0 { plain.documents[at].attached_to = 1 + rng.below(at) }
   }
 
   plain
@@ -106,7 +105,7 @@ pub fn random_record(edit rng: random.Rng) -> Manifest {
     cover: Cover { pages: 1 + rng.below(2), bytes: 1 + rng.below(2) },
     index: Index {
       lists: if rng.below(2) == 0 { :volume } else { :series },
-      entries_per_page: 1 + rng.below(3),
+      room: :by_entries(1 + rng.below(3)),
       bytes_per_page: 1 + rng.below(2),
     },
     page_numbers: if rng.below(2) == 0 { :volume } else { :series },
@@ -133,7 +132,7 @@ pub fn mixed_record(edit rng: random.Rng) -> Manifest {
   Manifest {
     volume_limit: Limit { pages: 8 + rng.below(12), bytes: random_limit(edit rng, 100, 100) },
     cover: Cover { pages: 1, bytes: 10 },
-    index: Index { lists: :volume, entries_per_page: 1 + rng.below(3), bytes_per_page: 15 },
+    index: Index { lists: :volume, room: :by_entries(1 + rng.below(3)), bytes_per_page: 15 },
     documents,
   }
 }
@@ -165,7 +164,7 @@ pub fn crowded_record(edit rng: random.Rng) -> Manifest {
     },
     submission_limit: SubmissionLimit { volumes: random_limit(edit rng, 1, 4) },
     cover: Cover { pages: 1, bytes: 10 },
-    index: Index { lists: :series, entries_per_page, bytes_per_page: 10 },
+    index: Index { lists: :series, room: :by_entries(entries_per_page), bytes_per_page: 10 },
     documents,
   }
 }

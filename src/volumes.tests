@@ -73,7 +73,7 @@ test "a split lengthens an index of the series, which can force another split" {
 fn chain_ending_with(last: Document) -> Manifest {
   var chain = record(List.filled_by(29, at => transcript(101 - at)) + [last], :series)
   chain.volume_limit = Limit { pages: 131 }
-  chain.index.entries_per_page = 1
+  chain.index.room = :by_entries(1)
   chain
 }
 

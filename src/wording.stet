@@ -194,7 +194,7 @@ pub spec fn are_entry_rows(
   rows: [List<Text>],
 ) -> Bool {
   listed = manifest.documents.get(entry.part.document) else return false
-  title = listed.title_lines
+  title = listed.title_lines else return false
   is_split = not is_whole(manifest, entry.part)
   title.size > 0
     and rows.size
