@@ -1,11 +1,11 @@
 // The command: it reads a manifest, and prints the plan or its indexes, or says why there's none.
 import cli
 import io
-import json
 import system
 import ./manifest
 import ./paging
 import ./plan { Plan, locate_papers, is_valid_plan, make_plan }
+import ./reading
 import ./report
 import ./rules { is_fair_refusal }
 import ./volumes { Series }
@@ -29,30 +29,6 @@ fn report_error(exit_code: u8, message: Str) -> u8 {
 }
 
 fn help_text(request: cli.Error) -> Text { request.help.map(line => "{line}\n").join("") }
-
-// Adds the manifest's line number to the message. Those for bad syntax and unknown names have it.
-fn describe_mistake(source: [u8], mistake: json.Error) -> Text {
-  message = mistake.public_message()
-  if "{mistake.reason}".contains("line ") { return message }
-  offset = mistake.offset else return message
-  "line {source.first_items(offset).count(byte => byte == '\n') + 1}: {message}"
-}
-
-fn describe_unreadable_attachment(source: [u8], mistake: manifest.UnreadableAttachment) -> Text {
-  "{describe_mistake(source, mistake.cause)} (in #{mistake.document + 1} {mistake.title})"
-}
-
-fn describe_bad_attachment(mistake: manifest.NoEarlierPaper) -> Text {
-  "\"documents[{mistake.document}].attached_to\": #{mistake.document + 1} {mistake.title} "
-    + "is attached to #{mistake.attached_to}, which isn't an earlier document"
-}
-
-fn describe_long_title(mistake: manifest.TitleTooLong) -> Text {
-  extra = if mistake.cites_paper { " and has one more for attached_to" } else { "" }
-  "\"documents[{mistake.document}].title\": #{mistake.document + 1} {mistake.title} "
-    + "wraps to {mistake.lines.with_noun("line")}{extra}, "
-    + "but must take fewer than lines_per_page, which is {mistake.lines_per_page}"
-}
 
 // This writes one volume's at a time, since an index of the series is repeated in every volume.
 fn print_indexes(record: manifest.Manifest, plan: Plan, series: Series) {
@@ -87,7 +63,7 @@ fn main() -> u8 {
   claim before io.write_stdout(text) {
     (any cli.read<Options>(_) failed stop { stop.reason is :help and text == help_text(stop) })
       or (last cli.read<Options> returned asked
-        and last manifest.parse returned given
+        and last reading.parse returned given
         and last make_plan returned made
         and is_valid_plan(given, false, made.public)
         and is_valid_plan(given, true, made.sealed)
@@ -105,7 +81,7 @@ fn main() -> u8 {
   // The clerk is only told that a record can't be filed if that's so, and the figures are true.
   claim before report_error(code, message) {
     if code == exit_no_plan {
-      last manifest.parse returned given and any make_plan(_) failed problem {
+      last reading.parse returned given and any make_plan(_) failed problem {
         is_fair_refusal(given, problem.part, problem.front)
           and message == wording.refusal_text(given, problem)
       }
@@ -117,7 +93,7 @@ fn main() -> u8 {
     (result == 0) == (make_plan returned _ and io.write_stdout never failed)
       and (result == 1) == (make_plan failed _)
       and (result != 2)
-        == (last manifest.parse returned given
+        == (last reading.parse returned given
           and (asked.indexes is none or given.index.room is :by_lines(_, _)))
       and (result != 0) == (report_error called)
   }
@@ -136,15 +112,8 @@ fn main() -> u8 {
     return report_error(exit_bad_input, "{e}")
   }
 
-  record = manifest.parse(source) catch e {
-    message = match e {
-      json.Error(mistake) => describe_mistake(source, mistake)
-      manifest.UnreadableAttachment(mistake) => describe_unreadable_attachment(source, mistake)
-      manifest.NoEarlierPaper(mistake) => describe_bad_attachment(mistake)
-      manifest.TitleTooLong(mistake) => describe_long_title(mistake)
-    }
-
-    return report_error(exit_bad_input, message)
+  record = reading.parse(source) catch mistake {
+    return report_error(exit_bad_input, mistake.describe(source))
   }
 
   if options.indexes is not none and record.index.room is :by_entries(_) {

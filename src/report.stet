@@ -1,7 +1,7 @@
 // Writes a plan for the clerk, or its indexes. Documents, volumes and pages are counted from 1.
 import unicode
 import ./indexing
-import ./manifest { Manifest, has_wrapped_titles }
+import ./manifest { Manifest, document_name, has_wrapped_titles }
 import ./paging { Beginning, Entry }
 import ./rules { all_are_fileable, holds_only, has_every_page, is_true_front }
 import ./plan { Plan, SeriesPlan, is_valid_plan }
@@ -67,11 +67,6 @@ fn describe_entries(front: FrontMatter) -> Text {
   front.index.entries.with_noun("entry", "entries")
 }
 
-// The number tells apart documents that have the same title.
-fn document_name(manifest: Manifest, document: Size) -> Text {
-  "#{document + 1} {manifest.documents[document].title}"
-}
-
 fn describe_pages(manifest: Manifest, part: Part) -> Text {
   claim result == wording.pages_text(manifest, part)
 
@@ -82,7 +77,7 @@ fn describe_pages(manifest: Manifest, part: Part) -> Text {
 fn describe_part(manifest: Manifest, part: Part) -> Text {
   claim result == wording.part_text(manifest, part)
 
-  name = document_name(manifest, part.document)
+  name = document_name(part.document, manifest.documents[part.document].title)
   if part.is_split(manifest) { "{name} {describe_pages(manifest, part)}" } else { name }
 }
 
@@ -120,7 +115,7 @@ fn contents_rows(manifest: Manifest, volume: Volume, cover_page: i128) -> List<L
 fn describe_beginning(manifest: Manifest, document: Size) -> Text {
   claim result == wording.beginning_text(manifest, document)
 
-  name = document_name(manifest, document)
+  name = document_name(document, manifest.documents[document].title)
   paper = manifest.documents[document].attached_to else return name
   "{name} (attached to #{paper})"
 }

@@ -1,6 +1,7 @@
 // Small manifests for the tests.
 import random
-import ./manifest { Cover, Document, Index, IndexScope, Manifest, SubmissionLimit, wrap_titles }
+import ./manifest { Cover, Document, Index, IndexScope, Manifest, SubmissionLimit }
+import ./reading { wrap_titles }
 import ./sizes { Limit, Positive }
 
 // A public document whose pages are 10 bytes each.

@@ -1,6 +1,8 @@
 import random
 import ./command_tests/records { Object, quoted }
+import ./manifest { Document, Index, SubmissionLimit }
 import ./samples { random_record, with_each_index }
+import ./sizes { Limit }
 
 // Leaves out the names that have no amount.
 fn amounts(members: [(Str, Int?)]) -> Object {
