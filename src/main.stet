@@ -4,7 +4,8 @@ import io
 import system
 import ./manifest
 import ./paging
-import ./plan { Plan, locate_papers, is_valid_plan, make_plan }
+import ./papers { locate_papers }
+import ./plan { Plan, is_valid_plan, make_plan }
 import ./reading
 import ./report
 import ./rules { is_fair_refusal }
@@ -43,11 +44,11 @@ fn print_indexes(record: manifest.Manifest, plan: Plan, series: Series) {
     io.write_stdout.calls.size == wording.output_count(plan, series)
   }
 
-  beginnings = locate_papers(record, plan)
+  papers = locate_papers(record, plan)
   volumes = plan.volumes_of(series)
   covers = paging.cover_pages(record, volumes)
   for at in 0..volumes.size {
-    io.write_stdout(report.describe_index(record, beginnings, series, volumes, covers, at))
+    io.write_stdout(report.describe_index(record, papers, series, volumes, covers, at))
   }
 }
 

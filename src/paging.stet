@@ -9,10 +9,11 @@ import ./rules {
 }
 import ./volumes { Part, Volume }
 
-pub data Beginning { document: Size, volume: Int, page: i128 }
+// Where a reader opens a series.
+pub data Place { volume: Int, page: i128 }
 
-// What an index says of a document, or of one part of it: where that begins.
-pub data Entry { part: Part, volume: Int, page: i128 }
+// A document or one part of it, and where that begins.
+pub data Entry { part: Part, place: Place }
 
 // How many page numbers come before the cover of the volume at this position.
 pub spec fn numbered_before(manifest: Manifest, volumes: [Volume], at: Int) -> Int {
@@ -27,29 +28,23 @@ pub spec fn are_cover_pages(manifest: Manifest, volumes: [Volume], pages: [i128]
     and every at, page in pages { page == 1 + numbered_before(manifest, volumes, at) }
 }
 
-// Whether a reader who opens that volume at that page finds this page of this document.
-spec fn opens_at(
-  manifest: Manifest,
-  volumes: [Volume],
-  number: Int,
-  page: Int,
-  wanted: (Int, Int),
-) -> Bool {
-  if not (1 <= number <= volumes.size) { return false }
-  volume = volumes[number - 1]
+// Whether a reader who opens the volumes at that place finds this page of this document.
+spec fn opens_at(manifest: Manifest, volumes: [Volume], place: Place, wanted: (Int, Int)) -> Bool {
+  if not (1 <= place.volume <= volumes.size) { return false }
+  volume = volumes[place.volume - 1]
   pages = pages_of_parts(volume.parts)
-  at = page - numbered_before(manifest, volumes, number - 1) - 1 - volume.front.size.pages
+  before = numbered_before(manifest, volumes, place.volume - 1)
+  at = place.page - before - 1 - volume.front.size.pages
   0 <= at < pages.size and pages[at].0 == wanted.0 and pages[at].1 == wanted.1
 }
 
-// Whether the document's first page is at that volume and page.
-pub spec fn is_found(manifest: Manifest, volumes: [Volume], beginning: Beginning) -> Bool {
-  opens_at(manifest, volumes, beginning.volume, beginning.page, (beginning.document, 0))
+// Whether the document's first page is at that place.
+pub spec fn begins_at(manifest: Manifest, volumes: [Volume], document: Int, place: Place) -> Bool {
+  opens_at(manifest, volumes, place, (document, 0))
 }
 
 pub spec fn is_true_entry(manifest: Manifest, volumes: [Volume], entry: Entry) -> Bool {
-  first = (Int(entry.part.document), Int(entry.part.span.start))
-  opens_at(manifest, volumes, entry.volume, entry.page, first)
+  opens_at(manifest, volumes, entry.place, (Int(entry.part.document), Int(entry.part.span.start)))
 }
 
 // There's an entry for each part that this volume's index covers, in order, and each is true.
@@ -70,8 +65,8 @@ pub spec fn listed_documents(manifest: Manifest, sealed: Bool, count: Int) -> [I
 }
 
 // The list has each document of the series exactly once, in order, and no other.
-pub spec fn has_every_document(manifest: Manifest, sealed: Bool, beginnings: [Beginning]) -> Bool {
-  beginnings.map(beginning => Int(beginning.document))
+pub spec fn has_every_document(manifest: Manifest, sealed: Bool, entries: [Entry]) -> Bool {
+  entries.map(entry => Int(entry.part.document))
     == listed_documents(manifest, sealed, manifest.documents.size)
 }
 
@@ -104,12 +99,38 @@ pub fn first_pages(volume: Volume, cover_page: i128) -> List<i128> {
   pages
 }
 
-pub fn beginnings(manifest: Manifest, volumes: [Volume]) -> List<Beginning> {
+// Adds an entry for each part of the volume at this position.
+fn add_entries(
+  manifest: Manifest,
+  volumes: [Volume],
+  covers: [i128],
+  at: Size,
+  edit entries: List<Entry>,
+) {
+  proved require at < volumes.size, are_cover_pages(manifest, volumes, covers)
+  proved require every part in volumes[at].parts { part.span.start < part.span.end }
+  proved require every entry in entries { is_true_entry(manifest, volumes, entry) }
+  claim every entry in entries { is_true_entry(manifest, volumes, entry) }
+  claim entries.map(entry => entry.part)
+    == (old entries).map(entry => entry.part) + volumes[at].parts
+
+  pages = first_pages(volumes[at], covers[at])
+  for part_at, part in volumes[at].parts {
+    proof part_follows_earlier_ones(volumes[at].parts, part_at)
+    entries.push(Entry { part, place: Place { volume: at + 1, page: pages[part_at] } })
+  }
+}
+
+// Returns the entry of each document's first part, for one series.
+pub fn beginnings(manifest: Manifest, volumes: [Volume]) -> List<Entry> {
   require every volume in volumes {
     every part in volume.parts { part.span.start < part.span.end }
   }
 
-  claim every beginning in result { is_found(manifest, volumes, beginning) }
+  claim every entry in result {
+    begins_at(manifest, volumes, entry.part.document, entry.place)
+  }
+
   claim every sealed: Bool {
     if has_every_page(manifest, sealed, volumes) { has_every_document(manifest, sealed, result) }
   } by {
@@ -117,42 +138,27 @@ pub fn beginnings(manifest: Manifest, volumes: [Volume]) -> List<Beginning> {
   }
 
   covers = cover_pages(manifest, volumes)
-  var found = List<Beginning>()
-  for index, volume in volumes {
-    invariant every beginning in found { is_found(manifest, volumes, beginning) }
-    invariant found.map(beginning => Int(beginning.document))
-      == begun_in(bound_pages(volumes[..index]))
+  var found = List<Entry>(), in_volume = List<Entry>()
+  for at in 0..volumes.size {
+    invariant every entry in found {
+      begins_at(manifest, volumes, entry.part.document, entry.place)
+    }
 
-    pages = first_pages(volume, covers[index])
-    for at, part in volume.parts {
-      invariant found.map(beginning => Int(beginning.document))
-        == begun_in(bound_pages(volumes[..index])) + begun_in(pages_of_parts(volume.parts[..at]))
+    invariant found.map(entry => Int(entry.part.document)) == begun_in(bound_pages(volumes[..at]))
 
-      proof only_first_part_begins(part.document, part.span.start, part.span.end)
-      if part.span.start == 0 {
-        proof part_follows_earlier_ones(volume.parts, at)
-        found.push(Beginning { document: part.document, volume: index + 1, page: pages[at] })
-      }
+    in_volume.clear()
+    add_entries(manifest, volumes, covers, at, edit in_volume)
+    for part_at, entry in in_volume {
+      invariant found.map(each => Int(each.part.document))
+        == begun_in(bound_pages(volumes[..at]))
+          + begun_in(pages_of_parts(volumes[at].parts[..part_at]))
+
+      proof only_first_part_begins(entry.part.document, entry.part.span.start, entry.part.span.end)
+      if entry.part.span.start == 0 { found.push(entry) }
     }
   }
 
   found
-}
-
-// Returns an entry for each part of the volume at this position.
-fn own_entries(manifest: Manifest, volumes: [Volume], covers: [i128], at: Size) -> List<Entry> {
-  proved require all_are_fileable(manifest, volumes), are_cover_pages(manifest, volumes, covers)
-  claim result.map(entry => entry.part) == volumes[at].parts
-  claim every entry in result { is_true_entry(manifest, volumes, entry) }
-
-  pages = first_pages(volumes[at], covers[at])
-  var entries = List<Entry>()
-  for place, part in volumes[at].parts {
-    proof part_follows_earlier_ones(volumes[at].parts, place)
-    entries.push(Entry { part, volume: at + 1, page: pages[place] })
-  }
-
-  entries
 }
 
 // Returns the entries of the index of the volume at this position.
@@ -166,10 +172,12 @@ pub fn index_entries(
   proved require all_are_fileable(manifest, volumes), are_cover_pages(manifest, volumes, covers)
   claim are_entries_of(manifest, volumes, at, result)
 
-  if manifest.index.lists is :volume { return own_entries(manifest, volumes, covers, at) }
   var entries = List<Entry>()
-  for other in 0..volumes.size {
-    entries.append(own_entries(manifest, volumes, covers, other))
+  match manifest.index.lists {
+    :volume => add_entries(manifest, volumes, covers, at, edit entries)
+    :series => for other in 0..volumes.size {
+      add_entries(manifest, volumes, covers, other, edit entries)
+    }
   }
 
   entries

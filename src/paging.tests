@@ -3,11 +3,12 @@ import ./volumes { pack }
 
 test "a document begins after the cover, the index and the parts before it" {
   given = record([document(4), transcript(5), transcript(9), document(1)])
-  expect beginnings(given, pack(given, :public)) == [
-    Beginning { document: 0, volume: 1, page: 3 },
-    Beginning { document: 1, volume: 2, page: 3 },
-    Beginning { document: 2, volume: 2, page: 8 },
-    Beginning { document: 3, volume: 3, page: 9 },
+  found = beginnings(given, pack(given, :public))
+  expect found.map(entry => (entry.part.document, entry.place)) == [
+    (0, Place { volume: 1, page: 3 }),
+    (1, Place { volume: 2, page: 3 }),
+    (2, Place { volume: 2, page: 8 }),
+    (3, Place { volume: 3, page: 9 }),
   ]
 }
 
@@ -22,5 +23,5 @@ test "running numbers go on from a volume's last page, even if it isn't full" {
   expect cover_pages(given, packed) == [1, 1, 1]
   given.page_numbers = :series
   expect cover_pages(given, packed) == [1, 7, 17]
-  expect beginnings(given, packed).map(beginning => beginning.page) == [3, 9, 14, 25]
+  expect beginnings(given, packed).map(entry => entry.place.page) == [3, 9, 14, 25]
 }

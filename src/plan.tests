@@ -1,7 +1,7 @@
 // Compares the planner with two models. One tries every way to divide a small record, and the other
 // finds the best cost for a longer one. They're written from SPEC.md, and call none of the planner.
 import random
-import ./paging { Beginning, beginnings }
+import ./paging { Place, beginnings }
 import ./samples {
   crowded_record, crowded_record_by_lines, mixed_record, random_record, with_attachments,
   with_each_index,
@@ -148,21 +148,21 @@ fn expect_best_plan(record: Manifest, plan: SeriesPlan, options: [Division]) {
     if other_parts == parts { expect chosen.size <= other.size }
   }
 
-  var starts = List<Beginning>(), earlier = 0
+  var starts = List<(Size, Place)>(), earlier = 0
   for at, volume in chosen {
     size = plan.volumes[at].size()
     expect (Int(size.pages), Int(size.bytes)) == measure(record, chosen, volume)
     front = earlier + record.cover.pages + index_pages(record, chosen, volume)
     for offset, page in volume {
       if page.number == 1 {
-        starts.push(Beginning { document: page.document, volume: at + 1, page: front + offset + 1 })
+        starts.push((page.document, Place { volume: at + 1, page: front + offset + 1 }))
       }
     }
 
     if record.page_numbers is :series { earlier = front + volume.size }
   }
 
-  expect beginnings(record, plan.volumes) == starts
+  expect beginnings(record, plan.volumes).map(entry => (entry.part.document, entry.place)) == starts
 
   var next = 0
   for submission in plan.submissions {

@@ -2,7 +2,8 @@
 import unicode
 import ./indexing
 import ./manifest { Manifest, document_name, has_wrapped_titles }
-import ./paging { Beginning, Entry }
+import ./paging { Entry, Place }
+import ./papers { PaperPlaces }
 import ./rules { all_are_fileable, holds_only, has_every_page, is_true_front }
 import ./plan { Plan, SeriesPlan, is_valid_plan }
 import ./sizes { Extent, Limit }
@@ -120,13 +121,13 @@ fn describe_beginning(manifest: Manifest, document: Size) -> Text {
   "{name} (attached to #{paper})"
 }
 
-fn beginning_rows(manifest: Manifest, beginnings: [Beginning]) -> List<List<Text>> {
+fn beginning_rows(manifest: Manifest, beginnings: [Entry]) -> List<List<Text>> {
   claim wording.are_beginning_rows(manifest, beginnings, result)
 
   var rows: List<List<Text>> = [["", "Volume", "Page", "Document"]]
   for beginning in beginnings {
-    name = describe_beginning(manifest, beginning.document)
-    rows.push(["", "{beginning.volume}", "{beginning.page}", name])
+    name = describe_beginning(manifest, beginning.part.document)
+    rows.push(["", "{beginning.place.volume}", "{beginning.place.page}", name])
   }
 
   rows
@@ -151,9 +152,11 @@ pub fn contents_table(manifest: Manifest, volume: Volume, cover_page: i128) -> T
 pub fn beginnings_table(manifest: Manifest, volumes: [Volume]) -> Text {
   claim every sealed: Bool {
     if has_every_page(manifest, sealed, volumes) {
-      any found: List<Beginning>, rows: List<List<Text>> {
+      any found: List<Entry>, rows: List<List<Text>> {
         paging.has_every_document(manifest, sealed, found)
-          and (every beginning in found { paging.is_found(manifest, volumes, beginning) })
+          and (every beginning in found {
+            paging.begins_at(manifest, volumes, beginning.part.document, beginning.place)
+          })
           and wording.are_beginning_rows(manifest, found, rows)
           and result == unicode.format_table(rows, alignments)
       }
@@ -241,61 +244,59 @@ pub fn describe_plan(manifest: Manifest, plan: Plan) -> Text {
   sections.join("\n")
 }
 
-fn describe_paper(manifest: Manifest, paper: Beginning) -> Text {
-  claim result == wording.paper_text(manifest, paper)
+fn describe_paper(manifest: Manifest, paper: Size, place: Place) -> Text {
+  claim result == wording.paper_text(manifest, paper, place)
 
-  series = series_of(manifest, paper.document)
-  "(attached to {title(series)} volume {paper.volume}, page {paper.page})"
+  series = series_of(manifest, paper)
+  "(attached to {title(series)} volume {place.volume}, page {place.page})"
 }
 
 // A document's number isn't shown, since gaps in the public ones would reveal sealed documents.
-fn entry_rows(manifest: Manifest, beginnings: [Beginning], entry: Entry) -> List<List<Text>> {
-  claim if has_wrapped_titles(manifest) {
-    wording.are_entry_rows(manifest, beginnings, entry, result)
-  }
+fn entry_rows(manifest: Manifest, papers: PaperPlaces, entry: Entry) -> List<List<Text>> {
+  claim if has_wrapped_titles(manifest) { wording.are_entry_rows(manifest, papers, entry, result) }
 
   lines = manifest.documents[entry.part.document].title_lines else panic("the title wasn't wrapped")
-  var rows: List<List<Text>> = [["", "{entry.volume}", "{entry.page}", lines[0]]]
+  var rows: List<List<Text>> = [["", "{entry.place.volume}", "{entry.place.page}", lines[0]]]
   for at in 1..lines.size { rows.push(["", "", "", lines[at]]) }
   if entry.part.is_split(manifest) {
     rows.push(["", "", "", describe_pages(manifest, entry.part)])
   }
 
   if manifest.cited_paper(entry.part.document) is some(paper) {
-    rows.push(["", "", "", describe_paper(manifest, beginnings[paper])])
+    place = papers.get(paper) else panic("the paper wasn't located")
+    rows.push(["", "", "", describe_paper(manifest, paper, place)])
   }
 
   rows
 }
 
-fn index_rows(manifest: Manifest, beginnings: [Beginning], entries: [Entry]) -> List<List<Text>> {
+fn index_rows(manifest: Manifest, papers: PaperPlaces, entries: [Entry]) -> List<List<Text>> {
   claim if has_wrapped_titles(manifest) {
-    wording.are_index_rows(manifest, beginnings, entries, result)
+    wording.are_index_rows(manifest, papers, entries, result)
       and result.size == 1 + indexing.lines_on(manifest, entries)
   }
 
   var rows: List<List<Text>> = [["", "Volume", "Page", "Document"]]
-  for entry in entries { rows.append(entry_rows(manifest, beginnings, entry)) }
+  for entry in entries { rows.append(entry_rows(manifest, papers, entry)) }
   rows
 }
 
-pub fn index_table(manifest: Manifest, beginnings: [Beginning], entries: [Entry]) -> Text {
+pub fn index_table(manifest: Manifest, papers: PaperPlaces, entries: [Entry]) -> Text {
   claim if has_wrapped_titles(manifest) {
     any rows: List<List<Text>> {
-      wording.are_index_rows(manifest, beginnings, entries, rows)
+      wording.are_index_rows(manifest, papers, entries, rows)
         and rows.size == 1 + indexing.lines_on(manifest, entries)
         and result == unicode.format_table(rows, alignments)
     }
   }
 
-  in_columns(index_rows(manifest, beginnings, entries))
+  in_columns(index_rows(manifest, papers, entries))
 }
 
-// Writes every page of the index of the volume at this position. The beginnings are from both
-// series, since a sealed attachment's paper may be public.
+// Writes every page of the index of the volume at this position.
 pub fn describe_index(
   manifest: Manifest,
-  beginnings: [Beginning],
+  papers: PaperPlaces,
   series: Series,
   volumes: [Volume],
   covers: [i128],
@@ -304,17 +305,16 @@ pub fn describe_index(
   proved require has_wrapped_titles(manifest), at < volumes.size
   proved require all_are_fileable(manifest, volumes),
     paging.are_cover_pages(manifest, volumes, covers)
-  claim wording.is_index_text(manifest, beginnings, series.is_sealed, volumes, at, result)
+  claim wording.is_index_text(manifest, papers, series.is_sealed, volumes, at, result)
 
   pages = indexing.paginate(manifest, paging.index_entries(manifest, volumes, covers, at))
   var text = ""
   for page, entries in pages {
-    invariant text
-      == wording.index_pages_text(manifest, beginnings, series.is_sealed, at, pages, page)
+    invariant text == wording.index_pages_text(manifest, papers, series.is_sealed, at, pages, page)
 
     if at > 0 or page > 0 { text.add(form_feed) }
     text.add("{title(series)} volume {at + 1}, index page {page + 1} of {pages.size}\n")
-    text.add(index_table(manifest, beginnings, entries))
+    text.add(index_table(manifest, papers, entries))
   }
 
   text

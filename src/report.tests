@@ -1,7 +1,8 @@
 // The claims stop at the library's table formatter, so these tests read the finished text.
 import random
 import ./manifest { Title }
-import ./plan { locate_papers, make_plan }
+import ./papers { locate_papers }
+import ./plan { make_plan }
 import ./samples {
   by_lines, by_random_lines, crowded_record, crowded_record_by_lines, document, mixed_record,
   random_record, record, sealed, titled, transcript, with_attachments,
@@ -130,8 +131,8 @@ fn printed_indexes(given: Manifest, series: Series) -> List<Text> {
   made = make_plan(given)
   packed = made.volumes_of(series)
   covers = paging.cover_pages(given, packed)
-  beginnings = locate_papers(given, made)
-  List.filled_by(packed.size, at => describe_index(given, beginnings, series, packed, covers, at))
+  papers = locate_papers(given, made)
+  List.filled_by(packed.size, at => describe_index(given, papers, series, packed, covers, at))
 }
 
 // What the printed plan says of a volume: its index's pages, and the lines of its parts' entries.

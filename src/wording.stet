@@ -2,8 +2,9 @@
 // this runs. Sizes and page numbers are worked out again here from the manifest and the parts.
 import ./indexing { are_index_pages }
 import ./manifest { Manifest }
-import ./paging { Beginning, Entry, numbered_before }
-import ./plan { Plan, SeriesPlan, locates_papers }
+import ./paging { Entry, Place, numbered_before }
+import ./papers { PaperPlaces, locates_papers }
+import ./plan { Plan, SeriesPlan }
 import ./report { beginnings_table, contents_table, index_table }
 import ./rules {
   attachment_lines, byte_count, cited_paper, entry_lines, front_bytes, front_pages, is_in_series,
@@ -108,7 +109,7 @@ pub spec fn beginning_text(manifest: Manifest, document: Int) -> [u8] {
 // The rows are the headings, and then each beginning in order.
 pub spec fn are_beginning_rows(
   manifest: Manifest,
-  beginnings: [Beginning],
+  beginnings: [Entry],
   rows: [List<Text>],
 ) -> Bool {
   rows.size == 1 + beginnings.size
@@ -116,9 +117,9 @@ pub spec fn are_beginning_rows(
     and every at, beginning in beginnings {
       has_cells(
         rows[1 + at],
-        signed_decimal(beginning.volume),
-        signed_decimal(beginning.page),
-        beginning_text(manifest, beginning.document),
+        signed_decimal(beginning.place.volume),
+        signed_decimal(beginning.place.page),
+        beginning_text(manifest, beginning.part.document),
       )
     }
 }
@@ -180,16 +181,16 @@ pub spec fn plan_text(manifest: Manifest, plan: Plan) -> [u8] {
   }
 }
 
-pub spec fn paper_text(manifest: Manifest, paper: Beginning) -> [u8] {
-  ("(attached to " + series_word(is_in_series(manifest, true, paper.document)))
-    + (" volume " + signed_decimal(paper.volume) + ", page " + signed_decimal(paper.page) + ")")
+pub spec fn paper_text(manifest: Manifest, paper: Int, place: Place) -> [u8] {
+  ("(attached to " + series_word(is_in_series(manifest, true, paper)))
+    + (" volume " + signed_decimal(place.volume) + ", page " + signed_decimal(place.page) + ")")
 }
 
 // The rows are the title's lines, with the volume and page on the first, then a split's pages, and
 // last where an attachment's paper begins.
 pub spec fn are_entry_rows(
   manifest: Manifest,
-  beginnings: [Beginning],
+  papers: PaperPlaces,
   entry: Entry,
   rows: [List<Text>],
 ) -> Bool {
@@ -201,21 +202,26 @@ pub spec fn are_entry_rows(
       == title.size
         + (if is_split { 1 } else { 0 })
         + attachment_lines(manifest, entry.part.document)
-    and has_cells(rows[0], signed_decimal(entry.volume), signed_decimal(entry.page), title[0])
+    and has_cells(
+      rows[0],
+      signed_decimal(entry.place.volume),
+      signed_decimal(entry.place.page),
+      title[0],
+    )
     and (every at in 1..title.size { has_cells(rows[at], "", "", title[at]) })
     and (if is_split {
       has_cells(rows[title.size], "", "", pages_text(manifest, entry.part))
     })
     and (if cited_paper(manifest, entry.part.document) is some(paper) {
-      beginnings.get(paper) is some(beginning)
-        and has_cells(rows[rows.size - 1], "", "", paper_text(manifest, beginning))
+      papers.get(paper) is some(place)
+        and has_cells(rows[rows.size - 1], "", "", paper_text(manifest, paper, place))
     })
 }
 
 // The rows are the headings, and then those of each entry in order.
 pub spec fn are_index_rows(
   manifest: Manifest,
-  beginnings: [Beginning],
+  papers: PaperPlaces,
   entries: [Entry],
   rows: [List<Text>],
 ) -> Bool {
@@ -223,15 +229,15 @@ pub spec fn are_index_rows(
     entries.last() else return rows.size == 1 and has_cells(rows[0], "Volume", "Page", "Document")
   start = rows.size - entry_lines(manifest, last.part)
   0 <= start <= rows.size
-    and are_index_rows(manifest, beginnings, entries[..entries.size - 1], rows[..start])
-    and are_entry_rows(manifest, beginnings, last, rows[start..])
+    and are_index_rows(manifest, papers, entries[..entries.size - 1], rows[..start])
+    and are_entry_rows(manifest, papers, last, rows[start..])
 }
 
 // Wherever the sealed documents begin, a page of public entries reads the same.
 pub proof fn public_rows_hide_sealed_papers(
   manifest: Manifest,
-  one: [Beginning],
-  other: [Beginning],
+  one: PaperPlaces,
+  other: PaperPlaces,
   entries: [Entry],
   rows: [List<Text>],
 ) {
@@ -260,7 +266,7 @@ pub proof fn public_rows_hide_sealed_papers(
 // A form feed comes before every page but the first volume's first.
 spec fn index_page_text(
   manifest: Manifest,
-  beginnings: [Beginning],
+  papers: PaperPlaces,
   sealed: Bool,
   volume: Int,
   pages: [List<Entry>],
@@ -271,25 +277,24 @@ spec fn index_page_text(
   form_feed
     + (series_word(sealed) + " volume " + signed_decimal(volume + 1))
     + (", index page " + signed_decimal(at + 1) + " of " + signed_decimal(pages.size) + "\n")
-    + index_table(manifest, beginnings, entries)
+    + index_table(manifest, papers, entries)
 }
 
 pub spec fn index_pages_text(
   manifest: Manifest,
-  beginnings: [Beginning],
+  papers: PaperPlaces,
   sealed: Bool,
   volume: Int,
   pages: [List<Entry>],
   count: Int,
 ) -> [u8] {
-  range_list(0, count)
-    .flat_map(at => index_page_text(manifest, beginnings, sealed, volume, pages, at))
+  range_list(0, count).flat_map(at => index_page_text(manifest, papers, sealed, volume, pages, at))
 }
 
 // The text is every page of the index of the volume at this position.
 pub spec fn is_index_text(
   manifest: Manifest,
-  beginnings: [Beginning],
+  papers: PaperPlaces,
   sealed: Bool,
   volumes: [Volume],
   at: Int,
@@ -297,7 +302,7 @@ pub spec fn is_index_text(
 ) -> Bool {
   any pages: List<List<Entry>> {
     are_index_pages(manifest, volumes, at, pages)
-      and text == index_pages_text(manifest, beginnings, sealed, at, pages, pages.size)
+      and text == index_pages_text(manifest, papers, sealed, at, pages, pages.size)
   }
 }
 
@@ -311,9 +316,9 @@ pub spec fn is_planned_index(
 ) -> Bool {
   sealed = series is :sealed
   own = if sealed { plan.sealed } else { plan.public }
-  any beginnings: List<Beginning> {
-    locates_papers(manifest, plan, beginnings)
-      and is_index_text(manifest, beginnings, sealed, own.volumes, at, text)
+  any papers: PaperPlaces {
+    locates_papers(manifest, plan, papers)
+      and is_index_text(manifest, papers, sealed, own.volumes, at, text)
   }
 }
 
