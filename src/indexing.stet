@@ -41,7 +41,7 @@ pub spec fn lines_on(manifest: Manifest, page: [Entry]) -> Int {
 }
 
 // No page is empty or has too many lines, and each ends only when the next entry doesn't fit.
-spec fn are_filled(manifest: Manifest, pages: [List<Entry>]) -> Bool {
+spec fn are_well_paged(manifest: Manifest, pages: [List<Entry>]) -> Bool {
   (every page in pages {
     page.size > 0 and lines_on(manifest, page) <= page_room(manifest)
   })
@@ -61,19 +61,19 @@ pub spec fn are_index_pages(
   volume = volumes.get(at) else return false
   pages.size == volume.front.index.pages
     and are_entries_of(manifest, volumes, at, pages.flat_map(page => page))
-    and are_filled(manifest, pages)
+    and are_well_paged(manifest, pages)
 }
 
 // Returns the entries on each page of the index.
 pub fn paginate(manifest: Manifest, entries: [Entry]) -> List<List<Entry>> {
   proved require has_wrapped_titles(manifest)
-  claim result.flat_map(page => page) == entries and are_filled(manifest, result)
+  claim result.flat_map(page => page) == entries and are_well_paged(manifest, result)
   claim result.size == layout(manifest, entries.map(entry => entry.part)).pages
 
   var pages = List<List<Entry>>(), index = IndexSize {}
   for at, entry in entries {
     invariant is_index_of(manifest, index, entries[..at].map(each => each.part))
-    invariant pages.flat_map(page => page) == entries[..at] and are_filled(manifest, pages)
+    invariant pages.flat_map(page => page) == entries[..at] and are_well_paged(manifest, pages)
     invariant pages.size == index.pages
     invariant if pages.last() is some(last) { lines_on(manifest, last) == index.last_page_lines }
 

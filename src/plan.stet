@@ -1,6 +1,6 @@
 // The plan for a whole record.
 import ./manifest { Manifest }
-import ./rules { are_filled, are_submitted, is_fair_refusal, is_valid_series }
+import ./rules { are_full_submissions, are_submitted, is_fair_refusal, is_valid_series }
 import ./sizes { Extent }
 import ./submissions { Submission, group }
 import ./volumes { Series, TooLarge, Volume, pack }
@@ -18,7 +18,7 @@ pub fn Plan.volumes_of(self, series: Series) -> [Volume] {
 pub spec fn is_valid_plan(manifest: Manifest, sealed: Bool, plan: SeriesPlan) -> Bool {
   is_valid_series(manifest, sealed, plan.volumes)
     and are_submitted(manifest.submission_limit, plan.volumes, plan.volumes.size, plan.submissions)
-    and are_filled(manifest.submission_limit, plan.volumes, plan.submissions)
+    and are_full_submissions(manifest.submission_limit, plan.volumes, plan.submissions)
 }
 
 fn plan_series(manifest: Manifest, series: Series) -> SeriesPlan {

@@ -13,7 +13,7 @@ import ./wording
 
 const form_feed = "\u{c}"
 
-table title(series: Series) -> Str {
+table series_heading(series: Series) -> Str {
   :public => "Public"
   :sealed => "SEALED"
 }
@@ -180,7 +180,7 @@ fn add_volume(
   claim text == old text + wording.volume_text(manifest, volumes, at)
 
   volume = volumes[at]
-  text.add("\n{title(series)} volume {at + 1}: {describe_size(volume.size())}\n")
+  text.add("\n{series_heading(series)} volume {at + 1}: {describe_size(volume.size())}\n")
   text.add(contents_table(manifest, volume, cover_page))
 }
 
@@ -189,20 +189,23 @@ fn add_submission(
   series: Series,
   plan: SeriesPlan,
   covers: [i128],
-  index: Size,
+  at: Size,
   edit text: Text,
 ) {
   proved require is_valid_plan(manifest, series.is_sealed, plan)
   proved require paging.are_cover_pages(manifest, plan.volumes, covers)
-  claim text == old text + wording.submission_text(manifest, series.is_sealed, plan, index)
+  claim text == old text + wording.submission_text(manifest, series.is_sealed, plan, at)
 
-  submission = plan.submissions[index]
-  text.add("\n-- {title(series)} submission {index + 1}: {describe_submission(submission)} --\n")
+  submission = plan.submissions[at]
+  text.add(
+    "\n-- {series_heading(series)} submission {at + 1}: {describe_submission(submission)} --\n"
+  )
   spec before = text
-  for at in submission.start..submission.end {
-    invariant text == before + wording.volumes_text(manifest, plan.volumes, submission.start, at)
+  for volume_at in submission.start..submission.end {
+    invariant text
+      == before + wording.volumes_text(manifest, plan.volumes, submission.start, volume_at)
 
-    add_volume(manifest, series, plan.volumes, at, covers[at], edit text)
+    add_volume(manifest, series, plan.volumes, volume_at, covers[volume_at], edit text)
   }
 }
 
@@ -213,13 +216,13 @@ fn series_section(manifest: Manifest, series: Series, plan: SeriesPlan) -> Text 
 
   totals =
     "{plan.volumes.size.with_noun("volume")} in {plan.submissions.size.with_noun("submission")}"
-  var text = "== {title(series)} series: {totals} ==\n"
+  var text = "== {series_heading(series)} series: {totals} ==\n"
   spec heading = text
   covers = paging.cover_pages(manifest, plan.volumes)
-  for index in 0..plan.submissions.size {
-    invariant text == heading + wording.submissions_text(manifest, series.is_sealed, plan, index)
+  for at in 0..plan.submissions.size {
+    invariant text == heading + wording.submissions_text(manifest, series.is_sealed, plan, at)
 
-    add_submission(manifest, series, plan, covers, index, edit text)
+    add_submission(manifest, series, plan, covers, at, edit text)
   }
 
   text.add("\nWhere each {series.name} document begins\n")
@@ -248,7 +251,7 @@ fn describe_paper(manifest: Manifest, paper: Size, place: Place) -> Text {
   claim result == wording.paper_text(manifest, paper, place)
 
   series = series_of(manifest, paper)
-  "(attached to {title(series)} volume {place.volume}, page {place.page})"
+  "(attached to {series_heading(series)} volume {place.volume}, page {place.page})"
 }
 
 // A document's number isn't shown, since gaps in the public ones would reveal sealed documents.
@@ -313,7 +316,7 @@ pub fn describe_index(
     invariant text == wording.index_pages_text(manifest, papers, series.is_sealed, at, pages, page)
 
     if at > 0 or page > 0 { text.add(form_feed) }
-    text.add("{title(series)} volume {at + 1}, index page {page + 1} of {pages.size}\n")
+    text.add("{series_heading(series)} volume {at + 1}, index page {page + 1} of {pages.size}\n")
     text.add(index_table(manifest, papers, entries))
   }
 

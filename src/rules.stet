@@ -356,7 +356,7 @@ pub spec fn is_full(limit: SubmissionLimit, volumes: [Volume], submission: Submi
 }
 
 // Every submission but the last is full.
-pub spec fn are_filled(
+pub spec fn are_full_submissions(
   limit: SubmissionLimit,
   volumes: [Volume],
   submissions: [Submission],

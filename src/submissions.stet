@@ -1,6 +1,6 @@
 // Groups the volumes of one series into submissions, in order.
 import ./manifest { SubmissionLimit }
-import ./rules { are_filled, are_submitted, submission_fits }
+import ./rules { are_full_submissions, are_submitted, submission_fits }
 import ./sizes { Extent }
 import ./volumes { Volume }
 
@@ -25,7 +25,7 @@ pub fn group(volumes: [Volume], limit: SubmissionLimit) -> List<Submission> {
   }
 
   claim are_submitted(limit, volumes, volumes.size, result)
-  claim are_filled(limit, volumes, result)
+  claim are_full_submissions(limit, volumes, result)
 
   var submissions = List<Submission>()
   for at, volume in volumes {

@@ -41,27 +41,27 @@ pub fn Volume.size(self) -> Extent { @front.size.plus(@content) }
 // Pages that can't be split, and don't fit even in a volume that has only this front matter.
 pub data TooLarge { part: Part, front: FrontMatter }
 
-// What to leave room for in each volume's index.
-type Entries = own_parts | exactly(IndexSize)
+// The room to reserve for each volume's index: enough for its own parts, or the same in them all.
+type Reservation = own_parts | exactly(IndexSize)
 
 // A volume's front matter once this document, or a part of it, is added. `before` is the volume's
 // index until then, which is empty for a new one.
 fn front_matter(
   manifest: Manifest,
-  entries: Entries,
+  reservation: Reservation,
   document: Size,
   is_split: Bool,
   before: IndexSize = IndexSize {},
 ) -> FrontMatter {
   proved require document < manifest.documents.size
-  proved require if entries is :own_parts {
+  proved require if reservation is :own_parts {
     before.pages <= before.entries and Size.of(before.entries + 1) is not none
   }
 
   claim never panics
   claim is_true_front(manifest, result)
 
-  index = match entries {
+  index = match reservation {
     :own_parts => before.plus_entry(manifest, document, is_split)
     :exactly(fixed) => fixed
   }
@@ -78,7 +78,7 @@ fn front_matter(
 // because the search for an index of the series calls it for every document in every round.
 inline fn split_from(
   manifest: Manifest,
-  entries: Entries,
+  reservation: Reservation,
   document: Size,
   start: Size,
 ) -> List<Span> {
@@ -89,29 +89,29 @@ inline fn split_from(
   proved require is_unavoidable(
     manifest,
     is_sealed(manifest, document),
-    least_entries(entries),
-    least_pages(entries),
+    least_entries(reservation),
+    least_pages(reservation),
   )
   claim if succeeds {
     runs_between(result, start, page_bytes.size) and every span in result {
-      is_span_of(manifest.documents[document], span) and fits_alone(manifest, entries, span)
+      is_span_of(manifest.documents[document], span) and fits_alone(manifest, reservation, span)
     }
   }
 
-  spec room = room_with(manifest, least_pages(entries))
+  spec room = room_with(manifest, least_pages(reservation))
   claim if succeeds {
     result.size == fewest_spans(manifest.documents[document], room, start)
   }
 
   claim if start == 0
-      and volume_fits(manifest, least_pages(entries), page_bytes.size, page_bytes.sum()) {
+      and volume_fits(manifest, least_pages(reservation), page_bytes.size, page_bytes.sum()) {
     succeeds and result.size == 1
   }
 
   claim if fails TooLarge { part, front } { is_fair_refusal(manifest, part, front) }
 
   // One entry takes one index page, whether or not the document turns out to be split.
-  front = front_matter(manifest, entries, document, is_split: true)
+  front = front_matter(manifest, reservation, document, is_split: true)
   split(manifest.documents[document], start, front.size, manifest.max_volume()) catch e {
     part = Part { document, span: e.span }
     proof obstacle_stops_every_plan(manifest, is_sealed(manifest, document), part, front)
@@ -122,43 +122,43 @@ inline fn split_from(
 // Returns as much of the document's beginning as this volume has room for, with its index entry.
 fn opening_span(
   manifest: Manifest,
-  entries: Entries,
+  reservation: Reservation,
   volume: Volume,
   document: Size,
   is_split: Bool,
 ) -> Span? {
   require document < manifest.documents.size
-  proved require is_fileable(manifest, volume), has_its_index(manifest, entries, volume)
+  proved require is_fileable(manifest, volume), has_its_index(manifest, reservation, volume)
   claim if result is some(span) {
     span.start == 0
       and is_span_of(manifest.documents[document], span)
-      and fits_alone(manifest, entries, span)
+      and fits_alone(manifest, reservation, span)
   }
 
   claim if result is some(span) and is_split != is_whole(manifest, Part { document, span }) {
-    fits_after(manifest, entries, volume, Part { document, span })
+    fits_after(manifest, reservation, volume, Part { document, span })
   }
 
   prove every part in volume.parts {
     part.span.bytes >= 0 and part.span.end - part.span.start >= 0
   }
 
-  front = front_matter(manifest, entries, document, is_split, volume.front.index)
+  front = front_matter(manifest, reservation, document, is_split, volume.front.index)
   taken = front.size.plus(volume.content)
   longest_span(manifest.documents[document], 0, taken, manifest.max_volume())
 }
 
 fn add_to_last_volume(
   manifest: Manifest,
-  entries: Entries,
+  reservation: Reservation,
   edit volumes: List<Volume>,
   part: Part,
 ) {
   require volumes.size > 0
-  proved require are_sound(manifest, entries, is_sealed(manifest, part.document), volumes)
-  proved require is_sound_part(manifest, entries, is_sealed(manifest, part.document), part)
-  proved require fits_after(manifest, entries, volumes[volumes.size - 1], part)
-  claim are_sound(manifest, entries, is_sealed(manifest, part.document), volumes)
+  proved require are_sound(manifest, reservation, is_sealed(manifest, part.document), volumes)
+  proved require is_sound_part(manifest, reservation, is_sealed(manifest, part.document), part)
+  proved require fits_after(manifest, reservation, volumes[volumes.size - 1], part)
+  claim are_sound(manifest, reservation, is_sealed(manifest, part.document), volumes)
   claim bound_pages(volumes)
     == bound_pages(old volumes) + pages_between(part.document, part.span.start, part.span.end)
   claim gains_parts(old volumes, volumes, part.document, 1)
@@ -166,53 +166,58 @@ fn add_to_last_volume(
   edit volume = volumes[volumes.size - 1]
   volume.parts.push(part)
   volume.front =
-    front_matter(manifest, entries, part.document, part.is_split(manifest), volume.front.index)
+    front_matter(manifest, reservation, part.document, part.is_split(manifest), volume.front.index)
   volume.content = volume.content.plus(part.span.size())
   proof last_volume_grows(old volumes, volumes, part)
 }
 
 fn add_volumes(
   manifest: Manifest,
-  entries: Entries,
+  reservation: Reservation,
   edit volumes: List<Volume>,
   document: Size,
   spans: [Span],
 ) {
   spec sealed = is_sealed(manifest, document)
-  proved require are_sound(manifest, entries, sealed, volumes)
+  proved require are_sound(manifest, reservation, sealed, volumes)
   proved require every span in spans {
-    is_sound_part(manifest, entries, sealed, Part { document, span })
-      and fits_alone(manifest, entries, span)
+    is_sound_part(manifest, reservation, sealed, Part { document, span })
+      and fits_alone(manifest, reservation, span)
   }
 
-  claim are_sound(manifest, entries, sealed, volumes)
+  claim are_sound(manifest, reservation, sealed, volumes)
   claim bound_pages(volumes) == bound_pages(old volumes) + covered(document, spans)
   claim gains_parts(old volumes, volumes, document, spans.size)
 
   for at, span in spans {
     invariant bound_pages(volumes) == bound_pages(old volumes) + covered(document, spans[..at])
-    invariant are_sound(manifest, entries, sealed, volumes)
+    invariant are_sound(manifest, reservation, sealed, volumes)
     invariant gains_parts(old volumes, volumes, document, at)
 
     part = Part { document, span }
-    front = front_matter(manifest, entries, document, part.is_split(manifest))
+    front = front_matter(manifest, reservation, document, part.is_split(manifest))
     volumes.push(Volume { front, content: span.size(), parts: [part] })
   }
 }
 
 // A document begins in the last volume unless that would cost it an extra part. So one that fits in
 // a volume stays whole, and a longer one uses the room that's left whenever that does it no harm.
-fn add_document(manifest: Manifest, entries: Entries, edit volumes: List<Volume>, document: Size) {
+fn add_document(
+  manifest: Manifest,
+  reservation: Reservation,
+  edit volumes: List<Volume>,
+  document: Size,
+) {
   require document < manifest.documents.size
-  proved require are_sound(manifest, entries, is_sealed(manifest, document), volumes)
+  proved require are_sound(manifest, reservation, is_sealed(manifest, document), volumes)
   proved require is_unavoidable(
     manifest,
     is_sealed(manifest, document),
-    least_entries(entries),
-    least_pages(entries),
+    least_entries(reservation),
+    least_pages(reservation),
   )
   claim if succeeds {
-    are_sound(manifest, entries, is_sealed(manifest, document), volumes)
+    are_sound(manifest, reservation, is_sealed(manifest, document), volumes)
   }
 
   spec document_pages = manifest.documents[document].page_bytes.size
@@ -220,34 +225,35 @@ fn add_document(manifest: Manifest, entries: Entries, edit volumes: List<Volume>
     bound_pages(volumes) == bound_pages(old volumes) + pages_between(document, 0, document_pages)
   }
 
-  spec parts = fewest_parts(manifest, is_sealed(manifest, document), least_pages(entries), document)
+  spec parts =
+    fewest_parts(manifest, is_sealed(manifest, document), least_pages(reservation), document)
   claim if succeeds { gains_parts(old volumes, volumes, document, parts) }
   claim if fails TooLarge { part, front } { is_fair_refusal(manifest, part, front) }
 
-  alone = split_from(manifest, entries, document, 0)
+  alone = split_from(manifest, reservation, document, 0)
   proof spans_cover(document, alone, 0, document_pages)
   is_split = alone.size > 1
   last = volumes.size - 1
   if last >= 0
-      and opening_span(manifest, entries, volumes[last], document, is_split) is some(opening) {
-    rest = split_from(manifest, entries, document, opening.end)
+      and opening_span(manifest, reservation, volumes[last], document, is_split) is some(opening) {
+    rest = split_from(manifest, reservation, document, opening.end)
     if 1 + rest.size <= alone.size {
-      proof opening_saves_no_part(manifest, entries, manifest.documents[document], opening)
+      proof opening_saves_no_part(manifest, reservation, manifest.documents[document], opening)
       proof spans_cover(document, rest, opening.end, document_pages)
-      add_to_last_volume(manifest, entries, edit volumes, Part { document, span: opening })
-      add_volumes(manifest, entries, edit volumes, document, rest)
+      add_to_last_volume(manifest, reservation, edit volumes, Part { document, span: opening })
+      add_volumes(manifest, reservation, edit volumes, document, rest)
       return
     }
   }
 
-  add_volumes(manifest, entries, edit volumes, document, alone)
+  add_volumes(manifest, reservation, edit volumes, document, alone)
 }
 
-fn fill_volumes(manifest: Manifest, entries: Entries, series: Series) -> List<Volume> {
-  spec index_pages = least_pages(entries)
-  proved require is_unavoidable(manifest, series.is_sealed, least_entries(entries), index_pages)
+fn fill_volumes(manifest: Manifest, reservation: Reservation, series: Series) -> List<Volume> {
+  spec index_pages = least_pages(reservation)
+  proved require is_unavoidable(manifest, series.is_sealed, least_entries(reservation), index_pages)
   claim if succeeds { has_every_page(manifest, series.is_sealed, result) }
-  claim if succeeds { are_sound(manifest, entries, series.is_sealed, result) }
+  claim if succeeds { are_sound(manifest, reservation, series.is_sealed, result) }
   claim if succeeds {
     is_fewest_division(manifest, series.is_sealed, index_pages, all_parts(result))
   }
@@ -259,17 +265,23 @@ fn fill_volumes(manifest: Manifest, entries: Entries, series: Series) -> List<Vo
   for document in 0..manifest.documents.size {
     // So far, the volumes hold just the series' pages from the documents before this one.
     invariant bound_pages(volumes) == listed_pages(manifest.documents, series.is_sealed, document)
-    invariant are_sound(manifest, entries, series.is_sealed, volumes)
+    invariant are_sound(manifest, reservation, series.is_sealed, volumes)
     invariant are_fewest(manifest, series.is_sealed, index_pages, document, volumes)
 
     if manifest.documents[document].sealed == series.is_sealed {
-      add_document(manifest, entries, edit volumes, document)
+      add_document(manifest, reservation, edit volumes, document)
     }
   }
 
   proof volumes_are_division(manifest, series.is_sealed, index_pages, volumes)
   proof parts_of_document_add_up(volumes)
-  proof no_plan_has_fewer(manifest, series.is_sealed, least_entries(entries), index_pages, volumes)
+  proof no_plan_has_fewer(
+    manifest,
+    series.is_sealed,
+    least_entries(reservation),
+    index_pages,
+    volumes,
+  )
   volumes
 }
 

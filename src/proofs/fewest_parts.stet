@@ -70,13 +70,15 @@ proof fn longer_index_saves_no_part(manifest: Manifest, sealed: Bool, short: Int
 // A span that fits after a volume's other parts would also fit alone, so it can't save a part.
 proof fn opening_saves_no_part(
   manifest: Manifest,
-  entries: Entries,
+  reservation: Reservation,
   document: Document,
   opening: Span,
 ) {
-  require opening.start == 0, is_span_of(document, opening), fits_alone(manifest, entries, opening)
+  require opening.start == 0,
+    is_span_of(document, opening),
+    fits_alone(manifest, reservation, opening)
 
-  spec room = room_with(manifest, least_pages(entries))
+  spec room = room_with(manifest, least_pages(reservation))
   claim fewest_spans(document, room, 0) <= 1 + fewest_spans(document, room, opening.end)
 
   no_more_spans(

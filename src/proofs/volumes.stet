@@ -25,38 +25,53 @@ proof fn last_volume_grows(before: [Volume], after: [Volume], part: Part) {
 }
 
 // The index's entries in a volume that has one part.
-spec fn least_entries(entries: Entries) -> Int {
-  if entries is :exactly(fixed) { fixed.entries } else { 1 }
+spec fn least_entries(reservation: Reservation) -> Int {
+  if reservation is :exactly(fixed) { fixed.entries } else { 1 }
 }
 
-spec fn least_pages(entries: Entries) -> Int {
-  if entries is :exactly(fixed) { fixed.pages } else { 1 }
+spec fn least_pages(reservation: Reservation) -> Int {
+  if reservation is :exactly(fixed) { fixed.pages } else { 1 }
 }
 
-spec fn has_its_index(manifest: Manifest, entries: Entries, volume: Volume) -> Bool {
-  match entries {
+spec fn has_its_index(manifest: Manifest, reservation: Reservation, volume: Volume) -> Bool {
+  match reservation {
     :own_parts => is_index_of(manifest, volume.front.index, volume.parts)
     :exactly(fixed) => volume.front.index == fixed
   }
 }
 
-spec fn is_sound_part(manifest: Manifest, entries: Entries, sealed: Bool, part: Part) -> Bool {
+spec fn is_sound_part(
+  manifest: Manifest,
+  reservation: Reservation,
+  sealed: Bool,
+  part: Part,
+) -> Bool {
   is_true_part(manifest, part)
     and manifest.documents[part.document].sealed == sealed
-    and is_whole_if_it_fits(manifest, part, least_pages(entries))
+    and is_whole_if_it_fits(manifest, part, least_pages(reservation))
 }
 
 // What holds of the volumes at every step of the packing.
-spec fn are_sound(manifest: Manifest, entries: Entries, sealed: Bool, volumes: [Volume]) -> Bool {
+spec fn are_sound(
+  manifest: Manifest,
+  reservation: Reservation,
+  sealed: Bool,
+  volumes: [Volume],
+) -> Bool {
   every volume in volumes {
     is_fileable(manifest, volume)
-      and has_its_index(manifest, entries, volume)
-      and every part in volume.parts { is_sound_part(manifest, entries, sealed, part) }
+      and has_its_index(manifest, reservation, volume)
+      and every part in volume.parts { is_sound_part(manifest, reservation, sealed, part) }
   }
 }
 
-spec fn fits_after(manifest: Manifest, entries: Entries, volume: Volume, part: Part) -> Bool {
-  index_pages: Int = match entries {
+spec fn fits_after(
+  manifest: Manifest,
+  reservation: Reservation,
+  volume: Volume,
+  part: Part,
+) -> Bool {
+  index_pages: Int = match reservation {
     :own_parts => layout(manifest, volume.parts + [part]).pages
     :exactly(fixed) => fixed.pages
   }
@@ -69,8 +84,8 @@ spec fn fits_after(manifest: Manifest, entries: Entries, volume: Volume, part: P
   )
 }
 
-spec fn fits_alone(manifest: Manifest, entries: Entries, span: Span) -> Bool {
-  volume_fits(manifest, least_pages(entries), span.end - span.start, span.bytes)
+spec fn fits_alone(manifest: Manifest, reservation: Reservation, span: Span) -> Bool {
+  volume_fits(manifest, least_pages(reservation), span.end - span.start, span.bytes)
 }
 
 spec fn is_sealed(manifest: Manifest, document: Int) -> Bool {
