@@ -7,6 +7,7 @@ import ./paging
 import ./papers { locate_papers }
 import ./plan { Plan, is_valid_plan, make_plan }
 import ./reading
+import ./refusal_report { describe_refusal }
 import ./report
 import ./rules { is_fair_refusal }
 import ./volumes { Series }
@@ -125,7 +126,7 @@ fn main() -> u8 {
   }
 
   plan = make_plan(record) catch e {
-    return report_error(exit_no_plan, report.describe_too_large(record, e))
+    return report_error(exit_no_plan, describe_refusal(record, e))
   }
 
   if options.indexes is some(series) {

@@ -4,83 +4,18 @@ import ./indexing
 import ./manifest { Manifest, document_name, has_wrapped_titles }
 import ./paging { Entry, Place }
 import ./papers { PaperPlaces }
+import ./phrases {
+  alignments, describe_entries, describe_pages, describe_part, describe_size, in_columns,
+  named_range, number_range, series_heading, series_of, with_commas,
+}
 import ./rules { all_are_fileable, holds_only, has_every_page, is_true_front }
 import ./plan { Plan, SeriesPlan, is_valid_plan }
-import ./sizes { Extent, Limit }
+import ./sizes { Extent }
 import ./submissions { Submission }
-import ./volumes { FrontMatter, Part, Series, TooLarge, Volume }
+import ./volumes { Series, Volume }
 import ./wording
 
 const form_feed = "\u{c}"
-
-table series_heading(series: Series) -> Str {
-  :public => "Public"
-  :sealed => "SEALED"
-}
-
-fn series_of(manifest: Manifest, document: Size) -> Series {
-  if manifest.documents[document].sealed { :sealed } else { :public }
-}
-
-fn with_commas(number: i128) -> Text {
-  claim result == decimal_with_commas(number)
-
-  number.text().with_commas()
-}
-
-fn plural(noun: Str, count: i128) -> Text {
-  if count == 1 { noun } else { "{noun}s" }
-}
-
-fn counted(count: i128, noun: Str) -> Text { "{with_commas(count)} {plural(noun, count)}" }
-
-fn describe_size(size: Extent) -> Text {
-  claim result == wording.size_text(size.pages, size.bytes)
-
-  "{counted(size.pages, "page")}, {counted(size.bytes, "byte")}"
-}
-
-fn describe_limit(limit: Limit) -> Text {
-  claim result == wording.limit_text(limit.pages, limit.bytes)
-
-  var amounts = List<Text>()
-  if limit.pages is some(pages) { amounts.push(counted(pages, "page")) }
-  if limit.bytes is some(bytes) { amounts.push(counted(bytes, "byte")) }
-  amounts.join(", ")
-}
-
-fn number_range(first: i128, count: i128) -> Text {
-  if count == 1 { "{first}" } else { "{first}-{first + count - 1}" }
-}
-
-// Writes "page 3" or "pages 3-5" for a range that's counted from 0 and leaves out its end.
-fn named_range(noun: Str, start: Size, end: Size) -> Text {
-  claim result == wording.named_range_text(noun, start + 1, end)
-
-  "{plural(noun, end - start)} {number_range(start + 1, end - start)}"
-}
-
-fn describe_submission(submission: Submission) -> Text {
-  "{named_range("volume", submission.start, submission.end)}, {describe_size(submission.size)}"
-}
-
-fn describe_entries(front: FrontMatter) -> Text {
-  front.index.entries.with_noun("entry", "entries")
-}
-
-fn describe_pages(manifest: Manifest, part: Part) -> Text {
-  claim result == wording.pages_text(manifest, part)
-
-  total = manifest.documents[part.document].page_bytes.size
-  "({named_range("page", part.span.start, part.span.end)} of {total})"
-}
-
-fn describe_part(manifest: Manifest, part: Part) -> Text {
-  claim result == wording.part_text(manifest, part)
-
-  name = document_name(part.document, manifest.documents[part.document].title)
-  if part.is_split(manifest) { "{name} {describe_pages(manifest, part)}" } else { name }
-}
 
 // The empty first column indents the table.
 fn contents_row(first_page: i128, size: Extent, contents: Str) -> List<Text> {
@@ -133,11 +68,6 @@ fn beginning_rows(manifest: Manifest, beginnings: [Entry]) -> List<List<Text>> {
   rows
 }
 
-const alignments: [unicode.Align; 3] = [:left, :right, :right]
-
-// The table's formatter replaces control characters, so a title can't forge a line of the plan.
-fn in_columns(rows: [List<Text>]) -> Text { unicode.format_table(rows, alignments) }
-
 pub fn contents_table(manifest: Manifest, volume: Volume, cover_page: i128) -> Text {
   claim if is_true_front(manifest, volume.front) {
     any rows: List<List<Text>> {
@@ -182,6 +112,10 @@ fn add_volume(
   volume = volumes[at]
   text.add("\n{series_heading(series)} volume {at + 1}: {describe_size(volume.size())}\n")
   text.add(contents_table(manifest, volume, cover_page))
+}
+
+fn describe_submission(submission: Submission) -> Text {
+  "{named_range("volume", submission.start, submission.end)}, {describe_size(submission.size)}"
 }
 
 fn add_submission(
@@ -321,23 +255,4 @@ pub fn describe_index(
   }
 
   text
-}
-
-pub fn describe_too_large(manifest: Manifest, problem: TooLarge) -> Text {
-  proved require is_true_front(manifest, problem.front)
-  claim result == wording.refusal_text(manifest, problem)
-
-  entries = describe_entries(problem.front)
-  limit = manifest.max_volume()
-  if limit.is_reached_by(problem.front.size) {
-    series = series_of(manifest, problem.part.document)
-    return "The cover and index leave no room for documents in a {series.name} volume. "
-      + "With an index of {entries} "
-      + "they need {describe_size(problem.front.size)}, and the limit is {describe_limit(limit)}."
-  }
-
-  needed = problem.front.size.plus(problem.part.span.size())
-  "{describe_part(manifest, problem.part)} doesn't fit in a volume, and has no permitted break. "
-    + "With the cover and an index of {entries} "
-    + "it needs {describe_size(needed)}, and the limit is {describe_limit(limit)}."
 }

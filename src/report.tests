@@ -8,6 +8,7 @@ import ./samples {
   by_lines, by_random_lines, crowded_record, crowded_record_by_lines, document, mixed_record,
   random_record, record, sealed, titled, transcript, with_attachments,
 }
+import ./sizes { Limit }
 
 // A document's number and its own page, counted from 1. A cover or an index is document 0.
 type Page = (Int, Int)
@@ -63,7 +64,7 @@ test "following the printed plan binds each page in its own series, and finds ea
 ) {
   var rng = random.new(seed)
   for given in [random_record(edit rng), crowded_record(edit rng)] {
-    printed = read_plan(print_plan(given)) catch TooLarge(_) { continue }
+    printed = read_plan(print_plan(given)) catch volumes.TooLarge(_) { continue }
     for series in Series.all {
       var pages = List<Page>()
       for at, listed in given.documents {
@@ -85,18 +86,6 @@ test "no title adds a line to the plan, or changes what comes before it on its o
   for at, line in plain.lines() {
     expect renamed.lines()[at].starts_with(line.cut_text(" Exhibit").0)
   }
-}
-
-test "no character that's accepted as a title leaves its cell blank" {
-  set_time_limit(120s)
-  var unseen = List<Text>()
-  for code in 0..=0x10ffff {
-    char = Char.of(u32(code)) else continue
-    name = Title.of("{char}") else continue
-    if in_columns([[name]]).is_blank() { unseen.push(code.hex(4)) }
-  }
-
-  expect unseen == []
 }
 
 test "the public section doesn't depend on a sealed document's title or size" (
@@ -167,7 +156,7 @@ test "the printed indexes take the pages that the printed plan reserves, and agr
   records.append(records.map(each => with_attachments(edit rng, each)))
   for edit given in records {
     given.page_numbers = if rng.below(2) == 0 { :volume } else { :series }
-    printed = read_plan(print_plan(given)) catch TooLarge(_) { continue }
+    printed = read_plan(print_plan(given)) catch volumes.TooLarge(_) { continue }
     places = first_places(printed)
     for series in Series.all {
       planned = printed.volumes_of(series)
