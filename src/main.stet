@@ -2,13 +2,14 @@
 import cli
 import io
 import system
+import ./index_report { describe_index }
 import ./manifest
 import ./paging
 import ./papers { locate_papers }
 import ./plan { Plan, is_valid_plan, make_plan }
+import ./plan_report { describe_plan }
 import ./reading
 import ./refusal_report { describe_refusal }
-import ./report
 import ./rules { is_fair_refusal }
 import ./volumes { Series }
 import ./wording
@@ -49,7 +50,7 @@ fn print_indexes(record: manifest.Manifest, plan: Plan, series: Series) {
   volumes = plan.volumes_of(series)
   covers = paging.cover_pages(record, volumes)
   for at in 0..volumes.size {
-    io.write_stdout(report.describe_index(record, papers, series, volumes, covers, at))
+    io.write_stdout(describe_index(record, papers, series, volumes, covers, at))
   }
 }
 
@@ -134,7 +135,7 @@ fn main() -> u8 {
       return report_error(exit_output_lost, "the indexes are incomplete: {e}")
     }
   } else {
-    io.write_stdout(report.describe_plan(record, plan)) catch e {
+    io.write_stdout(describe_plan(record, plan)) catch e {
       return report_error(exit_output_lost, "the plan is incomplete: {e}")
     }
   }

@@ -1,7 +1,7 @@
 // Reads a printed plan back, for the tests of its finished text. No title may have a parenthesis.
 import ./manifest { Manifest }
 import ./plan { make_plan }
-import ./report { describe_plan }
+import ./plan_report { describe_plan }
 import ./volumes { Series }
 
 // Numbers are as they're printed, so documents, volumes and pages are counted from 1.

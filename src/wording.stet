@@ -1,11 +1,12 @@
-// The exact text that the clerk is to read, for the claims in report.stet and main.stet. None of
+// The exact text that the clerk is to read, for the claims in the reports and main.stet. None of
 // this runs. Sizes and page numbers are worked out again here from the manifest and the parts.
+import ./index_report { index_table }
 import ./indexing { are_index_pages }
 import ./manifest { Manifest }
 import ./paging { Entry, Place, numbered_before }
 import ./papers { PaperPlaces, locates_papers }
 import ./plan { Plan, SeriesPlan }
-import ./report { beginnings_table, contents_table, index_table }
+import ./plan_report { beginnings_table, contents_table }
 import ./rules {
   attachment_lines, byte_count, cited_paper, entry_lines, front_bytes, front_pages, is_in_series,
   is_whole, leaves_room, page_count, total_bytes, total_pages,

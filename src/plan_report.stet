@@ -1,21 +1,17 @@
-// Writes a plan for the clerk, or its indexes. Documents, volumes and pages are counted from 1.
+// Writes the plan that the clerk assembles the volumes from.
 import unicode
-import ./indexing
-import ./manifest { Manifest, document_name, has_wrapped_titles }
-import ./paging { Entry, Place }
-import ./papers { PaperPlaces }
+import ./manifest { Manifest, document_name }
+import ./paging { Entry }
 import ./phrases {
-  alignments, describe_entries, describe_pages, describe_part, describe_size, in_columns,
-  named_range, number_range, series_heading, series_of, with_commas,
+  alignments, describe_entries, describe_part, describe_size, in_columns, named_range, number_range,
+  series_heading, with_commas,
 }
-import ./rules { all_are_fileable, holds_only, has_every_page, is_true_front }
 import ./plan { Plan, SeriesPlan, is_valid_plan }
+import ./rules { all_are_fileable, holds_only, has_every_page, is_true_front }
 import ./sizes { Extent }
 import ./submissions { Submission }
 import ./volumes { Series, Volume }
 import ./wording
-
-const form_feed = "\u{c}"
 
 // The empty first column indents the table.
 fn contents_row(first_page: i128, size: Extent, contents: Str) -> List<Text> {
@@ -48,6 +44,17 @@ fn contents_rows(manifest: Manifest, volume: Volume, cover_page: i128) -> List<L
   rows
 }
 
+pub fn contents_table(manifest: Manifest, volume: Volume, cover_page: i128) -> Text {
+  claim if is_true_front(manifest, volume.front) {
+    any rows: List<List<Text>> {
+      wording.are_contents_rows(manifest, volume, cover_page - 1, rows)
+        and result == unicode.format_table(rows, alignments)
+    }
+  }
+
+  in_columns(contents_rows(manifest, volume, cover_page))
+}
+
 fn describe_beginning(manifest: Manifest, document: Size) -> Text {
   claim result == wording.beginning_text(manifest, document)
 
@@ -66,17 +73,6 @@ fn beginning_rows(manifest: Manifest, beginnings: [Entry]) -> List<List<Text>> {
   }
 
   rows
-}
-
-pub fn contents_table(manifest: Manifest, volume: Volume, cover_page: i128) -> Text {
-  claim if is_true_front(manifest, volume.front) {
-    any rows: List<List<Text>> {
-      wording.are_contents_rows(manifest, volume, cover_page - 1, rows)
-        and result == unicode.format_table(rows, alignments)
-    }
-  }
-
-  in_columns(contents_rows(manifest, volume, cover_page))
 }
 
 pub fn beginnings_table(manifest: Manifest, volumes: [Volume]) -> Text {
@@ -179,80 +175,4 @@ pub fn describe_plan(manifest: Manifest, plan: Plan) -> Text {
   }
 
   sections.join("\n")
-}
-
-fn describe_paper(manifest: Manifest, paper: Size, place: Place) -> Text {
-  claim result == wording.paper_text(manifest, paper, place)
-
-  series = series_of(manifest, paper)
-  "(attached to {series_heading(series)} volume {place.volume}, page {place.page})"
-}
-
-// A document's number isn't shown, since gaps in the public ones would reveal sealed documents.
-fn entry_rows(manifest: Manifest, papers: PaperPlaces, entry: Entry) -> List<List<Text>> {
-  claim if has_wrapped_titles(manifest) { wording.are_entry_rows(manifest, papers, entry, result) }
-
-  lines = manifest.documents[entry.part.document].title_lines else panic("the title wasn't wrapped")
-  var rows: List<List<Text>> = [["", "{entry.place.volume}", "{entry.place.page}", lines[0]]]
-  for at in 1..lines.size { rows.push(["", "", "", lines[at]]) }
-  if entry.part.is_split(manifest) {
-    rows.push(["", "", "", describe_pages(manifest, entry.part)])
-  }
-
-  if manifest.cited_paper(entry.part.document) is some(paper) {
-    place = papers.get(paper) else panic("the paper wasn't located")
-    rows.push(["", "", "", describe_paper(manifest, paper, place)])
-  }
-
-  rows
-}
-
-fn index_rows(manifest: Manifest, papers: PaperPlaces, entries: [Entry]) -> List<List<Text>> {
-  claim if has_wrapped_titles(manifest) {
-    wording.are_index_rows(manifest, papers, entries, result)
-      and result.size == 1 + indexing.lines_on(manifest, entries)
-  }
-
-  var rows: List<List<Text>> = [["", "Volume", "Page", "Document"]]
-  for entry in entries { rows.append(entry_rows(manifest, papers, entry)) }
-  rows
-}
-
-pub fn index_table(manifest: Manifest, papers: PaperPlaces, entries: [Entry]) -> Text {
-  claim if has_wrapped_titles(manifest) {
-    any rows: List<List<Text>> {
-      wording.are_index_rows(manifest, papers, entries, rows)
-        and rows.size == 1 + indexing.lines_on(manifest, entries)
-        and result == unicode.format_table(rows, alignments)
-    }
-  }
-
-  in_columns(index_rows(manifest, papers, entries))
-}
-
-// Writes every page of the index of the volume at this position.
-pub fn describe_index(
-  manifest: Manifest,
-  papers: PaperPlaces,
-  series: Series,
-  volumes: [Volume],
-  covers: [i128],
-  at: Size,
-) -> Text {
-  proved require has_wrapped_titles(manifest), at < volumes.size
-  proved require all_are_fileable(manifest, volumes),
-    paging.are_cover_pages(manifest, volumes, covers)
-  claim wording.is_index_text(manifest, papers, series.is_sealed, volumes, at, result)
-
-  pages = indexing.paginate(manifest, paging.index_entries(manifest, volumes, covers, at))
-  var text = ""
-  for page, entries in pages {
-    invariant text == wording.index_pages_text(manifest, papers, series.is_sealed, at, pages, page)
-
-    if at > 0 or page > 0 { text.add(form_feed) }
-    text.add("{series_heading(series)} volume {at + 1}, index page {page + 1} of {pages.size}\n")
-    text.add(index_table(manifest, papers, entries))
-  }
-
-  text
 }
