@@ -66,7 +66,7 @@ test "the printed indexes take the pages that the printed plan reserves, and agr
   records.append(records.map(each => with_attachments(edit rng, each)))
   for edit given in records {
     given.page_numbers = if rng.below(2) == 0 { :volume } else { :series }
-    printed = read_plan(print_plan(given)) catch volumes.TooLarge(_) { continue }
+    printed = read_plan(print_plan(given)) catch TooLarge(_) { continue }
     places = first_places(printed)
     for series in Series.all {
       planned = printed.volumes_of(series)

@@ -1,4 +1,4 @@
-// How JSON spells a manifest. A name is its field's, but for an index's room.
+// How JSON spells a manifest. Only an index is written with other names than its fields have.
 part of manifest
 
 pub Manifest is Json

@@ -59,7 +59,7 @@ test "following the printed plan binds each page in its own series, and finds ea
 ) {
   var rng = random.new(seed)
   for given in [random_record(edit rng), crowded_record(edit rng)] {
-    printed = read_plan(print_plan(given)) catch volumes.TooLarge(_) { continue }
+    printed = read_plan(print_plan(given)) catch TooLarge(_) { continue }
     for series in Series.all {
       var pages = List<Page>()
       for at, listed in given.documents {
