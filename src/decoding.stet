@@ -8,10 +8,10 @@ data Titles is Json { documents: List<Titled> }
 data Titled { title: Title }
 
 // A pasted title may have tabs, line feeds and carriage returns. Each counts as one space.
-fn with_plain_spaces(title: Title) -> Title {
+fn use_plain_spaces(edit title: Title) {
   // Most titles have no control characters, and looking is much faster than replacing.
-  if title.bytes.all(byte => byte >= ' ') { return title }
-  title.replace("\t", " ").replace("\n", " ").replace("\r", " ")
+  if title.bytes.all(byte => byte >= ' ') { return }
+  title = title.replace("\t", " ").replace("\n", " ").replace("\r", " ")
 }
 
 // The position of the document, if this JSON path leads to its attached_to.
@@ -27,13 +27,14 @@ fn attachment_at(path: Str) -> Size? {
 fn mistake_for(source: [u8], cause: json.Error) -> Mistake {
   document = attachment_at(cause.path) else return :unreadable(cause)
   titles = json.decode<Titles>(source) catch other { return :unreadable(other) }
-  listed = titles.documents.get(document) else return :unreadable(cause)
-  :in_document(document, with_plain_spaces(listed.title), :attached_to_unreadable(cause))
+  var title: Title = titles.documents.get(document)?.title else return :unreadable(cause)
+  use_plain_spaces(edit title)
+  :in_document(document, title, :attached_to_unreadable(cause))
 }
 
 // An unknown or repeated name is a mistake, since a misspelled limit would otherwise be no limit.
 pub fn decode(source: [u8]) -> Manifest {
   var manifest = json.decode_strict<Manifest>(source) catch e { fail mistake_for(source, e) }
-  for edit listed in manifest.documents { listed.title = with_plain_spaces(listed.title) }
+  for edit listed in manifest.documents { use_plain_spaces(edit listed.title) }
   manifest
 }

@@ -123,7 +123,7 @@ fn add_entries(
 
 // Returns the entry of each document's first part, for one series.
 pub fn beginnings(manifest: Manifest, volumes: [Volume]) -> List<Entry> {
-  require every volume in volumes {
+  proved require every volume in volumes {
     every part in volume.parts { part.span.start < part.span.end }
   }
 

@@ -61,6 +61,7 @@ pub fn locate_papers(manifest: Manifest, plan: Plan) -> PaperPlaces {
   public = beginnings(manifest, plan.public.volumes)
   sealed = beginnings(manifest, plan.sealed.volumes)
   var by_document = List<Place>(), next_public = 0, next_sealed = 0
+  by_document.reserve(count)
   for document in 0..count {
     invariant next_public == listed_documents(manifest, false, document).size
     invariant next_sealed == listed_documents(manifest, true, document).size

@@ -76,6 +76,10 @@ fn beginning_rows(manifest: Manifest, beginnings: [Entry]) -> List<List<Text>> {
 }
 
 pub fn beginnings_table(manifest: Manifest, volumes: [Volume]) -> Text {
+  require every volume in volumes {
+    every part in volume.parts { part.span.start < part.span.end }
+  }
+
   claim every sealed: Bool {
     if has_every_page(manifest, sealed, volumes) {
       any found: List<Entry>, rows: List<List<Text>> {
