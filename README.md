@@ -1,97 +1,183 @@
 # Court Filing Volume Planner
 
-A command that divides a long court record into volumes and submissions under page and size limits,
-with room for a cover and an index in every volume. It prints the assembly plan, and the volume and
-page where each document begins, or else the indexes, ready to file. It reads only the manifest, and
-never the documents themselves.
+An electronic filing system rejects a court record that's too large, so a clerk has to divide it.
+This command works out how. It divides the record into *volumes* that fit the court's limits on
+pages and bytes, each with room for a cover and an index. It then groups the volumes into
+*submissions*, which are filed one at a time. Public and sealed documents form two separate
+*series*, and never share a volume or a submission.
+
+You describe the record in a JSON file, the *manifest*. The command reads only that, and never the
+documents themselves. It prints a plan for assembling the volumes, or else their indexes.
+
+## Making a plan
+Build the command from this folder:
 
     stet build -o tmp/volumes
-    tmp/volumes examples/appeal.json
-    tmp/volumes - < examples/appeal.json
 
-That prints [examples/appeal.txt](examples/appeal.txt), which has this for each volume:
-
-    Public volume 1: 11 pages, 366,000 bytes
-      Pages    Bytes  Contents
-          1   40,000  Cover
-          2   15,000  Index, 2 entries
-        3-5  131,000  #1 Complaint
-       6-11  180,000  #3 Trial transcript (pages 1-6 of 14)
-
-Don't publish the plan. Its last section names any sealed documents, and gaps in its public
-documents' numbers show where they fall.
-**Messages on standard error are for the clerk alone too.** They may name a sealed document, even
-with `--indexes public`.
-
-The exit code is 0 for a plan or indexes, 1 if either series can't be divided to fit, 2 for a
-mistake in the manifest or the command line, and 3 if the output couldn't be written.
-
-## The manifest
+A manifest gives the court's limits, the sizes of a cover and an index, and the documents in order,
+with the size of each page in bytes. This one is [examples/motion.json](examples/motion.json):
 
 ```json
 {
-  "volume_limit": {"pages": 300, "bytes": 25000000},
-  "submission_limit": {"bytes": 100000000, "volumes": 5},
+  "volume_limit": {"pages": 8, "bytes": 2000000},
   "cover": {"pages": 1, "bytes": 40000},
-  "index": {"lists": "volume", "entries_per_page": 25, "bytes_per_page": 15000},
+  "index": {"lists": "volume", "lines_per_page": 30, "title_width": 20, "bytes_per_page": 15000},
   "documents": [
-    {"title": "Complaint", "sealed": false, "page_bytes": [52000, 48000], "break_after": [1]},
-    {"title": "Medical records", "sealed": true, "page_bytes": [410000], "break_anywhere": true}
+    {"title": "Motion for summary judgment", "sealed": false, "page_bytes": [52000, 48000]},
+    {
+      "title": "Deposition",
+      "sealed": false,
+      "page_bytes": [30000, 30000, 30000, 30000, 30000, 30000, 30000],
+      "break_after": [3, 5]
+    },
+    {"title": "Exhibit A", "sealed": false, "page_bytes": [90000], "attached_to": 1},
+    {"title": "Medical records", "sealed": true, "page_bytes": [410000, 395000]}
   ]
 }
 ```
 
+Name the manifest, or give `-` to read it from standard input:
+
+    tmp/volumes examples/motion.json
+    tmp/volumes - < examples/motion.json
+
+Either prints this plan:
+
+    == Public series: 2 volumes in 1 submission ==
+
+    -- Public submission 1: volumes 1-2, 14 pages, 510,000 bytes --
+
+    Public volume 1: 7 pages, 245,000 bytes
+      Pages    Bytes  Contents
+          1   40,000  Cover
+          2   15,000  Index, 2 entries
+        3-4  100,000  #1 Motion for summary judgment
+        5-7   90,000  #2 Deposition (pages 1-3 of 7)
+
+    Public volume 2: 7 pages, 265,000 bytes
+      Pages    Bytes  Contents
+          1   40,000  Cover
+          2   15,000  Index, 2 entries
+        3-6  120,000  #2 Deposition (pages 4-7 of 7)
+          7   90,000  #3 Exhibit A
+
+    Where each public document begins
+      Volume  Page  Document
+           1     3  #1 Motion for summary judgment
+           1     5  #2 Deposition
+           2     7  #3 Exhibit A (attached to #1)
+
+    == SEALED series: 1 volume in 1 submission ==
+
+    -- SEALED submission 1: volume 1, 4 pages, 860,000 bytes --
+
+    SEALED volume 1: 4 pages, 860,000 bytes
+      Pages    Bytes  Contents
+          1   40,000  Cover
+          2   15,000  Index, 1 entry
+        3-4  805,000  #4 Medical records
+
+    Where each sealed document begins
+      Volume  Page  Document
+           1     3  #4 Medical records
+
+A document's number, such as #2, is its place in the manifest, counting sealed ones. The deposition
+is too long for one volume, so it's split at a permitted break. What a volume holds of a document is
+called a *part*, so the deposition has two parts, and each other document has one. Exhibit A is an
+*attachment*, and the document that it came with, the motion, is its *paper*.
+
+**Don't publish the plan.** Its last section names any sealed documents, and gaps in the public
+documents' numbers show where they fall.
+
+## Printing the indexes
+With `--indexes public` or `--indexes sealed`, the command prints every index page of that series in
+place of the plan, ready to file:
+
+    tmp/volumes --indexes public examples/motion.json
+
+That prints these two pages, with a form feed between them:
+
+    Public volume 1, index page 1 of 1
+      Volume  Page  Document
+           1     3  Motion for summary
+                    judgment
+           1     5  Deposition
+                    (pages 1-3 of 7)
+    Public volume 2, index page 1 of 1
+      Volume  Page  Document
+           2     3  Deposition
+                    (pages 4-7 of 7)
+           2     7  Exhibit A
+                    (attached to Public volume 1, page 3)
+
+Each part has one entry. It has the document's title, then a line for its pages if the document is
+split, and for an attachment, a line that says where its paper's first page is. The two documents
+needn't share a volume or a series.
+
+The public indexes show nothing of the sealed documents, so they can be published. For that reason,
+**a public document that's attached to a sealed paper has no "attached to" line,** and none is
+counted for it. There's no warning, and only the plan shows that attachment.
+
+## Writing a manifest
+A name is required unless this table calls it optional.
+
 | Name | Meaning |
 |-|-|
-| `volume_limit` | The most `pages`, `bytes` or both that a volume may have. |
-| `submission_limit` | Optional. The most `pages`, `bytes` or `volumes` in one submission. |
-| `cover` | The size of each volume's cover. |
-| `index` | Each document, or each part of a split one, takes one entry. With `"lists": "volume"` an index lists its own volume. With `"series"` it lists the whole public or sealed series, so each split lengthens every index. |
-| `index.entries_per_page` | Every entry takes the same room, whatever its title. Such an index can't be printed. |
-| `index.lines_per_page`, `index.title_width` | Both, in place of `entries_per_page`. Each entry takes just the lines that are printed for it. |
-| `page_numbers` | Optional. With `"volume"`, the default, each volume's pages are numbered from 1. With `"series"`, they run on through the public or the sealed volumes. |
-| `documents` | In the record's order. Each needs a `title`, `sealed`, and the size of each page in `page_bytes`. |
-| `break_after` | Optional. The document's own pages, counted from 1, after which it may be split. |
-| `break_anywhere` | Optional, in place of `break_after`. With neither, the document is never split. |
-| `attached_to` | Optional. The number of the earlier document that it came with, so 3 for #3. The plan's list of beginnings then has `(attached to #3)` after its title. |
+| `volume_limit` | It gives the most `pages`, `bytes` or both that a volume may have. |
+| `submission_limit` (optional) | It gives the most `pages`, `bytes` or `volumes` in one submission, or several of those. |
+| `cover` | It gives the `pages` and `bytes` of each volume's cover. |
+| `index.lists` | With `"volume"`, an index lists its own volume. With `"series"`, it lists the whole public or sealed series, so each split lengthens every index. |
+| `index.bytes_per_page` | This is the size of one index page. |
+| `index.lines_per_page`, `index.title_width` | An index page holds this many lines, and titles are wrapped to this width. Each entry takes just the lines that are printed for it. |
+| `index.entries_per_page` (in place of those two) | Every entry takes the same room, whatever its title. The plan reserves that room, but `--indexes` can't print such an index. |
+| `page_numbers` (optional) | With `"volume"`, the default, each volume's pages are numbered from 1, starting with its cover and then its index. With `"series"`, they run on through the public or the sealed volumes. |
+| `documents` | These are in the record's order. Each needs a `title`, `sealed` as true or false, and the size of each page in `page_bytes`. |
+| A document's `break_after` (optional) | It lists the document's own pages, counted from 1, after which it may be split. |
+| A document's `break_anywhere` (optional) | If this is true, in place of `break_after`, it may be split after any page. With neither, it's never split. |
+| A document's `attached_to` (optional) | This is the number of its paper, which has to be an earlier document. Write 3 for #3. |
 
-Every number is a whole number, at least 1. A name that's unknown or repeated is refused. The plan
+[examples/appeal.json](examples/appeal.json) uses `submission_limit` and `entries_per_page`, and its
+plan is [examples/appeal.txt](examples/appeal.txt).
+
+Every number is a whole number, at least 1. A name that's unknown or repeated is a mistake. The plan
 adds up the sizes that you give, so leave a margin if merging files makes them larger.
 
-A document's number is its place in the manifest, counting sealed ones. A message about a mistake
-gives a JSON path, which counts from 0, so **`documents[2]` is #3.**
+In an index, a title is wrapped at spaces to `title_width` code points, and a longer word is cut. An
+"attached to" line is never wrapped, and counts as one of the title's. A title has to take fewer
+lines than `lines_per_page`, since each part of a split document has one more. An entry is never
+divided between pages, and a page's two headings don't count as lines.
 
 Each tab, line feed and carriage return in a title (`\t`, `\n` and `\r` in JSON) counts as one
 space. In the plan and the indexes, other control characters become U+FFFD. Direction marks are
 dropped (U+200E, U+200F and U+061C) or replaced by U+FFFD (embeddings, overrides and isolates).
 
-## The indexes
-If the manifest gives `lines_per_page` and `title_width`, `--indexes public` or `--indexes sealed`
-prints every index page of that series in place of the plan, with a form feed between pages:
+## When something goes wrong
+The command says why on standard error, and its exit code tells what happened.
 
-    Public volume 2, index page 1 of 1
-      Volume  Page  Document
-           2     3  Trial transcript
-                    (pages 6-14 of 14)
-           2    12  Exhibit A
-                    (attached to Public volume 1, page 6)
+| Exit code | Meaning |
+|-|-|
+| 0 | The plan, the indexes or the help was printed. |
+| 1 | This is a *refusal*: one of the series can't be divided to fit. |
+| 2 | There's a *mistake* in the manifest or the command line. Giving `--indexes` twice is one, even with the same value. |
+| 3 | The output couldn't be written. |
 
-A title is wrapped at spaces to `title_width` code points, and a longer word is cut. It has to take
-fewer lines than `lines_per_page`, since each part of a split document has one more. An entry is
-never divided between pages, and the two headings don't count as lines. The public indexes show
-nothing of the sealed documents, so they can be published. Giving `--indexes` more than once is a
-mistake, even with the same value.
+A mistake in the manifest is given by its JSON path. With `"sealed": null` on Exhibit A above, the
+message is:
 
-Each entry of an attachment ends with a line that says where its paper begins. That line is never
-wrapped, and counts as one of the title's. The two documents needn't share a volume or a series. But
-**a public document that's attached to a sealed paper has no such line,** and no room for one, since
-that would publish something of the sealed paper. There's no warning, and only the plan shows that
-attachment.
+    volumes: line 13: "documents[2].sealed": is null
+
+A path counts from 0, so **`documents[2]` is #3.** A message about an `attached_to`, or about a
+title that's too long, also gives the document's number and title.
+
+**Messages are for the clerk alone.** They may name a sealed document, even with `--indexes public`.
 
 ## How it chooses
-Each document is split into as few parts as possible. Among those plans, it takes one with the
-fewest volumes. It then fills each submission in turn. A plan may not have the fewest submissions,
-since breaks aren't moved to save one, even where that would cost no volume and no split.
+Documents are never reordered, and each is split into as few parts as possible. Among those plans,
+the command takes one with the fewest volumes. It then fills each submission in turn. A plan may not
+have the fewest submissions, since breaks aren't moved to save one, even where that would cost no
+volume and no split.
+
+Planning a million pages usually takes about a tenth of a second.
 
 With an index of the series, it splits the documents again whenever splits lengthen the index. So at
 worst, the time is the record's pages times the index's. A million pages take about 1 s if the index
@@ -99,8 +185,12 @@ grows by 400 pages, one at a time. A record of 20,000 documents that's contrived
 times takes about 7 s. Indexes are written a volume at a time, and 400 MB of them take under 2 s.
 
 ## What's proved
-The proofs start once the manifest has been read and its titles wrapped. They cover what goes into
-each table of the plan or an index, but not the library that lines it up, which is assumed to finish.
+`stet prove` checks these statements for every input. They cover what goes into each table of the
+plan or an index, but not the library that lines it up, which is assumed to finish.
+
+**A manifest,** once its JSON has been read:
+- If it's accepted, every `attached_to` is the number of an earlier document.
+- Wrapping a title makes no line too wide, and keeps every character but spaces, in order.
 
 **Every plan,** in the terms of [src/rules.stet](src/rules.stet):
 - Every page appears exactly once, in order within its public or sealed series.
@@ -132,12 +222,11 @@ each table of the plan or an index, but not the library that lines it up, which 
   first page. So a public index lists no sealed document.
 - Each entry of an attachment ends with an "attached to" line, unless it's public and its paper is
   sealed. That line gives the series, volume and page that hold the paper's first page.
-- A public index never gives a sealed paper's volume or page. That sealed documents have no other
-  effect on it, such as moving a public one to the next volume, is only tested.
+- A public index never gives a sealed paper's volume or page.
 
 **The printing,** in the terms of [src/wording.stet](src/wording.stet):
-- Apart from the help, all that's sent to standard output is one whole plan, or the index of
-  each volume of the chosen series, in order.
+- Apart from the help, all that's sent to standard output is one whole plan, or the index of each
+  volume of the chosen series, in order.
 - Once the command line has been read, the exit code says what happened: 0 if all the output was
   written, 1 if the record can't be filed, and 2 if the manifest wasn't accepted or `--indexes` was
   used with `entries_per_page`.
@@ -150,24 +239,36 @@ overflows. The totals are checked at run time. By a hand calculation, not a proo
 on a record of fewer than a billion pages.
 
 ## What's only tested
+`stet test --scripts` tries these on chosen and generated inputs.
 - The plan has the fewest volumes. It's compared with a model that tries every division of records
   of up to 9 pages. A second model checks the counts of parts and volumes on records of up to about
   200 pages, including those where one split forces the next. Both try an index of the volume and of
   the series, with room by entries and by lines, and with and without attachments.
-- An index entry shows its own document's title, wrapped to `title_width`. Where the lines break is
-  compared with a model. The wrapping itself is proved to make no line too wide, and to keep every
-  character but spaces, in order. That it's given the right title and width isn't proved.
-- Reading the manifest, and refusing one that has a mistake. It's proved that in one that's
-  accepted, every `attached_to` is the number of an earlier document.
-- The message for a bad `attached_to` gives its document's number and title.
-- Reading the command line, refusing one that has `--indexes` twice, and the help's text.
+- Sealed documents have no effect on the public indexes, such as moving a public document to the
+  next volume. Those indexes are the same, byte for byte, with the sealed documents left out, along
+  with any `attached_to` that names one.
+- The plan's public section doesn't depend on a sealed document's title or size.
+- An index entry shows its own document's title, wrapped to the manifest's `title_width`. Where the
+  lines break is compared with a model.
+- The manifest is read as it's written, and a mistake in it gets the right message.
+- The command line is read correctly, `--indexes` can't be given twice, and the help has its text.
 - A title's tabs and line breaks give the same plan, indexes and messages as spaces would.
-- Lining up a table's columns and replacing the control characters in a title. Tests assemble
-  generated records from the printed plan, and a script does so for a million pages. Planning that
-  takes about a tenth of a second.
-- A refusal's message reaches standard error, and printing finishes without a crash.
-- The public section doesn't depend on a sealed document's title or size.
-- The public indexes are the same, byte for byte, with the sealed documents left out, along with any
-  `attached_to` that names one.
+- A table's columns line up, and the control characters in a title are replaced. Tests assemble
+  generated records from the printed plan, and a script does so for a million pages.
 - The indexes' finished text agrees with the printed plan. A script types them again from the plan
   of a million pages.
+- A refusal's message reaches standard error, and printing finishes without a crash.
+
+## Finding your way in the code
+[NOTES.md](NOTES.md) has the rules that must always hold, and the finer points. In src/, main.stet
+runs these steps in order:
+1. reading.stet makes the types in manifest.stet, with the help of decoding.stet and wrapping.stet.
+   mistakes.stet words whatever is wrong.
+2. plan.stet divides the record, by splitting.stet, volumes.stet and submissions.stet. indexing.stet
+   fits an index into pages.
+3. plan_report.stet, index_report.stet or refusal_report.stet writes the answer. paging.stet and
+   papers.stet find where each part and paper begins.
+
+rules.stet and wording.stet define the claims' terms, and src/proofs/ has the lemmas. Those terms
+and the tests' models repeat the code on purpose, so that one slip can't change both. A module's
+tests are beside it, and src/command_tests/ runs the whole command, with a file for each subject.

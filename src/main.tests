@@ -5,6 +5,9 @@ import ./command_tests/records { Object, document, record, small_record }
 
 const appeal: [u8] = embed "../examples/appeal.json"
 const appeal_plan: Str = embed "../examples/appeal.txt"
+const motion: [u8] = embed "../examples/motion.json"
+const motion_plan: Str = embed "../examples/motion.txt"
+const motion_indexes: Str = embed "../examples/motion-indexes.txt"
 
 // The machine has two manifests. Only by_lines.json has indexes that can be printed.
 pub fn with_tool(scene: fn()) {
@@ -45,6 +48,14 @@ test "the manifest comes from a file or from standard input" with scenarios {
 test "the example's whole plan" with scenarios {
   with_tool(() => {
     expect run_command("-", input: appeal) == CommandResult { stdout: appeal_plan }
+  })
+}
+
+test "the plan and the indexes that README.md shows" with scenarios {
+  with_tool(() => {
+    expect run_command("-", input: motion) == CommandResult { stdout: motion_plan }
+    expect run_command("--indexes public -", input: motion)
+      == CommandResult { stdout: motion_indexes }
   })
 }
 
