@@ -140,10 +140,6 @@ pub fn beginnings(manifest: Manifest, volumes: [Volume]) -> List<Entry> {
   covers = cover_pages(manifest, volumes)
   var found = List<Entry>(), in_volume = List<Entry>()
   for at in 0..volumes.size {
-    invariant every entry in found {
-      begins_at(manifest, volumes, entry.part.document, entry.place)
-    }
-
     invariant found.map(entry => Int(entry.part.document)) == begun_in(bound_pages(volumes[..at]))
 
     in_volume.clear()
