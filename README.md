@@ -161,8 +161,8 @@ The command says why on standard error, and its exit code tells what happened.
 | 2 | There's a *mistake* in the manifest or the command line. Giving `--indexes` twice is one, even with the same value. |
 | 3 | The output couldn't be written. |
 
-A mistake in the manifest is given by its JSON path. With `"sealed": null` on Exhibit A above, the
-message is:
+A bad name or value in the manifest is given by its JSON path. With `"sealed": null` on Exhibit A
+above, the message is:
 
     volumes: line 13: "documents[2].sealed": is null
 
@@ -190,7 +190,8 @@ plan or an index, but not the library that lines it up, which is assumed to fini
 
 **A manifest,** once its JSON has been read:
 - If it's accepted, every `attached_to` is the number of an earlier document.
-- Wrapping a title makes no line too wide, and keeps every character but spaces, in order.
+- Wrapping makes no line wider than it's asked to, and keeps every character but spaces, in order.
+  That it's given the right title and width is only tested.
 
 **Every plan,** in the terms of [src/rules.stet](src/rules.stet):
 - Every page appears exactly once, in order within its public or sealed series.
